@@ -1,0 +1,39 @@
+// How runs and their files are named.
+import time
+
+// A whole hour in UTC, counted from 1970, in a year of four digits. It's written as 2027010812.
+pub type RunTime = distinct Int where -17_268_672 <= Int(it) <= 70_389_527
+
+// A year. Without some limit, a total over the hours could overflow.
+pub const max_hour = 366 * 24
+
+// A forecast hour, counted from the start of its run.
+pub type Hour = Int where 0 <= it <= max_hour
+
+pub RunTime is Shown, FromText {
+  misfit = "must be a date and an hour, as in 2027010812"
+
+  fn text(self) -> Text {
+    date = time.date(@moment())
+    hour = Int(self).floor_mod(24)
+    "{date.year.zero_pad(4)}{date.month.zero_pad(2)}{date.day.zero_pad(2)}{hour.zero_pad(2)}"
+  }
+
+  fn read(text: Str) -> RunTime? { RunTime.parse(text) }
+}
+
+pub fn RunTime.parse(text: Str) -> RunTime? {
+  if text.size != 10 { return none }
+  digits = try text.parse_digits(10)
+  date = try time.Date.of(digits / 1_000_000, digits / 10_000 % 100, digits / 100 % 100)
+  hour = try time.Hour.of(digits % 100)
+  RunTime(date.day_number() * 24 + hour)
+}
+
+pub fn RunTime.moment(self) -> Moment { Moment.from_seconds(Int(self) * 3600) }
+
+// Which of the ensemble's files something is.
+pub data FileId { run: RunTime, member: Size, hour: Hour }
+
+// Where the file belongs, below the inbox.
+pub fn FileId.path(self) -> Text { "{@run}/m{@member.zero_pad(2)}/f{@hour.zero_pad(3)}.txt" }
