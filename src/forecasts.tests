@@ -1,0 +1,57 @@
+const grid = Grid { columns: 2, rows: 2 }
+const sample = """
+  run 2027010800 member 3 hour 24
+  field rain
+  0 1.5
+  2e-3 0.0000004
+  field cold
+  -1 -2
+  -3 -1000000000
+  end
+  """
+
+fn read_all(contents: [u8]) -> List<List<Reading>> {
+  forecast = Forecast.parse(contents, grid)
+  forecast.fields().filter_map(field => forecast.values(field))
+}
+
+test "a file gives its identity and its fields" {
+  text = "{sample}\n".replace("\n", each("\n", "\r\n"))
+  forecast = Forecast.parse(text, grid)
+  expect forecast.id.path() == "2027010800/m03/f024.txt"
+  expect forecast.fields() == ["rain", "cold"]
+  expect forecast.values("wind") is none
+  expect read_all(text) == [[0, 1.5, 0.002, 0], [-1, -2, -3, -1_000_000_000]]
+}
+
+test "a file that's cut short anywhere isn't whole" {
+  for size in 0..sample.size { expect read_all(sample.bytes[..size]) fails :no_end }
+}
+
+test "nor is one with a hole, as a download in several parts leaves" {
+  for at in 0..sample.size {
+    var holed = copy sample.bytes
+    holed[at] = 0
+    expect read_all(holed) fails _
+  }
+}
+
+test "damage is reported with its line" {
+  expect read_all(sample.replace("member 3", "member -3")) fails :bad_header
+  expect read_all(sample.replace("cold", "rain")) fails :bad_field(5)
+  expect read_all(sample.replace("0 1.5", "0 1.5\n7 7")) fails :bad_field(5)
+  expect read_all(sample.replace("0 1.5", "0 1.5 7")) fails :bad_row(3)
+  expect read_all(sample.replace("0 1.5", "0")) fails :bad_row(3)
+  expect read_all(sample.replace("-1 -2\n", "")) fails :bad_row(7)
+  expect read_all(sample.bytes.replace("rain", [0xff])) fails :not_text
+  for value in ["nan", "inf", "9.999e20", "1000000000.000001", "1,5"] {
+    expect read_all(sample.replace("1.5", value)) fails :bad_value(3)
+  }
+}
+
+test "values read back exactly" (a: Reading, b: Reading, c: Reading, d: Reading) {
+  rows = format_rows([a, b, c, d], grid)
+  expect read_all("run 2027010800 member 0 hour 0\nfield x\n{rows}end\n") == [[a, b, c, d]]
+}
+
+expect format_rows([100, 0, -0.5, 0.000001], grid) == "100 0\n-0.5 0.000001\n"
