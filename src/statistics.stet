@@ -1,0 +1,54 @@
+// The arithmetic at one grid point: first over each member's hours, and then over the members.
+import json { Json }
+import ./forecasts { Amount, Reading }
+
+pub type OverHours = sum | min | max
+
+pub type Percent = Int where 0 <= it <= 100
+
+pub type OverMembers = mean | percentile(Percent) | chance_above(Amount) | chance_below(Amount)
+
+pub OverHours is Json
+pub OverMembers is Json
+
+pub fn OverHours.combine(self, so_far: Amount, next: Reading) -> Amount {
+  match self {
+    :sum => so_far + next
+    :min => min(so_far, next)
+    :max => max(so_far, next)
+  }
+}
+
+// `values` has one value for each member.
+pub fn OverMembers.of(self, values: [Amount]) -> Amount {
+  require values.size > 0
+
+  match self {
+    :mean => mean(values)
+    :percentile(percent) => percentile(values, percent)
+    :chance_above(limit) => share(values.count(value => value > limit), values.size)
+    :chance_below(limit) => share(values.count(value => value < limit), values.size)
+  }
+}
+
+// A half is rounded away from zero.
+fn mean(values: [Amount]) -> Amount {
+  require values.size > 0
+
+  var total = i128(0)
+  for value in values { total += value.units }
+  half = values.size / 2
+  Amount.units(Int((if total < 0 { total - half } else { total + half }) / values.size))
+}
+
+// The lowest member's value that at least this percentage of the members are at or below.
+fn percentile(values: [Amount], percent: Percent) -> Amount {
+  require values.size > 0
+
+  rank = max((values.size * percent).ceil_div(100), 1)
+  values.sorted()[rank - 1]
+}
+
+fn share(part: Int, whole: Int) -> Amount {
+  Amount.from_ratio(part, whole, :half_up) else panic("a share is from 0 to 1")
+}
