@@ -1,0 +1,48 @@
+// What the operator asks for, as it's written in the configuration file.
+import json { Json }
+import time
+import ./forecasts { Count, Grid, Name }
+import ./runs { Hour, max_hour }
+import ./statistics { OverHours, OverMembers }
+
+pub data Config {
+  members: Count,  // in a full run, where they're numbered from 0
+  grid: Grid,
+  products: Products,
+}
+  where products.all(product => product.min_members <= members),
+    "has a product whose min_members is more than the members of a full run"
+
+pub type Products = List<Product> where has_distinct_names(it), "must have different names"
+
+fn has_distinct_names(products: [Product]) -> Bool {
+  Set.of(products.map(product => product.name)).size == products.size
+}
+
+pub data Product {
+  name: Name,
+  field: Name,
+  over_hours: OverHours,
+  over_members: OverMembers,
+  cycles: Cycles,
+  hours: Span,
+  deadline: Delay,
+  min_members: Count,
+  reissue_gain: Count,  // how many more members justify another issue
+  max_run_age_hours: Hour = max_hour,
+}
+
+// The hours of the day, in UTC, that a product is made for.
+pub type Cycles = List<time.Hour> where it.size > 0, "can't be empty"
+
+// A time after a cycle.
+pub type Delay = time.NanoDuration
+  where 0s <= it.duration() <= 1h * max_hour, "must be from 0s to a year"
+
+// The hours after its cycle that a product covers.
+pub data Span { first: Hour, last: Hour, step: Step }
+  where first <= last and (last - first) % step == 0, "must reach last from first in whole steps"
+
+pub type Step = Int where 1 <= it <= max_hour
+
+pub Config is Json

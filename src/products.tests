@@ -1,0 +1,31 @@
+import ./samples { config_text, rain }
+
+fn refusal(from: Str, to: Str) -> Text {
+  _ = json.decode_strict<Config>(config_text.replace(from, to)) catch e { return "{e}" }
+  "accepted"
+}
+
+test "a configuration is read" {
+  expect rain().deadline.duration() == 10h
+  expect rain().hours == Span { first: 6, last: 18, step: 6 }
+
+  config = json.decode_strict<Config>(config_text.replace(`"mean"`, `{"chance_above": 0.3}`))
+  expect config.products[0].over_members == :chance_above(0.3)
+}
+
+test "a product that could never be made is refused" {
+  expect refusal(`"min_members": 2`, `"min_members": 6`) == "accepted"
+  expect refusal(`"min_members": 2`, `"min_members": 7`).contains("more than the members")
+  expect refusal(`"min_members": 2`, `"min_members": 0`).contains("min_members")
+  expect refusal(`"last": 18`, `"last": 20`).contains("whole steps")
+  expect refusal(`"last": 18`, `"last": 0`).contains("whole steps")
+  expect refusal(`"step": 6`, `"step": 0`).contains("step")
+  expect refusal("[0, 12]", "[]").contains("can't be empty")
+  expect refusal("[0, 12]", "[24]").contains("cycles")
+  expect refusal("10h", "-1s").contains("from 0s to a year")
+}
+
+test "each product's name is a folder of its own" {
+  expect refusal(`"name": "rain"`, `"name": "../rain"`).contains("must be letters")
+  expect Products.of([rain(), rain()]) is none
+}

@@ -1,0 +1,25 @@
+// Helpers that several modules' tests share.
+import json
+import time
+import ./products { Config, Product }
+import ./runs { RunTime }
+
+pub const config_text = """
+  \{
+    "members": 6,
+    "grid": \{"columns": 2, "rows": 1\},
+    "products": [\{
+      "name": "rain", "field": "rain", "over_hours": "sum", "over_members": "mean",
+      "cycles": [0, 12], "hours": \{"first": 6, "last": 18, "step": 6\}, "deadline": "10h",
+      "min_members": 2, "reissue_gain": 3, "max_run_age_hours": 24
+    \}]
+  \}
+  """
+
+pub fn rain() -> Product {
+  (json.try_decode<Config>(config_text) else panic("the sample is valid")).products[0]
+}
+
+pub fn run_named(name: Str) -> RunTime { RunTime.parse(name) else panic("that's a run") }
+
+pub fn utc(text: Str) -> Moment { time.parse("{text}:00Z") else panic("that's a time") }
