@@ -40,7 +40,7 @@ pub fn open_at(product: Product, now: Moment) -> List<Edition> {
   var open = List<Edition>(), hour = now.seconds().floor_div(3600)
   loop {
     if product.cycles.has(hour.floor_mod(24)) {
-      edition = Edition { product, cycle: RunTime(hour) }
+      edition = Edition { product: copy product, cycle: RunTime(hour) }
       open.push(edition)
       if edition.deadline() <= now { return open }
     }
