@@ -23,3 +23,12 @@ pub fn rain() -> Product {
 pub fn run_named(name: Str) -> RunTime { RunTime.parse(name) else panic("that's a run") }
 
 pub fn utc(text: Str) -> Moment { time.parse("{text}:00Z") else panic("that's a time") }
+
+pub fn file_path(run: Str, member: Int, hour: Int) -> Text {
+  "in/{run}/m{member.zero_pad(2)}/f{hour.zero_pad(3)}.txt"
+}
+
+// The rain at the first point is the member's number, and at the second it's the hour.
+pub fn file_text(run: Str, member: Int, hour: Int) -> Text {
+  "run {run} member {member} hour {hour}\nfield rain\n{member} {hour}\nend\n"
+}

@@ -1,0 +1,188 @@
+// The folder that forecast files arrive in. This module finds out which of them have fully arrived.
+import cores
+import file_details
+import io
+import sha256
+import system { FileTime, FsError }
+import ./editions { Edition }
+import ./forecasts { Flaw, Forecast, Grid }
+import ./lineups { Lineup, Member, Source }
+import ./runs { FileId, Hour, RunTime }
+
+// Why a file doesn't count.
+pub type Problem =
+  | missing
+  | being_written
+  | unreadable(FsError)
+  | flawed(Flaw)
+  | misfiled(really: FileId)
+  | lacks_field(Text)
+
+// The file that keeps a member from counting, or one of them.
+pub data Gap { file: FileId, problem: Problem }
+
+pub Gap is Shown {
+  fn text(self) -> Text {
+    problem: Text = match @problem {
+      :missing => "is missing"
+      :being_written => "is still being written"
+      :unreadable(reason) => "can't be read: {reason}"
+      :flawed(flaw) => "{flaw}"
+      :misfiled(really) => "says that it's {really.path()}"
+      :lacks_field(field) => "has no field {field}"
+    }
+
+    "{@file.path()} {problem}"
+  }
+}
+
+// What the runs have for an edition, newest first.
+pub data Survey { lineups: List<Lineup> = [], gaps: List<Gap> = [] }
+
+// This differs once a file has been written or replaced. A sender can set the time that a file was
+// modified, but not the time that it changed.
+data Stamp { inode: Int, size: Int, changed: FileTime }
+
+// A disk's clock may be this coarse, so a stamp can miss a change that follows another this soon.
+const disk_tick = 2s
+
+type Verdict = whole(Source, fields: List<Text>) | refused(Problem)
+
+// `is_lasting` means that the verdict holds for as long as the stamp does.
+data Inspection { stamp: Stamp, verdict: Verdict, is_lasting: Bool }
+
+pub type Inbox {
+  path: Path,
+  grid: Grid,
+  full_size: Size,
+  inspections: Map<FileId, Inspection> = Map(),
+  in_use: Set<FileId> = Set(),
+}
+
+pub fn Inbox.new(path: Path, grid: Grid, full_size: Size) -> Inbox {
+  Inbox { path, grid, full_size }
+}
+
+// Looks at the runs that the edition can use, as far back as the first with enough members, since
+// no older one could be chosen. A run that's dated after `now` is passed over.
+pub fn Inbox.survey(edit self, edition: Edition, now: Moment) -> Survey {
+  folder = io.Folder.open_to_read(@path)
+  oldest_first = folder.list_names().filter_map(name => RunTime.parse(name))
+  var survey = Survey {}
+  for run in reverse oldest_first {
+    if run.moment() > now { continue }
+    hours = edition.hours_from(run) else continue
+    lineup = @line_up(folder, run, hours, edition.product.field, edit survey.gaps)
+    has_enough = lineup.members.size >= edition.product.min_members
+    survey.lineups.push(lineup)
+    if has_enough { break }
+  }
+
+  survey
+}
+
+// Forgets the files that no survey has needed since the last call.
+pub fn Inbox.forget_unused(edit self) {
+  used = replace(edit @in_use, Set())
+  @inspections.retain((file, _) => used.has(file))
+}
+
+// A member that has all of its files, though they may not be whole.
+data Candidate { number: Size, files: List<(FileId, Stamp)> }
+
+fn Inbox.line_up(
+  edit self,
+  folder: io.Folder,
+  run: RunTime,
+  hours: [Hour],
+  field: Str,
+  edit gaps: List<Gap>,
+) -> Lineup {
+  var candidates = List<Candidate>()
+  for number in 0..@full_size {
+    candidates.push(find_candidate(folder, run, number, hours)) catch gap { gaps.push(gap) }
+  }
+
+  @inspect_changed(folder, candidates.flat_map(candidate => candidate.files))
+
+  var lineup = Lineup.new(run, hours)
+  for candidate in candidates {
+    member = @as_member(candidate, field) catch gap {
+      gaps.push(gap)
+      continue
+    }
+
+    if not lineup.admit(member) { panic("a whole file is the one that its name says") }
+  }
+
+  lineup
+}
+
+fn find_candidate(folder: io.Folder, run: RunTime, number: Size, hours: [Hour]) -> Candidate {
+  var files = List<(FileId, Stamp)>()
+  for hour in hours {
+    file = FileId { run, member: number, hour }
+    found = file_details.metadata_in(folder, file.path()) catch e {
+      fail Gap { file, problem: :unreadable(e.reason) }
+    }
+
+    details = found else fail Gap { file, problem: :missing }
+    files.push((file, Stamp { inode: details.inode, size: details.size, changed: details.changed }))
+  }
+
+  Candidate { number, files }
+}
+
+fn Inbox.as_member(self, candidate: Candidate, field: Str) -> Member {
+  var sources = List<Source>()
+  for (file, _) in candidate.files {
+    match @inspections[file].verdict {
+      :whole(source, fields) if fields.has(field) => sources.push(source)
+      :whole(_, _) => fail Gap { file, problem: :lacks_field(field) }
+      :refused(problem) => fail Gap { file, problem }
+    }
+  }
+
+  Member { number: candidate.number, sources }
+}
+
+fn Inbox.inspect_changed(edit self, folder: io.Folder, files: [(FileId, Stamp)]) {
+  for (file, _) in files { @in_use.add(file) }
+  changed = files.filter(((file, stamp)) => {
+    not (@inspections.get(file) is some(last) and last.is_lasting and last.stamp == stamp)
+  })
+
+  grid = @grid
+  now = Clock.now()
+  inspected = cores.map(changed, ((file, stamp)) => (file, inspect(folder, file, stamp, grid, now)))
+  for (file, inspection) in take inspected { @inspections[file] = inspection }
+}
+
+fn inspect(folder: io.Folder, file: FileId, stamp: Stamp, grid: Grid, now: Moment) -> Inspection {
+  verdict = judge(folder, file, grid) catch failure {
+    match failure {
+      Flaw(flaw) => :refused(:flawed(flaw))
+      io.Error(e) => if e.reason is :canceled { fail e } else { :refused(:unreadable(e.reason)) }
+    }
+  }
+
+  is_lasting = match verdict {
+    :whole(_, _) => true  // Its digest is checked again when it's used.
+    :refused(:being_written | :unreadable(_)) => false
+    :refused(_) => stamp.changed.moment() + disk_tick < now
+  }
+
+  Inspection { stamp, verdict, is_lasting }
+}
+
+fn judge(folder: io.Folder, file: FileId, grid: Grid) -> Verdict {
+  // Where Linux can't tell, as on NFS, the contents alone decide.
+  if folder.is_open_for_writing(file.path()) == true { return :refused(:being_written) }
+
+  contents = folder.open(file.path()).read_all()
+  forecast = Forecast.parse(contents, grid)
+  if forecast.id != file { return :refused(:misfiled(forecast.id)) }
+  for field in forecast.fields() { _ = forecast.values(field) }
+  source = Source { id: forecast.id, size: contents.size, sha256: sha256.sha256(contents) }
+  :whole(source, forecast.fields())
+}

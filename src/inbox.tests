@@ -1,0 +1,89 @@
+import system { FakeDisk }
+import tasks
+import ./samples { file_path, file_text, rain, run_named, utc }
+
+with Fs, Disk, FileInfo, FileControl = FakeDisk.new()
+
+const today = "2027030100"
+
+fn put_member(run: Str, member: Int, hours: [Int]) {
+  for hour in hours {
+    Fs.write_file(file_path(run, member, hour), file_text(run, member, hour))
+  }
+}
+
+fn new_inbox() -> Inbox { Inbox.new("in", Grid { columns: 2, rows: 1 }, 2) }
+
+fn Inbox.look(edit self, now: Str = "2027-03-01T09:00") -> Survey {
+  @survey(Edition { product: rain(), cycle: run_named(today) }, utc(now))
+}
+
+fn Survey.counts(self) -> Text {
+  @lineups.map(lineup => "{lineup.run}:{lineup.members.size}").join(" ")
+}
+
+fn Survey.gap_lines(self) -> Text { @gaps.map(gap => "{gap}").join("\n") }
+
+test "a member counts once the hole in its hours is filled" {
+  var inbox = new_inbox()
+  put_member(today, 0, [6, 12, 18])
+  put_member(today, 1, [0, 6, 18, 24])
+  expect inbox.look().counts() == "{today}:1"
+  expect inbox.look().gap_lines() == "{today}/m01/f012.txt is missing"
+
+  put_member(today, 1, [12])
+  expect inbox.look().counts() == "{today}:2"
+}
+
+test "a survey goes back as far as the first run with enough, and never into the future" {
+  var inbox = new_inbox()
+  put_member(today, 0, [6, 12, 18])
+  for member in 0..2 {
+    put_member("2027022818", member, [6, 12, 18])
+    put_member("2027022812", member, [18, 24, 30])
+    put_member("2027022800", member, [30, 36, 42])
+  }
+
+  Fs.write_file("in/README", "not a run")
+  expect inbox.look().counts() == "{today}:1 2027022818:0 2027022812:2"
+  expect inbox.look("2027-02-28T17:59").counts() == "2027022812:2"
+}
+
+test "a bad file keeps its member out until it's replaced" {
+  (from, to, problem) = each(
+    ("end\n", "", "has no end line"),
+    ("1 12", "1 1x", "has a bad value at line 3"),
+    ("1 12", "1 12 0", "doesn't fit the grid at line 3"),
+    ("rain", "snow", "has no field rain"),
+    (today, "2027022812", "says that it's 2027022812/m01/f012.txt"),
+    ("member 1", "member 0", "says that it's 2027030100/m00/f012.txt"),
+  )
+  var inbox = new_inbox()
+  for member in 0..2 { put_member(today, member, [6, 12, 18]) }
+  io.save("in/2027030100/m01/f012.txt", file_text(today, 1, 12).replace(from, to))
+  _ = tasks.sleep(each(0s, 1m))
+  expect inbox.look().gap_lines() == "{today}/m01/f012.txt {problem}"
+
+  io.save("in/2027030100/m01/f012.txt", file_text(today, 1, 12))
+  expect inbox.look().counts() == "{today}:2"
+}
+
+test "a file that looks whole doesn't count until its writer closes it" {
+  var inbox = new_inbox()
+  for member in 0..2 { put_member(today, member, [6, 12, 18]) }
+  writer = io.open_to_write("in/2027030100/m01/f012.txt")
+  expect inbox.look().gap_lines() == "{today}/m01/f012.txt is still being written"
+
+  writer.close()
+  expect inbox.look().counts() == "{today}:2"
+}
+
+test "files are forgotten once they're no longer needed" {
+  var inbox = new_inbox()
+  put_member(today, 0, [6, 12, 18])
+  _ = inbox.look()
+  inbox.forget_unused()
+  expect inbox.inspections.size == 3
+  inbox.forget_unused()
+  expect inbox.inspections.is_empty()
+}
