@@ -5,7 +5,7 @@ import io
 import sha256
 import system { FileTime, FsError }
 import ./editions { Edition }
-import ./forecasts { Flaw, Forecast, Grid }
+import ./forecasts { Flaw, Forecast, Grid, Reading }
 import ./lineups { Lineup, Member, Source }
 import ./runs { FileId, Hour, RunTime }
 
@@ -57,6 +57,7 @@ pub type Inbox {
   full_size: Size,
   inspections: Map<FileId, Inspection> = Map(),
   in_use: Set<FileId> = Set(),
+  distrusted: Map<FileId, Problem> = Map(),
 }
 
 pub fn Inbox.new(path: Path, grid: Grid, full_size: Size) -> Inbox {
@@ -81,8 +82,24 @@ pub fn Inbox.survey(edit self, edition: Edition, now: Moment) -> Survey {
   survey
 }
 
-// Forgets the files that no survey has needed since the last call.
-pub fn Inbox.forget_unused(edit self) {
+// Reads a field that a survey found. It fails unless the file still has the very same contents.
+pub fn Inbox.read_field(self, source: Source, field: Str) -> List<Reading> {
+  file = source.id
+  contents = io.Folder.open_to_read(@path).open(file.path()).read_all() catch e {
+    fail Gap { file, problem: :unreadable(e.reason) }
+  }
+
+  if sha256.sha256(contents) != source.sha256 { fail Gap { file, problem: :being_written } }
+  values = Forecast.parse(contents, @grid).values(field) catch _ { none }
+  values else panic("the survey read this field from the same bytes")
+}
+
+// Keeps a file out of the surveys for the rest of this pass, and has it inspected again after that.
+pub fn Inbox.distrust(edit self, gap: Gap) { @distrusted[gap.file] = gap.problem }
+
+// Ends a pass over the products, and forgets the files that none of them needed.
+pub fn Inbox.end_pass(edit self) {
+  for file, _ in replace(edit @distrusted, Map()) { @in_use.swap_remove(file) }
   used = replace(edit @in_use, Set())
   @inspections.retain((file, _) => used.has(file))
 }
@@ -136,6 +153,7 @@ fn find_candidate(folder: io.Folder, run: RunTime, number: Size, hours: [Hour]) 
 fn Inbox.as_member(self, candidate: Candidate, field: Str) -> Member {
   var sources = List<Source>()
   for (file, _) in candidate.files {
+    if @distrusted.get(file) is some(problem) { fail Gap { file, problem } }
     match @inspections[file].verdict {
       :whole(source, fields) if fields.has(field) => sources.push(source)
       :whole(_, _) => fail Gap { file, problem: :lacks_field(field) }

@@ -82,8 +82,8 @@ test "files are forgotten once they're no longer needed" {
   var inbox = new_inbox()
   put_member(today, 0, [6, 12, 18])
   _ = inbox.look()
-  inbox.forget_unused()
+  inbox.end_pass()
   expect inbox.inspections.size == 3
-  inbox.forget_unused()
+  inbox.end_pass()
   expect inbox.inspections.is_empty()
 }

@@ -1,0 +1,33 @@
+// Computes a product's values from a lineup's files.
+import cores
+import ./forecasts { Amount }
+import ./inbox { Inbox }
+import ./lineups { Lineup, Member }
+import ./products { Product }
+
+// Returns a value for each grid point. Fails with a Gap if a file has changed since the survey.
+pub fn product_values(files: Inbox, product: Product, lineup: Lineup) -> List<Amount> {
+  require lineup.members.size > 0
+
+  by_member = cores.map(lineup.members, member => member_values(files, product, member))
+  var values = List<Amount>(), at_point = List<Amount>()
+  for point in 0..by_member[0].size {
+    at_point.clear()
+    for member in by_member { at_point.push(member[point]) }
+    values.push(product.over_members.of(at_point))
+  }
+
+  values
+}
+
+fn member_values(files: Inbox, product: Product, member: Member) -> List<Amount> {
+  var combined = List<Amount>()
+  for reading in files.read_field(member.sources[0], product.field) { combined.push(reading) }
+  for source in member.sources[1..] {
+    for point, reading in files.read_field(source, product.field) {
+      combined[point] = product.over_hours.combine(combined[point], reading)
+    }
+  }
+
+  combined
+}

@@ -1,0 +1,47 @@
+import io
+import system { FakeDisk }
+import ./editions { Edition }
+import ./forecasts { Grid }
+import ./inbox { Gap }
+import ./samples { file_path, file_text, rain, run_named, utc }
+
+with Fs, Disk, FileInfo, FileControl = FakeDisk.new()
+
+const today = "2027030100"
+
+fn full_inbox() -> Inbox {
+  for member in 0..3 {
+    for hour in [0, 6, 12, 18, 24] {
+      Fs.write_file(file_path(today, member, hour), file_text(today, member, hour))
+    }
+  }
+
+  Inbox.new("in", Grid { columns: 2, rows: 1 }, 3)
+}
+
+fn newest(edit files: Inbox) -> Lineup {
+  edition = Edition { product: rain(), cycle: run_named(today) }
+  files.survey(edition, utc("2027-03-01T09:00")).lineups[0]
+}
+
+test "rainfall is the members' mean total, over just the product's hours" {
+  var files = full_inbox()
+  lineup = newest(edit files)
+  expect product_values(files, rain(), lineup) == [3, 36]
+}
+
+test "a file that changes after the survey isn't used, and the other members go on without it" {
+  var files = full_inbox()
+  lineup = newest(edit files)
+  io.save("in/2027030100/m02/f012.txt", file_text(today, 2, 12).replace("2 12", "5 12"))
+  gap = Gap { file: lineup.members[2].sources[1].id, problem: :being_written }
+  expect product_values(files, rain(), lineup) fails found and found == gap
+
+  files.distrust(gap)
+  others = newest(edit files)
+  expect product_values(files, rain(), others) == [1.5, 36]
+
+  files.end_pass()
+  corrected = newest(edit files)
+  expect product_values(files, rain(), corrected) == [4, 36]
+}
