@@ -7,7 +7,7 @@ import ./runs { RunTime }
 // What forecasters were last given for an edition.
 pub type Standing = nothing | unavailable | issued(run: RunTime, members: Size)
 
-pub table Reason | words: LogLine {
+pub table Reason | words: Str {
   enough_members | "enough members have arrived"
   older_run      | "no newer run has enough members"
   newer_run      | "a newer run now has enough members"

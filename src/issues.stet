@@ -1,0 +1,81 @@
+// An issue's record, which tells forecasters what it was made from. It's also all that the watcher
+// remembers.
+import codec
+import json { Json }
+import ./editions { Edition }
+import ./lineups { Lineup }
+import ./policy { Reason, Situation, Standing }
+import ./products { Product }
+import ./runs { RunTime }
+
+pub data Issue {
+  cycle: RunTime,
+  number: Int,
+  issued_at: Moment,
+  deadline: Moment,
+  first_valid_at: Moment,
+  last_valid_at: Moment,
+  product: Product,
+  too_thin: List<ThinRun>,
+  outcome: Outcome,
+}
+
+// A run that would have been used if it had enough members.
+pub data ThinRun { run: RunTime, members: Size }
+
+pub type Outcome = unavailable | available(Basis)
+
+pub data Basis { reason: Reason, run: RunTime, members: List<Size>, sources: List<ListedFile> }
+pub data ListedFile { path: Text, size: Size, sha256: Text }
+
+pub Issue is Json { is_saved = true }
+pub Outcome is Json { tag = :member("status") }
+
+pub fn Issue.new(
+  situation: Situation,
+  number: Int,
+  issued_at: Moment,
+  take outcome: Outcome,
+) -> Issue {
+  Edition { product, cycle } = situation.edition
+  too_thin = situation.lineups
+    .filter(lineup => 0 < lineup.members.size < product.min_members)
+    .map(lineup => ThinRun { run: lineup.run, members: lineup.members.size })
+
+  Issue {
+    cycle,
+    number,
+    issued_at,
+    deadline: situation.edition.deadline(),
+    first_valid_at: cycle.moment() + 1h * product.hours.first,
+    last_valid_at: cycle.moment() + 1h * product.hours.last,
+    product,
+    too_thin,
+    outcome,
+  }
+}
+
+pub fn Basis.of(lineup: Lineup, reason: Reason) -> Basis {
+  sources = lineup.members.flat_map(member => member.sources).map(source => {
+    ListedFile { path: source.id.path(), size: source.size, sha256: codec.hex(source.sha256) }
+  })
+
+  Basis { reason, run: lineup.run, members: lineup.members.map(member => member.number), sources }
+}
+
+pub fn Issue.standing(self) -> Standing {
+  match @outcome {
+    :unavailable => :unavailable
+    :available(basis) => :issued(basis.run, basis.members.size)
+  }
+}
+
+pub fn Issue.summary(self) -> Text {
+  match @outcome {
+    :unavailable => "issue {@number}: UNAVAILABLE, since no run has enough members"
+    :available(basis) => {
+      members = basis.members.size.with_noun("member", "members")
+      "issue {@number}: {members} of run {basis.run}, since {basis.reason.words}"
+    }
+  }
+}
