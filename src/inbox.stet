@@ -18,6 +18,9 @@ pub type Problem =
   | misfiled(really: FileId)
   | lacks_field(Text)
 
+// Whether it's just how a file looks on its way in.
+pub fn Problem.is_routine(self) -> Bool { self is :missing | :being_written | :flawed(:no_end) }
+
 // The file that keeps a member from counting, or one of them.
 pub data Gap { file: FileId, problem: Problem }
 

@@ -12,15 +12,18 @@ import ./issues { Issue }
 
 pub data Outbox { path: Path }
 
+fn Outbox.folder_of(self, edition: Edition) -> Path {
+  "{@path}/{edition.product.name}/{edition.cycle}"
+}
+
 fn Outbox.last_number(self, edition: Edition) -> Int? {
-  folder: Path = "{@path}/{edition.product.name}/{edition.cycle}"
-  names = io.list_names(folder) catch io.Error { reason: :missing, .. } { return none }
+  names = io.list_names(@folder_of(edition)) catch io.Error { reason: :missing, .. } { return none }
   names.filter_map(name => name.parse_digits(10)).max()
 }
 
 pub fn Outbox.last_issue(self, edition: Edition) -> Issue? {
   number = try @last_number(edition)
-  file: Path = "{@path}/{edition.product.name}/{edition.cycle}/{number.zero_pad(3)}/issue.json"
+  file: Path = "{@folder_of(edition)}/{number.zero_pad(3)}/issue.json"
   contents = io.read(file)
   json.decode_saved<Issue>(contents) catch e {
     fail error.other("{file.display()} is damaged: {e}")
@@ -39,6 +42,12 @@ pub fn Outbox.publish(self, issue: Issue, values: Str?) {
   io.save("{draft}/issue.json", "{json.pretty(json.encode(issue))}\n")
   io.make_folders(folder)
   io.rename_new(draft, "{folder}/{issue.number.zero_pad(3)}")
+}
+
+// After a kill or a failed sync, an issue can be in view and yet not survive a power failure.
+pub fn Outbox.make_durable(self, edition: Edition) {
+  io.sync(@folder_of(edition)) catch io.Error { reason: :missing, .. } { return }
+  io.sync("{@path}/{edition.product.name}")
 }
 
 // Points `latest` at the last issue of the first of a product's editions that has one.
