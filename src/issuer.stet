@@ -49,6 +49,12 @@ pub fn Issuer.pass(edit self) -> Bool {
   @is_clean
 }
 
+// The first deadline that's still to come, among the editions that are open at `now`.
+pub fn Issuer.next_deadline(self, now: Moment) -> Moment? {
+  open = @config.products.flat_map(product => editions.open_at(product, now))
+  open.map(edition => edition.deadline()).filter(deadline => deadline > now).min()
+}
+
 fn Issuer.update(edit self, edition: Edition) {
   last = @outgoing.last_issue(edition)
   standing = last?.standing() else :nothing

@@ -2,9 +2,11 @@ import cli
 import error
 import io
 import settings
+import sockets
 import system
 import ./issuer { Issuer }
 import ./products { Config }
+import ./watcher
 
 // Issues forecast products when enough members of an ensemble have arrived.
 data Options {
@@ -15,7 +17,8 @@ data Options {
 }
 
 type Command =
-  | once  // issue what's due now, and exit
+  | watch  // keep issuing products as files arrive and deadlines pass
+  | once   // issue what's due now, and exit
 
 Options is cli.Cli {
   config as "--config FILE"
@@ -35,11 +38,18 @@ fn lock_outbox(out: Path) -> io.Lock {
 fn run(options: Options) -> Bool {
   config = settings.json_file<Config>(options.config.path())
   (inbox, out) = (options.inbox.path(), options.out.path())
+  var products = Issuer.new(config, inbox, out)
 
   match options.command {
+    :watch => {
+      // A mistyped inbox shouldn't get every product marked unavailable.
+      _ = io.Folder.open_to_read(inbox)
+      _lock = lock_outbox(out)
+      watcher.watch(edit products, inbox)
+      true
+    }
     :once => {
       _lock = lock_outbox(out)
-      var products = Issuer.new(config, inbox, out)
       products.pass()
     }
   }
@@ -47,6 +57,14 @@ fn run(options: Options) -> Bool {
 
 fn main() -> u8 {
   options = cli.read<Options>("enough") catch e { return cli.report(e) }
-  has_worked = run(options) catch e { return io.report(2, "enough: {system.unquoted_line("{e}")}") }
-  if has_worked { 0 } else { 1 }
+  (exit_code, received) = sockets.until_signal([:int, :term, :hup], 5s, () => {
+    has_worked = run(options) catch e {
+      return io.report(2, "enough: {system.unquoted_line("{e}")}")
+    }
+
+    if has_worked { 0 } else { 1 }
+  })
+
+  if received is some(signal) { Signals.exit_with_signal(signal) }
+  exit_code
 }

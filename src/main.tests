@@ -5,7 +5,10 @@ import json
 import sha256
 import sim
 import tasks
-import server/scenarios { CommandResult, main_host, move_clock, read_file, run_command, write_file }
+import server/scenarios {
+  CommandResult, HostProcess, becomes_true, main_host, move_clock, read_file, run_command,
+  start_command, wait, write_file,
+}
 import ./samples { config_text, file_path, file_text }
 
 const folders = "--config products.json --inbox in --out out"
@@ -140,5 +143,75 @@ test "copies that run at the same time make one issue between them" with scenari
     })
 
     expect values(1) == "1.5 36\n" and record(2) is none
+  })
+}
+
+fn start_watcher() -> HostProcess {
+  process = start_command("watch {folders}")
+  wait(1s)
+  process
+}
+
+test "the watcher notices new folders at once, and a restart repeats nothing" with scenarios {
+  with_tool(() => {
+    first = start_watcher()
+    deliver(today, [3, 0], [18, 6, 12])
+    expect becomes_true(1s, () => values(1) == "4.5 36\n")
+    first.signal(:term)
+    expect first.wait_for_exit(1s) == 143
+    expect not first.stderr().contains("warning")
+
+    second = start_watcher()
+    expect second.stderr() == ""
+    deliver(today, [1, 2, 4, 5])
+    expect becomes_true(1s, () => values(2) == "7.5 36\n")
+  })
+}
+
+test "the watcher wakes at the deadline, though nothing arrives" with scenarios {
+  with_tool(() => {
+    write_file("products.json", config_text.replace("10h", "9h0m45s"))
+    deliver(yesterday, [0, 1], [18, 24, 30])
+    _ = start_watcher()
+    wait(1m)
+    expect record(1)?.contains(`"issued_at": "2027-03-01T09:00:45.`) == true
+    expect values(1) == "1.5 72\n"
+  })
+}
+
+test "the watcher notices when the clock jumps past a deadline" with scenarios {
+  with_tool(() => {
+    _ = start_watcher()
+    expect record(1) is none
+    move_clock(2h)
+    expect becomes_true(2s, () => record(1) is not none)
+  })
+}
+
+test "the watcher carries on when the system runs out of watches" with scenarios {
+  limit = each(0, 1)
+  with_tool(() => {
+    main_host().edit_disk(disk => { disk.max_watches = limit })
+    process = start_watcher()
+    deliver(today, [0])
+    wait(1m)
+    deliver(today, [1])
+    expect becomes_true(31s, () => values(1) is not none)
+    expect process.stderr().count("can't watch") == 1
+  })
+}
+
+test "a full disk and a damaged file are each reported once, and the issue follows" with scenarios {
+  with_tool(() => {
+    process = start_watcher()
+    deliver(today, [0, 1, 2])
+    write_file(file_path(today, 2, 6), file_text(today, 2, 6).replace("2 6", "2 nan"))
+    main_host().edit_disk(disk => { disk.free_bytes = 0 })
+    wait(2m)
+    expect record(1) is none
+    expect process.stderr().count("warning") == 2 and process.stderr().contains("bad value")
+
+    main_host().edit_disk(disk => { disk.free_bytes = 1_000_000 })
+    expect becomes_true(31s, () => values(1) == "1.5 36\n")
   })
 }
