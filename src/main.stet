@@ -6,6 +6,7 @@ import sockets
 import system
 import ./issuer { Issuer }
 import ./products { Config }
+import ./status
 import ./watcher
 
 // Issues forecast products when enough members of an ensemble have arrived.
@@ -17,8 +18,9 @@ data Options {
 }
 
 type Command =
-  | watch  // keep issuing products as files arrive and deadlines pass
-  | once   // issue what's due now, and exit
+  | watch   // keep issuing products as files arrive and deadlines pass
+  | once    // issue what's due now, and exit
+  | status  // show what each product is waiting for
 
 Options is cli.Cli {
   config as "--config FILE"
@@ -51,6 +53,10 @@ fn run(options: Options) -> Bool {
     :once => {
       _lock = lock_outbox(out)
       products.pass()
+    }
+    :status => {
+      io.write_stdout(status.report(config, inbox, out, Clock.now()))
+      true
     }
   }
 }

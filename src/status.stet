@@ -1,0 +1,32 @@
+// Tells the operator what each open edition has, and what it's waiting for.
+import time
+import ./editions
+import ./inbox { Inbox }
+import ./outbox { Outbox }
+import ./products { Config }
+
+pub fn report(config: Config, inbox_path: Path, out_path: Path, now: Moment) -> Text {
+  // So it's safe to run beside a watcher.
+  claim never uses files except [files.read]
+
+  var incoming = Inbox.new(inbox_path, config.grid, config.members), text = ""
+  outgoing = Outbox { path: out_path }
+  for product in config.products {
+    for edition in editions.open_at(product, now) {
+      needed = product.min_members.with_noun("member", "members")
+      text.add(
+        "{product.name} {edition.cycle}: needs {needed} by {time.Timestamp.of(edition.deadline())}\n"
+      )
+      text.add("  {outgoing.last_issue(edition)?.summary() else "not issued yet"}\n")
+
+      survey = incoming.survey(edition, now)
+      for lineup in survey.lineups {
+        text.add("  run {lineup.run} has {lineup.members.size} of {config.members}\n")
+        gaps = survey.gaps.filter(gap => gap.file.run == lineup.run)
+        for gap in gaps.sorted_by(each_gap => each_gap.file.member) { text.add("    {gap}\n") }
+      }
+    }
+  }
+
+  text
+}
