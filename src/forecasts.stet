@@ -52,8 +52,10 @@ pub type Forecast {
   first_rows: Map<Text, Size>,  // for each field, where its values begin in `lines`
 }
 
+pub fn has_end(tail: [u8]) -> Bool { tail.trim_end().ends_with("\nend") }
+
 pub fn Forecast.parse(contents: [u8], grid: Grid) -> Forecast {
-  if not contents.trim_end().ends_with("\nend") { fail Flaw.no_end }
+  if not has_end(contents) { fail Flaw.no_end }
   lines = (contents.utf8() else fail Flaw.not_text).trim_end().lines()
   id = parse_header(lines[0]) else fail Flaw.bad_header
 

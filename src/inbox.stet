@@ -200,7 +200,14 @@ fn judge(folder: io.Folder, file: FileId, grid: Grid) -> Verdict {
   // Where Linux can't tell, as on NFS, the contents alone decide.
   if folder.is_open_for_writing(file.path()) == true { return :refused(:being_written) }
 
-  contents = folder.open(file.path()).read_all()
+  // An unfinished file may be huge, and may be looked at in every pass, so only its tail is read.
+  opened = folder.open(file.path())
+  size = opened.size()
+  tail_size = min(size, 4096)
+  tail = opened.read_exact(size - tail_size, tail_size) else return :refused(:being_written)
+  if not forecasts.has_end(tail) { fail Flaw.no_end }
+
+  contents = opened.read_all()
   forecast = Forecast.parse(contents, grid)
   if forecast.id != file { return :refused(:misfiled(forecast.id)) }
   for field in forecast.fields() { _ = forecast.values(field) }
