@@ -235,3 +235,103 @@ test "status says why members don't count, beside a running watcher" with scenar
     expect run_command("status {folders}") == CommandResult { stdout: "{expected}\n" }
   })
 }
+
+// With so few runs and members, generated steps often concern the same files.
+table SampleRun | folder: Str  | age: Int {
+  oldest        | "2027022800" | 24
+  older         | "2027022812" | 12
+  own           | "2027030100" | 0
+}
+
+type SampleMember = Int where 0 <= it < 4
+type Slot = Int where 1 <= it <= 3
+
+type Step =
+  | send(SampleRun, SampleMember, SampleMember)
+  | send_one(SampleRun, SampleMember, Slot)
+  | cut_short(SampleRun, SampleMember, Slot)
+  | reach_deadline
+
+type Steps = List<Step> where it.size <= 12
+
+// The spec, in the plainest terms. It calls none of the program's code.
+type Model {
+  whole: Set<(SampleRun, Int, Int)> = Set(),
+  is_due: Bool = false,
+  last: (SampleRun, Int)? = none,
+  issues: List<Text> = [],
+}
+
+fn Model.write(edit self, from: SampleRun, member: Int, slot: Int, is_whole: Bool) {
+  hour = from.age + 6 * slot
+  text = file_text(from.folder, member, hour)
+  write_file(
+    file_path(from.folder, member, hour),
+    if is_whole { text[..] } else { text.trim_suffix("d\n") },
+  )
+  if is_whole { @whole.add((from, member, slot)) } else { @whole.swap_remove((from, member, slot)) }
+}
+
+fn Model.issue_if_due(edit self) {
+  for from in [SampleRun.own, :older, :oldest] {
+    members = [0, 1, 2, 3].filter(member => [1, 2, 3].all(slot => @whole.has((from, member, slot))))
+    if members.size < 2 { continue }
+    is_wanted = if @last is some((used, count)) {
+      from.age < used.age or (from == used and count < 4 and members.size == 4)
+    } else {
+      from is :own or @is_due
+    }
+
+    if is_wanted {
+      @last = (from, members.size)
+      @issues.push("{from.folder} {members} {3 * from.age + 36}")
+    }
+
+    return
+  }
+
+  if @is_due and @issues.is_empty() { @issues.push("unavailable") }
+}
+
+// Each issue's run, its members and its second value, which is the sum of the hours that it used.
+fn published() -> List<Text> {
+  var found = List<Text>()
+  while record(found.size + 1) is some(text) {
+    issue = json.parse(text)
+    outcome = issue.at("outcome")
+    found.push(
+      if values(found.size + 1) is some(rows) {
+        members = outcome.at("members").decode<List<Int>>()
+        "{outcome.at("run").text()} {members} {rows.words().list()[1]}"
+      } else {
+        "{outcome.at("status").text()}"
+      }
+    )
+  }
+
+  found
+}
+
+test "the watcher agrees with a plain model, in any order of arrival" (steps: Steps)
+    with scenarios {
+  set_time_limit(120s)
+  with_tool(() => {
+    write_file("products.json", config_text.replace(`"members": 6`, `"members": 4`))
+    _ = start_watcher()
+    var model = Model {}
+    for step in steps + [:reach_deadline] {
+      match step {
+        :send(from, one, other) => for member in min(one, other)..=max(one, other) {
+          for slot in [3, 1, 2] { model.write(from, member, slot, true) }
+        }
+        :send_one(from, member, slot) => model.write(from, member, slot, true)
+        :cut_short(from, member, slot) => model.write(from, member, slot, false)
+        :reach_deadline => if not replace(edit model.is_due, true) { move_clock(1h) }
+      }
+
+      wait(2s)
+      model.issue_if_due()
+      expect published() == model.issues
+    }
+  })
+}
