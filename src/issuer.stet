@@ -6,9 +6,9 @@ import ./compute
 import ./editions { Edition }
 import ./forecasts
 import ./inbox { Inbox, Survey }
-import ./issues { Basis, Issue }
+import ./issues { Basis, Issue, Outcome }
 import ./outbox { Outbox }
-import ./policy { Situation }
+import ./policy { Decision, Situation }
 import ./products { Config }
 
 pub type Issuer {
@@ -56,6 +56,15 @@ pub fn Issuer.next_deadline(self, now: Moment) -> Moment? {
 }
 
 fn Issuer.update(edit self, edition: Edition) {
+  // Nothing is published but what the policy has just decided on.
+  claim before Outbox.publish(_, published, _) {
+    last Situation.decide(_) returned decision and is_as_decided(published.outcome, decision)
+  }
+
+  claim before compute.product_values(_, _, used) {
+    last Situation.decide(_) returned :issue(chosen, _) and used == chosen
+  }
+
   last = @outgoing.last_issue(edition)
   standing = last?.standing() else :nothing
   number = (last?.number else 0) + 1
@@ -89,6 +98,15 @@ fn Issuer.update(edit self, edition: Edition) {
     }
 
     return
+  }
+}
+
+spec fn is_as_decided(outcome: Outcome, decision: Decision) -> Bool {
+  match outcome {
+    :unavailable => decision is :mark_unavailable
+    :available(basis) => decision is :issue(lineup, _)
+      and basis.run == lineup.run
+      and basis.members == lineup.members.map(member => member.number)
   }
 }
 

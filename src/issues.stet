@@ -56,6 +56,8 @@ pub fn Issue.new(
 }
 
 pub fn Basis.of(lineup: Lineup, reason: Reason) -> Basis {
+  claim result.run == lineup.run and result.members == lineup.members.map(member => member.number)
+
   sources = lineup.members.flat_map(member => member.sources).map(source => {
     ListedFile { path: source.id.path(), size: source.size, sha256: codec.hex(source.sha256) }
   })
