@@ -335,3 +335,22 @@ test "the watcher agrees with a plain model, in any order of arrival" (steps: St
     }
   })
 }
+
+test "a file that's sent again at any point of a pass is used whole or not at all" with scenarios {
+  set_time_limit(120s)
+  operation = each(1..=600)
+  on_a_quiet_morning(() => {
+    deliver(today, [0, 1, 2])
+    (result, resend) = sim.pause_at_file_operation(
+      operation,
+      1m,
+      () => run_command("once {folders}"),
+      _ => write_file(file_path(today, 2, 12), "run {today} member 2 hour 12\nfield rain\n9 9\n"),
+    )
+
+    if operation == 600 { expect resend is none }  // So no operation was left out.
+    expect result.exit_code == 0
+    expect (published(), values(1) else "") == (["{today} [0, 1] 36"], "1.5 36\n")
+      or (published(), values(1) else "") == (["{today} [0, 1, 2] 36"], "3 36\n")
+  })
+}

@@ -7,7 +7,7 @@ const deadline = "2027-03-01T10:00"
 
 fn aged(hours: u8) -> RunTime { RunTime(Int(run_named("2027030100")) - hours) }
 
-fn lineup(age: u8, members: Size) -> Lineup {
+fn lineup(age: u8, members: u8) -> Lineup {
   var made = Lineup.new(aged(age), [])
   for number in 0..members { _ = made.admit(Member { number, sources: [] }) }
   made
