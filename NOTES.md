@@ -19,3 +19,23 @@
 6. A product is issued again only for a newer run or a fuller set. It never goes back to an older
    run or to being unavailable, and a restart doesn't repeat it.
 7. An issue appears whole or not at all, never changes, and lists exactly the files it was made from.
+
+## Other rules
+- A cycle that closed while the watcher was down gets no issue. One that's still open is issued late.
+- A run that's dated in the future is ignored until its time comes.
+- A run from after the cycle has to start at least one step before the product's first hour.
+- Other names in the inbox are ignored, and symbolic links inside it aren't followed.
+- One bad value in any field spoils the whole file. That includes NaN and anything beyond ±10⁹, which
+  is how missing data is usually marked.
+- Values are kept to six decimal places. Forecast hours and deadlines go up to 366 days.
+- A percentile is a member's own value (the nearest rank). A member exactly at a chance's limit is
+  neither above nor below it.
+- A damaged file or a failure is logged once while it lasts. Unfinished files aren't logged.
+- A record's `too_thin` lists the newer runs that had some members, but not enough.
+- An issue stands even if its sources are removed or its product's settings change. The configuration
+  is read only at the start.
+- If the inbox can't be read at a deadline, the product is marked unavailable. `watch` won't start
+  without its inbox.
+- The watcher also looks every 30 s, for network disks and to retry what failed.
+- A damaged issue.json stops reissues for that product and cycle until its folder is removed.
+- No run or issue is ever deleted. If an open cycle's issues are removed, it's issued afresh.

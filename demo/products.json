@@ -1,0 +1,16 @@
+{
+  "members": 10,
+  "grid": {"columns": 4, "rows": 3},
+  "products": [
+    {
+      "name": "rain-3day", "field": "rain", "over_hours": "sum", "over_members": "mean",
+      "cycles": [0, 12], "hours": {"first": 6, "last": 72, "step": 6}, "deadline": "0s",
+      "min_members": 4, "reissue_gain": 4, "max_run_age_hours": 24
+    },
+    {
+      "name": "frost", "field": "temperature", "over_hours": "min", "over_members": {"chance_below": 0},
+      "cycles": [0, 12], "hours": {"first": 6, "last": 24, "step": 6}, "deadline": "0s",
+      "min_members": 7, "reissue_gain": 3, "max_run_age_hours": 0
+    }
+  ]
+}
