@@ -6,18 +6,27 @@ pub data Edition { product: Product, cycle: RunTime }
 
 pub fn Edition.deadline(self) -> Moment { @cycle.moment() + @product.deadline.duration() }
 
-// Returns the forecast hours that this edition needs from a run, or none if it can't use that run.
-// A run from after the cycle has to begin at least a step before the span, since a file's rainfall
-// is what fell during the step before it.
-pub fn Edition.hours_from(self, run: RunTime) -> List<Hour>? {
-  // Whichever run is used, its hours stand for the same real times, with no gap and none left off.
-  claim if result is some(needed) {
-    (needed.size - 1) * @product.hours.step == @product.hours.last - @product.hours.first
-      and every at, hour in needed {
-        Int(run) + hour == Int(@cycle) + @product.hours.first + at * @product.hours.step
-      }
-  }
+// A run can be used unless it's too old, or no forecast could reach the end of the span. One from
+// after the cycle has to begin at least a step before the span, since a file's rainfall is what
+// fell during the step before it.
+pub spec fn Edition.can_use(self, run: RunTime) -> Bool {
+  (start, cycle, span) = (Int(run), Int(@cycle), @product.hours)
+  start + @product.max_run_age_hours >= cycle
+    and start + max_hour >= cycle + span.last
+    and (start <= cycle or start + span.step <= cycle + span.first)
+}
 
+// Whether these hours of the run stand for the edition's real times, with no gap and none left off.
+pub spec fn Edition.is_covered_by(self, run: RunTime, hours: [Hour]) -> Bool {
+  span = @product.hours
+  (hours.size - 1) * span.step == span.last - span.first
+    and every at, hour in hours { Int(run) + hour == Int(@cycle) + span.first + at * span.step }
+}
+
+// Returns the forecast hours that this edition needs from a run, or none if it can't use that run.
+pub fn Edition.hours_from(self, run: RunTime) -> List<Hour>? {
+  claim (result is not none) == @can_use(run)
+  claim if result is some(needed) { @is_covered_by(run, needed) }
   claim if result is not none { Int(run) + @product.max_run_age_hours >= Int(@cycle) }
   claim if run == @cycle { result is not none }
 
@@ -34,11 +43,43 @@ pub fn Edition.hours_from(self, run: RunTime) -> List<Hour>? {
   hours
 }
 
-// Returns the editions that may be issued now, newest first. One opens at its cycle, and closes at
-// the next one's deadline.
+spec fn is_cycle(product: Product, hour: Int) -> Bool {
+  any of_day in product.cycles { of_day == hour.floor_mod(24) }
+}
+
+// An edition opens at its cycle, and closes at the next one's deadline.
+pub spec fn is_open(product: Product, cycle: RunTime, now: Moment) -> Bool {
+  is_cycle(product, Int(cycle)) and cycle.moment() <= now and every later: RunTime {
+    if later > cycle and is_cycle(product, Int(later)) {
+      now < later.moment() + product.deadline.duration()
+    }
+  }
+}
+
+// Returns the editions that may be issued now, newest first.
 pub fn open_at(product: Product, now: Moment) -> List<Edition> {
+  claim every edition in result {
+    edition.product == product and is_open(product, edition.cycle, now)
+  }
+
+  claim every cycle: RunTime {
+    if is_open(product, cycle, now) {
+      any edition in result { edition.cycle == cycle }
+    }
+  }
+
+  claim every later in 0..result.size {
+    every earlier in 0..later { result[earlier].cycle > result[later].cycle }
+  }
+
   var open = List<Edition>(), hour = now.seconds().floor_div(3600)
   loop {
+    invariant every cycle: RunTime {
+      if Int(cycle) > hour and cycle.moment() <= now and is_cycle(product, Int(cycle)) {
+        any edition in open { edition.cycle == cycle }
+      }
+    }
+
     if product.cycles.has(hour.floor_mod(24)) {
       edition = Edition { product: copy product, cycle: RunTime(hour) }
       open.push(edition)

@@ -29,3 +29,13 @@ test open_cycles {
   0s, "2027-03-01T00:00"  => "2027030100"
   23h, "2027-03-01T10:00" => "2027030100 2027022812 2027022800"
 }
+
+test "no run is asked for an hour beyond the longest forecast" {
+  edition = Edition {
+    product: Product { ..rain(), max_run_age_hours: max_hour },
+    cycle: RunTime(9000),
+  }
+
+  expect edition.hours_from(RunTime(234)) == [8772, 8778, 8784]
+  expect edition.hours_from(RunTime(233)) is none
+}
