@@ -70,8 +70,33 @@ pub fn Inbox.new(path: Path, grid: Grid, full_size: Size) -> Inbox {
 // Looks at the runs that the edition can use, as far back as the first with enough members, since
 // no older one could be chosen. A run that's dated after `now` is passed over.
 pub fn Inbox.survey(edit self, edition: Edition, now: Moment) -> Survey {
+  // Each run is asked for the product's field, at the hours that stand for the edition's times.
+  claim before Inbox.line_up(_, _, run, hours, field, _) {
+    edition.is_covered_by(run, hours) and field == edition.product.field
+  }
+
+  claim if succeeds {
+    every lineup in result.lineups {
+      is_fit(lineup, edition, now) and any Inbox.line_up returned made { made == lineup }
+    }
+  }
+
+  // No run in the inbox is missed, unless a newer one has enough members.
+  claim before io.Folder.open_to_read(path) { path == (old self).path }
+  claim if fails {
+    io.Folder.open_to_read failed _ or io.Folder.list_names failed _ or Inbox.line_up failed _
+  }
+
+  claim if succeeds {
+    last io.Folder.list_names(_, "") returned names and every name in names {
+      if RunTime.parse(name) is some(run) and edition.can_use(run) and run.moment() <= now {
+        is_accounted_for(run, result.lineups, edition)
+      }
+    }
+  }
+
   folder = io.Folder.open_to_read(@path)
-  oldest_first = folder.list_names().filter_map(name => RunTime.parse(name))
+  oldest_first = folder.list_names().filter_map(name => RunTime.parse(name)).sorted()
   var survey = Survey {}
   for run in reverse oldest_first {
     if run.moment() > now { continue }
@@ -83,6 +108,19 @@ pub fn Inbox.survey(edit self, edition: Edition, now: Moment) -> Survey {
   }
 
   survey
+}
+
+// Whether the edition may be made from this lineup at this time, if it has enough members.
+pub spec fn is_fit(lineup: Lineup, edition: Edition, now: Moment) -> Bool {
+  edition.can_use(lineup.run)
+    and lineup.run.moment() <= now
+    and edition.is_covered_by(lineup.run, lineup.hours)
+}
+
+pub spec fn is_accounted_for(run: RunTime, lineups: [Lineup], edition: Edition) -> Bool {
+  any lineup in lineups {
+    lineup.run == run or (lineup.run > run and lineup.members.size >= edition.product.min_members)
+  }
 }
 
 // Reads a field that a survey found. It fails unless the file still has the very same contents.
@@ -118,6 +156,8 @@ fn Inbox.line_up(
   field: Str,
   edit gaps: List<Gap>,
 ) -> Lineup {
+  claim if succeeds { result.run == run and result.hours == hours }
+
   var candidates = List<Candidate>()
   for number in 0..@full_size {
     candidates.push(find_candidate(folder, run, number, hours)) catch gap { gaps.push(gap) }
