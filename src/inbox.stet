@@ -63,6 +63,14 @@ pub type Inbox {
   distrusted: Map<FileId, Problem> = Map(),
 }
 
+// The file as it was when it was last inspected, if it was whole and had the field.
+spec fn Inbox.arrived(self, file: FileId, field: Str) -> Source? {
+  if @distrusted.has(file) { return none }
+  inspection = @inspections.get(file) else return none
+  :whole(source, fields) = inspection.verdict else return none
+  if any name in fields { name == field } { source } else { none }
+}
+
 pub fn Inbox.new(path: Path, grid: Grid, full_size: Size) -> Inbox {
   Inbox { path, grid, full_size }
 }
@@ -148,6 +156,12 @@ pub fn Inbox.end_pass(edit self) {
 // A member that has all of its files, though they may not be whole.
 data Candidate { number: Size, files: List<(FileId, Stamp)> }
 
+spec fn is_for(candidate: Candidate, run: RunTime, hours: [Hour]) -> Bool {
+  candidate.files.size == hours.size and every at, hour in hours {
+    candidate.files[at].0 == FileId { run, member: candidate.number, hour }
+  }
+}
+
 fn Inbox.line_up(
   edit self,
   folder: io.Folder,
@@ -158,15 +172,55 @@ fn Inbox.line_up(
 ) -> Lineup {
   claim if succeeds { result.run == run and result.hours == hours }
 
+  // A member counts only if it belongs to the ensemble and each of its files has arrived.
+  claim if succeeds {
+    every member in result.members {
+      member.number < @full_size
+        and every source in member.sources { @arrived(source.id, field) == source }
+    }
+  }
+
+  // It's left out only if one of its files couldn't be found, or hasn't arrived.
+  claim if succeeds {
+    every number in 0..@full_size {
+      (any member in result.members { member.number == number })
+        or find_candidate(number: number) failed _
+        or any hour in hours {
+          @arrived(FileId { run, member: number, hour }, field) is none
+        }
+    }
+  }
+
   var candidates = List<Candidate>()
   for number in 0..@full_size {
+    invariant every candidate in candidates {
+      candidate.number < number and is_for(candidate, run, hours)
+    }
+
+    invariant every done in 0..number {
+      (any candidate in candidates { candidate.number == done })
+        or find_candidate(number: done) failed _
+    }
+
     candidates.push(find_candidate(folder, run, number, hours)) catch gap { gaps.push(gap) }
   }
 
   @inspect_changed(folder, candidates.flat_map(candidate => candidate.files))
 
   var lineup = Lineup.new(run, hours)
-  for candidate in candidates {
+  for at, candidate in candidates {
+    invariant lineup.run == run and lineup.hours == hours
+    invariant every member in lineup.members {
+      member.number < @full_size
+        and every source in member.sources { @arrived(source.id, field) == source }
+    }
+
+    invariant every done in candidates[..at] {
+      (any member in lineup.members { member.number == done.number }) or any hour in hours {
+        @arrived(FileId { run, member: done.number, hour }, field) is none
+      }
+    }
+
     member = @as_member(candidate, field) catch gap {
       gaps.push(gap)
       continue
@@ -179,6 +233,11 @@ fn Inbox.line_up(
 }
 
 fn find_candidate(folder: io.Folder, run: RunTime, number: Size, hours: [Hour]) -> Candidate {
+  claim if succeeds { result.number == number and is_for(result, run, hours) }
+  claim if fails {
+    file_details.metadata_in failed _ or file_details.metadata_in returned none
+  }
+
   var files = List<(FileId, Stamp)>()
   for hour in hours {
     file = FileId { run, member: number, hour }
@@ -194,6 +253,13 @@ fn find_candidate(folder: io.Folder, run: RunTime, number: Size, hours: [Hour]) 
 }
 
 fn Inbox.as_member(self, candidate: Candidate, field: Str) -> Member {
+  claim fails == any found in candidate.files { @arrived(found.0, field) is none }
+  claim if succeeds {
+    result.number == candidate.number
+      and result.sources.size == candidate.files.size
+      and every at, source in result.sources { @arrived(candidate.files[at].0, field) == source }
+  }
+
   var sources = List<Source>()
   for (file, _) in candidate.files {
     if @distrusted.get(file) is some(problem) { fail Gap { file, problem } }
@@ -208,6 +274,19 @@ fn Inbox.as_member(self, candidate: Candidate, field: Str) -> Member {
 }
 
 fn Inbox.inspect_changed(edit self, folder: io.Folder, files: [(FileId, Stamp)]) {
+  claim @full_size == old @full_size
+
+  // No verdict is stale. Each was just reached, or else is a lasting one for the same stamp.
+  claim if succeeds {
+    every found in files {
+      @inspections.get(found.0) is some(latest)
+        and ((latest.is_lasting
+            and latest.stamp == found.1
+            and (old self).inspections.get(found.0) == latest)
+          or was_inspected(found.0, latest))
+    }
+  }
+
   for (file, _) in files { @in_use.add(file) }
   changed = files.filter(((file, stamp)) => {
     not (@inspections.get(file) is some(last) and last.is_lasting and last.stamp == stamp)
@@ -216,10 +295,33 @@ fn Inbox.inspect_changed(edit self, folder: io.Folder, files: [(FileId, Stamp)])
   grid = @grid
   now = Clock.now()
   inspected = cores.map(changed, ((file, stamp)) => (file, inspect(folder, file, stamp, grid, now)))
-  for (file, inspection) in take inspected { @inspections[file] = inspection }
+  spec fresh = inspected
+  prove every at in 0..changed.size { fresh[at].0 == changed[at].0 }
+  prove every pair in fresh { was_inspected(pair.0, pair.1) }
+  for at, (file, inspection) in take inspected {
+    invariant every pair in fresh[..at] {
+      @inspections.get(pair.0) is some(latest) and was_inspected(pair.0, latest)
+    }
+
+    invariant every other: FileId {
+      @inspections.get(other) == (old self).inspections.get(other)
+        or (@inspections.get(other) is some(latest) and was_inspected(other, latest))
+    }
+
+    @inspections[file] = inspection
+  }
+}
+
+spec fn was_inspected(file: FileId, inspection: Inspection) -> Bool {
+  any inspect(_, inspected, _, _, _) returned made { inspected == file and made == inspection }
 }
 
 fn inspect(folder: io.Folder, file: FileId, stamp: Stamp, grid: Grid, now: Moment) -> Inspection {
+  claim if succeeds { result.stamp == stamp }
+  claim if succeeds and result.verdict is :whole(_, _) {
+    last judge(_, file, grid) returned verdict and verdict == result.verdict
+  }
+
   verdict = judge(folder, file, grid) catch failure {
     match failure {
       Flaw(flaw) => :refused(:flawed(flaw))
@@ -237,6 +339,18 @@ fn inspect(folder: io.Folder, file: FileId, stamp: Stamp, grid: Grid, now: Momen
 }
 
 fn judge(folder: io.Folder, file: FileId, grid: Grid) -> Verdict {
+  // A whole file had no writer, and its size and digest are those of the bytes that were checked.
+  claim before io.Folder.open(_, path) { path == file.path() }
+  claim if succeeds and result is :whole(source, _) {
+    source.id == file
+      and last io.Folder.is_open_for_writing(_, file.path()) returned is_open
+      and is_open != true
+      and last io.File.read_all returned contents
+      and Forecast.parse(contents, grid).id == file
+      and source.size == contents.size
+      and source.sha256 == sha256.sha256(contents)
+  }
+
   // Where Linux can't tell, as on NFS, the contents alone decide.
   if folder.is_open_for_writing(file.path()) == true { return :refused(:being_written) }
 

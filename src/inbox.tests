@@ -54,6 +54,7 @@ test "a bad file keeps its member out until it's replaced" {
     ("end\n", "", "has no end line"),
     ("1 12", "1 1x", "has a bad value at line 3"),
     ("1 12", "1 12 0", "doesn't fit the grid at line 3"),
+    ("end", "field snow\n0 nan\nend", "has a bad value at line 5"),
     ("rain", "snow", "has no field rain"),
     (today, "2027022812", "says that it's 2027022812/m01/f012.txt"),
     ("member 1", "member 0", "says that it's 2027030100/m00/f012.txt"),
@@ -76,6 +77,39 @@ test "a file that looks whole doesn't count until its writer closes it" {
 
   writer.close()
   expect inbox.look().counts() == "{today}:2"
+}
+
+test "a member stops counting when a file is spoiled in place, and counts again when it's mended" {
+  var inbox = new_inbox()
+  for member in 0..2 { put_member(today, member, [6, 12, 18]) }
+  expect inbox.look().counts() == "{today}:2"
+
+  // Neither write changes the file's size or its inode.
+  _ = tasks.sleep(1m)
+  whole = file_text(today, 1, 12)
+  io.open_to_write("in/2027030100/m01/f012.txt").write_at(0, whole.replace("1 12", "1 1x"))
+  expect inbox.look().counts() == "{today}:1"
+
+  _ = tasks.sleep(each(0s, 1m))
+  io.open_to_write("in/2027030100/m01/f012.txt").write_at(0, whole)
+  expect inbox.look().counts() == "{today}:2"
+}
+
+test "a file that can't be read is tried again, though it hasn't changed" {
+  var inbox = new_inbox()
+  for member in 0..2 { put_member(today, member, [6, 12, 18]) }
+  file_details.chmod("in/2027030100/m01/f012.txt", 0)
+  _ = tasks.sleep(1m)
+  expect inbox.look().gap_lines().starts_with("{today}/m01/f012.txt can't be read")
+
+  Fs.ignores_modes = true
+  expect inbox.look().counts() == "{today}:2"
+}
+
+test "a member from beyond the ensemble doesn't count" {
+  var inbox = new_inbox()
+  for member in [0, 2] { put_member(today, member, [6, 12, 18]) }
+  expect inbox.look().counts() == "{today}:1"
 }
 
 test "files are forgotten once they're no longer needed" {
