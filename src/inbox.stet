@@ -133,6 +133,12 @@ pub spec fn is_accounted_for(run: RunTime, lineups: [Lineup], edition: Edition) 
 
 // Reads a field that a survey found. It fails unless the file still has the very same contents.
 pub fn Inbox.read_field(self, source: Source, field: Str) -> List<Reading> {
+  claim if succeeds {
+    last io.File.read_all returned contents
+      and sha256.sha256(contents) == source.sha256
+      and Forecast.parse(contents, @grid).values(field) == result
+  }
+
   file = source.id
   contents = io.Folder.open_to_read(@path).open(file.path()).read_all() catch e {
     fail Gap { file, problem: :unreadable(e.reason) }

@@ -104,9 +104,8 @@ fn Issuer.update(edit self, edition: Edition) {
 spec fn is_as_decided(outcome: Outcome, decision: Decision) -> Bool {
   match outcome {
     :unavailable => decision is :mark_unavailable
-    :available(basis) => decision is :issue(lineup, _)
-      and basis.run == lineup.run
-      and basis.members == lineup.members.map(member => member.number)
+    :available(basis) =>
+      decision is :issue(lineup, reason) and basis.describes(lineup) and basis.reason == reason
   }
 }
 

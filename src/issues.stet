@@ -6,7 +6,7 @@ import ./editions { Edition }
 import ./lineups { Lineup }
 import ./policy { Reason, Situation, Standing }
 import ./products { Product }
-import ./runs { RunTime }
+import ./runs { FileId, RunTime }
 
 pub data Issue {
   cycle: RunTime,
@@ -55,8 +55,31 @@ pub fn Issue.new(
   }
 }
 
+// Whether the basis names the lineup's run and members, and lists each of their files and no other.
+pub spec fn Basis.describes(self, lineup: Lineup) -> Bool {
+  files = lineup.members.flat_map(member => member.sources)
+  @run == lineup.run
+    and @members == lineup.members.map(member => member.number)
+    and @sources.size == files.size
+    and every at, listed in @sources {
+      listed.path == files[at].id.path()
+        and listed.size == files[at].size
+        and codec.hex_decoded(listed.sha256) is some(digest)
+        and digest == files[at].sha256[..]
+    }
+}
+
 pub fn Basis.of(lineup: Lineup, reason: Reason) -> Basis {
-  claim result.run == lineup.run and result.members == lineup.members.map(member => member.number)
+  claim result.describes(lineup) and result.reason == reason
+
+  // A forecaster is never pointed to a file of another run, or of a member that wasn't used.
+  claim every listed in result.sources {
+    any member in result.members {
+      any hour in lineup.hours {
+        listed.path == FileId { run: result.run, member, hour }.path()
+      }
+    }
+  }
 
   sources = lineup.members.flat_map(member => member.sources).map(source => {
     ListedFile { path: source.id.path(), size: source.size, sha256: codec.hex(source.sha256) }

@@ -51,6 +51,32 @@ fn record(number: Int) -> Text? {
   read_file("out/rain/{today}/{number.zero_pad(3)}/issue.json")
 }
 
+// The path, size and digest of each source that an issue lists.
+fn sources(number: Int) -> List<Text> {
+  issue = json.parse(record(number) else "")
+  var listed = List<Text>()
+  for source in issue.at("outcome").at("sources").items() {
+    size = source.at("size").decode<Int>()
+    listed.push("in/{source.at("path").text()} {size} {source.at("sha256").text()}")
+  }
+
+  listed
+}
+
+// The same, for these files as they are in the inbox.
+fn files_now(run: Str, members: [Int], hours: [Int] = [6, 12, 18]) -> List<Text> {
+  var found = List<Text>()
+  for member in members {
+    for hour in hours {
+      path = file_path(run, member, hour)
+      text = read_file(path) else panic("it was delivered")
+      found.push("{path} {text.size} {codec.hex(sha256.sha256(text))}")
+    }
+  }
+
+  found
+}
+
 test "a product is issued, with its sources, once it has enough members" with scenarios {
   on_a_quiet_morning(() => {
     deliver(today, [4], [0, 6, 12, 18, 24])
@@ -62,22 +88,7 @@ test "a product is issued, with its sources, once it has enough members" with sc
       == "rain {today}: issue 1: 2 members of run {today}, since enough members have arrived\n"
     expect values(1) == "7.5 36\n"
     expect once() == ""
-
-    var expected = List<Text>()
-    for member in [1, 4] {
-      for hour in [6, 12, 18] {
-        digest = codec.hex(sha256.sha256(file_text(today, member, hour)))
-        expected.push("{file_path(today, member, hour)} {digest}")
-      }
-    }
-
-    issue = json.parse(record(1) else "")
-    var listed = List<Text>()
-    for source in issue.at("outcome").at("sources").items() {
-      listed.push("in/{source.at("path").text()} {source.at("sha256").text()}")
-    }
-
-    expect listed == expected
+    expect sources(1) == files_now(today, [1, 4])
   })
 }
 
@@ -93,6 +104,7 @@ test "a late day goes from unavailable to an older run, the new one and a fuller
     deliver(yesterday, [2, 3], [18, 24, 30])
     expect once().contains("issue 2: 3 members of run {yesterday}")
     expect values(2) == "6 72\n"
+    expect sources(2) == files_now(yesterday, [1, 2, 3], [18, 24, 30])
 
     deliver(today, [1])
     expect once().contains("issue 3: 2 members of run {today}")
@@ -101,6 +113,25 @@ test "a late day goes from unavailable to an older run, the new one and a fuller
     deliver(today, [4])
     expect once().contains("issue 4: 5 members of run {today}")
     expect values(3) == "1.5 36\n" and values(4) == "6 36\n"
+    expect sources(3) == files_now(today, [0, 1])
+    expect sources(4) == files_now(today, [0, 1, 2, 3, 4])
+  })
+}
+
+test "a corrected file leaves an issue as it was, and is listed by the next" with scenarios {
+  with_tool(() => {
+    deliver(today, [0, 1])
+    _ = start_watcher()
+    first = files_now(today, [0, 1])
+
+    write_file(file_path(today, 1, 6), file_text(today, 1, 6).replace("1 6", "1 16.5"))
+    wait(1m)
+    expect record(2) is none
+
+    deliver(today, [2, 3, 4])
+    expect becomes_true(1s, () => values(2) == "6 38.1\n")
+    expect sources(2) == files_now(today, [0, 1, 2, 3, 4])
+    expect sources(1) == first and values(1) == "1.5 36\n"
   })
 }
 
