@@ -9,7 +9,7 @@ import ./inbox { Inbox, Survey }
 import ./issues { Basis, Issue, Outcome }
 import ./outbox { Outbox }
 import ./policy { Decision, Situation }
-import ./products { Config }
+import ./products { Config, Product }
 
 pub type Issuer {
   config: Config,
@@ -29,24 +29,37 @@ pub fn Issuer.new(take config: Config, inbox_path: Path, out_path: Path) -> Issu
 
 // Issues whatever is due. Returns false if something failed, which doesn't hold up the rest.
 pub fn Issuer.pass(edit self) -> Bool {
+  claim every product in (old self).config.products { Issuer.attend_to(product: product) called }
+
   @earlier_warnings = replace(edit @warnings, Set())
   was_clean = replace(edit @is_clean, true)
-  for product in copy @config.products {
-    open = editions.open_at(product, Clock.now())
-    for edition in open {
-      {
-        if not was_clean { @outgoing.make_durable(edition) }
-        @update(edition)
-      } catch e {
-        @report_failure("{product.name} {edition.cycle}: {e}")
-      }
-    }
-
-    @outgoing.link_latest(open) catch e { @report_failure("{product.name}: {e}") }
-  }
-
+  for product in copy @config.products { @attend_to(product, was_clean) }
   @incoming.end_pass()
   @is_clean
+}
+
+fn Issuer.attend_to(edit self, product: Product, was_clean: Bool) {
+  // Each edition that's open now is updated, unless its folder can't be synced, and no other is.
+  claim before editions.open_at(_, time) { last Clock.now returned read_at and time == read_at }
+  claim last editions.open_at(product) returned found and every edition in found {
+    Issuer.update(edition: edition) called or Outbox.make_durable(edition: edition) failed _
+  }
+
+  claim before Issuer.update(_, edition) {
+    last editions.open_at(product) returned found and found.has(edition)
+  }
+
+  open = editions.open_at(product, Clock.now())
+  for edition in open {
+    {
+      if not was_clean { @outgoing.make_durable(edition) }
+      @update(edition)
+    } catch e {
+      @report_failure("{product.name} {edition.cycle}: {e}")
+    }
+  }
+
+  @outgoing.link_latest(open) catch e { @report_failure("{product.name}: {e}") }
 }
 
 // The first deadline that's still to come, among the editions that are open at `now`.
@@ -56,13 +69,51 @@ pub fn Issuer.next_deadline(self, now: Moment) -> Moment? {
 }
 
 fn Issuer.update(edit self, edition: Edition) {
-  // Nothing is published but what the policy has just decided on.
+  // The policy is given this edition's last issue, a fresh survey, and the time of that survey.
+  claim before Issuer.survey(_, _, time) { last Clock.now returned read_at and time == read_at }
+  claim before Situation.decide(given) {
+    given.edition == edition
+      and given.full_size == (old self).config.members
+      and last Outbox.last_issue(_, edition) returned previous
+      and given.standing == (previous?.standing() else :nothing)
+      and last Issuer.survey(_, surveyed, time) returned found
+      and surveyed == edition
+      and given.now == time
+      and given.lineups == found.lineups
+  }
+
+  // Nothing is published but what the policy has just decided on, and that's never left undone.
   claim before Outbox.publish(_, published, _) {
     last Situation.decide(_) returned decision and is_as_decided(published.outcome, decision)
   }
 
-  claim before compute.product_values(_, _, used) {
-    last Situation.decide(_) returned :issue(chosen, _) and used == chosen
+  claim Outbox.publish.calls.size <= 1
+  claim if succeeds {
+    last Situation.decide returned :wait or Outbox.publish returned _
+  }
+
+  // The values are the ones that were computed from the chosen members.
+  claim before compute.product_values(_, product, used) {
+    last Situation.decide(_) returned :issue(chosen, _)
+      and used == chosen
+      and product == edition.product
+  }
+
+  claim before Outbox.publish(_, _, rows) {
+    if rows is some(text) {
+      last compute.product_values returned computed
+        and text == forecasts.format_rows(computed, (old self).config.grid)
+    }
+  }
+
+  // Whatever the policy says, forecasters never get too few members, a repeat or a step back.
+  claim before Outbox.publish(_, published, _) {
+    published.product == edition.product
+      and published.cycle == edition.cycle
+      and (published.outcome is not :available(basis)
+        or basis.members.size >= edition.product.min_members)
+      and last Outbox.last_issue(_, edition) returned previous
+      and follows(published, previous)
   }
 
   last = @outgoing.last_issue(edition)
@@ -87,7 +138,7 @@ fn Issuer.update(edit self, edition: Edition) {
       :mark_unavailable => @publish(Issue.new(situation, number, Clock.now(), :unavailable), none)
       :issue(lineup, reason) => {
         values = compute.product_values(@incoming, edition.product, lineup) catch gap {
-          if tasks.is_canceled() { return }
+          if tasks.is_canceled() { fail gap }
           @incoming.distrust(gap)
           continue
         }
@@ -109,8 +160,24 @@ spec fn is_as_decided(outcome: Outcome, decision: Decision) -> Bool {
   }
 }
 
+spec fn follows(issue: Issue, previous: Issue?) -> Bool {
+  earlier = previous else return issue.number == 1
+  :available(new) = issue.outcome else return false
+  issue.number == earlier.number + 1 and match earlier.outcome {
+    :unavailable => true
+    :available(was) =>
+      new.run > was.run or (new.run == was.run and new.members.size > was.members.size)
+  }
+}
+
 // An inbox that can't be read has no runs to offer, and the deadline still has to be answered.
 fn Issuer.survey(edit self, edition: Edition, now: Moment) -> Survey {
+  claim before Inbox.survey(_, surveyed, time) { surveyed == edition and time == now }
+  claim if succeeds {
+    (last Inbox.survey returned found and result.lineups == found.lineups)
+      or (Inbox.survey failed _ and result.lineups.is_empty() and not @is_clean)
+  }
+
   survey = @incoming.survey(edition, now) catch e {
     if e.reason is :canceled { fail e }
     @report_failure("can't read the inbox: {e}")

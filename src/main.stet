@@ -5,9 +5,22 @@ import settings
 import sockets
 import system
 import ./issuer { Issuer }
+import ./outbox
 import ./products { Config }
 import ./status
 import ./watcher
+
+// Every issue goes through the function whose claims say when one may be published, and nothing
+// else can touch the folders that hold them.
+claim never uses outbox.Outbox.publish except [Issuer.update]
+
+claim never uses files except [
+  files.read,
+  lock_outbox,
+  outbox.Outbox.publish,
+  outbox.Outbox.make_durable,
+  outbox.Outbox.link_latest,
+]
 
 // Issues forecast products when enough members of an ensemble have arrived.
 data Options {

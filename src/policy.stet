@@ -65,6 +65,16 @@ pub fn Situation.decide(self) -> Decision {
     }
   }
 
+  // The reason that forecasters are given is the true one.
+  claim if result is :issue(chosen, reason) {
+    match reason {
+      :enough_members => @standing is not :issued(_, _) and chosen.run >= @edition.cycle
+      :older_run => @standing is not :issued(_, _) and chosen.run < @edition.cycle
+      :newer_run => @standing is :issued(run, _) and chosen.run > run
+      :fuller_set => @standing is :issued(run, _) and chosen.run == run
+    }
+  }
+
   is_past_deadline = @now >= @edition.deadline()
   newest = @newest_with_enough() else {
     return if is_past_deadline and @standing is :nothing { :mark_unavailable } else { :wait }
