@@ -37,6 +37,12 @@ pub fn Issue.new(
   issued_at: Moment,
   take outcome: Outcome,
 ) -> Issue {
+  // The record gives the cycle's own times, whichever run was used.
+  spec cycle_hour = Int(situation.edition.cycle)
+  spec span = situation.edition.product.hours
+  claim result.first_valid_at.seconds() == (cycle_hour + span.first) * 3600
+    and result.last_valid_at.seconds() == (cycle_hour + span.last) * 3600
+
   Edition { product, cycle } = situation.edition
   too_thin = situation.lineups
     .filter(lineup => 0 < lineup.members.size < product.min_members)
@@ -87,6 +93,8 @@ pub fn Basis.of(lineup: Lineup, reason: Reason) -> Basis {
 
   Basis { reason, run: lineup.run, members: lineup.members.map(member => member.number), sources }
 }
+
+pub fn Issue.edition(self) -> Edition { Edition { product: @product, cycle: @cycle } }
 
 pub fn Issue.standing(self) -> Standing {
   match @outcome {

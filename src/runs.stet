@@ -14,8 +14,13 @@ pub RunTime is Shown, FromText {
   misfit = "must be a date and an hour, as in 2027010812"
 
   fn text(self) -> Text {
+    claim RunTime.parse(result) == self
+
     date = time.date(@moment())
     hour = Int(self).floor_mod(24)
+    proof time.date_round_trip_from_day(Int(self).floor_div(24))
+    prove time.epoch_day(date) == Int(self).floor_div(24)
+    proof digits_read_back(date.year, date.month, date.day, hour)
     "{date.year.zero_pad(4)}{date.month.zero_pad(2)}{date.day.zero_pad(2)}{hour.zero_pad(2)}"
   }
 
@@ -37,3 +42,39 @@ pub data FileId { run: RunTime, member: Size, hour: Hour }
 
 // Where the file belongs, below the inbox.
 pub fn FileId.path(self) -> Text { "{@run}/m{@member.zero_pad(2)}/f{@hour.zero_pad(3)}.txt" }
+
+// The parts of a run's name, written side by side, are one number of ten digits.
+proof fn digits_read_back(year: Int, month: Int, day: Int, hour: Int) {
+  require 0 <= year <= 9999, 0 <= month <= 99, 0 <= day <= 99, 0 <= hour <= 99
+
+  spec name =
+    zero_padded(year, 4) + zero_padded(month, 2) + zero_padded(day, 2) + zero_padded(hour, 2)
+  claim name.size == 10
+  claim name.parse_digits(10) == year * 1_000_000 + month * 10_000 + day * 100 + hour
+
+  number_reads_back(year, 4)
+  prove decimal(year).size <= 4 by { unfold decimal(year) 4 }
+  two_more_digits(zero_padded(year, 4), month)
+  two_more_digits(zero_padded(year, 4) + zero_padded(month, 2), day)
+  two_more_digits(zero_padded(year, 4) + zero_padded(month, 2) + zero_padded(day, 2), hour)
+}
+
+proof fn two_more_digits(digits: [u8], number: Int) {
+  require 0 <= number <= 99
+
+  spec added = zero_padded(number, 2)
+  claim added.size == 2 and every c in added { '0' <= c <= '9' }
+  claim value_of_digits(digits + added, 10) == value_of_digits(digits, 10) * 100 + number
+
+  number_reads_back(number, 2)
+  prove decimal(number).size <= 2 by { unfold decimal(number) 2 }
+  prove value_of_digits(added, 10) == number
+  prove value_of_digits(added, 10) == digit_of(added[0]) * 10 + digit_of(added[1]) by {
+    unfold value_of_digits(added, 10) 3
+  }
+
+  prove value_of_digits(digits + added, 10)
+      == value_of_digits(digits, 10) * 100 + digit_of(added[0]) * 10 + digit_of(added[1]) by {
+    unfold value_of_digits(digits + added, 10) 2
+  }
+}
