@@ -1,6 +1,7 @@
 // These tests run the real main on a simulated machine, whose clock starts at 09:00 on 2027-03-01.
 // The sample product needs 2 members of 6 by 10:00, and 3 more for a reissue.
 import codec
+import file_details
 import json
 import sha256
 import sim
@@ -9,6 +10,7 @@ import server/scenarios {
   CommandResult, HostProcess, becomes_true, main_host, move_clock, read_file, run_command,
   start_command, wait, write_file,
 }
+import ./model { File, Model, Told, model_config }
 import ./samples { config_text, file_path, file_text }
 
 const folders = "--config products.json --inbox in --out out"
@@ -51,9 +53,16 @@ fn record(number: Int) -> Text? {
   read_file("out/rain/{today}/{number.zero_pad(3)}/issue.json")
 }
 
+// Where a product's link leads.
+fn latest(product: Str = "rain") -> Text {
+  main_host().run_function(() => file_details.link_target("out/{product}/latest").utf8_lossy())
+}
+
 // The path, size and digest of each source that an issue lists.
-fn sources(number: Int) -> List<Text> {
-  issue = json.parse(record(number) else "")
+fn sources(number: Int) -> List<Text> { sources_in(record(number) else "") }
+
+fn sources_in(record_text: Str) -> List<Text> {
+  issue = json.parse(record_text)
   var listed = List<Text>()
   for source in issue.at("outcome").at("sources").items() {
     size = source.at("size").decode<Int>()
@@ -267,63 +276,6 @@ test "status says why members don't count, beside a running watcher" with scenar
   })
 }
 
-// With so few runs and members, generated steps often concern the same files.
-table SampleRun | folder: Str  | age: Int {
-  oldest        | "2027022800" | 24
-  older         | "2027022812" | 12
-  own           | "2027030100" | 0
-}
-
-type SampleMember = Int where 0 <= it < 4
-type Slot = Int where 1 <= it <= 3
-
-type Step =
-  | send(SampleRun, SampleMember, SampleMember)
-  | send_one(SampleRun, SampleMember, Slot)
-  | cut_short(SampleRun, SampleMember, Slot)
-  | reach_deadline
-
-type Steps = List<Step> where it.size <= 12
-
-// The spec, in the plainest terms. It calls none of the program's code.
-type Model {
-  whole: Set<(SampleRun, Int, Int)> = Set(),
-  is_due: Bool = false,
-  last: (SampleRun, Int)? = none,
-  issues: List<Text> = [],
-}
-
-fn Model.write(edit self, from: SampleRun, member: Int, slot: Int, is_whole: Bool) {
-  hour = from.age + 6 * slot
-  text = file_text(from.folder, member, hour)
-  write_file(
-    file_path(from.folder, member, hour),
-    if is_whole { text[..] } else { text.trim_suffix("d\n") },
-  )
-  if is_whole { @whole.add((from, member, slot)) } else { @whole.swap_remove((from, member, slot)) }
-}
-
-fn Model.issue_if_due(edit self) {
-  for from in [SampleRun.own, :older, :oldest] {
-    members = [0, 1, 2, 3].filter(member => [1, 2, 3].all(slot => @whole.has((from, member, slot))))
-    if members.size < 2 { continue }
-    is_wanted = if @last is some((used, count)) {
-      from.age < used.age or (from == used and count < 4 and members.size == 4)
-    } else {
-      from is :own or @is_due
-    }
-
-    if is_wanted {
-      @last = (from, members.size)
-      @issues.push("{from.folder} {members} {3 * from.age + 36}")
-    }
-
-    return
-  }
-
-  if @is_due and @issues.is_empty() { @issues.push("unavailable") }
-}
-
 // Each issue's run, its members and its second value, which is the sum of the hours that it used.
 fn published() -> List<Text> {
   var found = List<Text>()
@@ -343,30 +295,6 @@ fn published() -> List<Text> {
   found
 }
 
-test "the watcher agrees with a plain model, in any order of arrival" (steps: Steps)
-    with scenarios {
-  set_time_limit(120s)
-  with_tool(() => {
-    write_file("products.json", config_text.replace(`"members": 6`, `"members": 4`))
-    _ = start_watcher()
-    var model = Model {}
-    for step in steps + [:reach_deadline] {
-      match step {
-        :send(from, one, other) => for member in min(one, other)..=max(one, other) {
-          for slot in [3, 1, 2] { model.write(from, member, slot, true) }
-        }
-        :send_one(from, member, slot) => model.write(from, member, slot, true)
-        :cut_short(from, member, slot) => model.write(from, member, slot, false)
-        :reach_deadline => if not replace(edit model.is_due, true) { move_clock(1h) }
-      }
-
-      wait(2s)
-      model.issue_if_due()
-      expect published() == model.issues
-    }
-  })
-}
-
 test "a file that's sent again at any point of a pass is used whole or not at all" with scenarios {
   set_time_limit(120s)
   operation = each(1..=600)
@@ -384,4 +312,109 @@ test "a file that's sent again at any point of a pass is used whole or not at al
     expect (published(), values(1) else "") == (["{today} [0, 1] 36"], "1.5 36\n")
       or (published(), values(1) else "") == (["{today} [0, 1, 2] 36"], "3 36\n")
   })
+}
+
+// With so few runs and members, generated steps often concern the same files.
+table SampleRun | start: Int {
+  midnight      | 0
+  noon          | 12
+  last_noon     | -12
+  last_midnight | -24
+}
+
+type SampleMember = Int where 0 <= it < 4
+type Slot = Int where 1 <= it <= 7  // A file's hour is six times this.
+type Hours = Int where 1 <= it <= 14
+
+type Step =
+  | send(SampleRun, SampleMember, SampleMember)
+  | send_one(SampleRun, SampleMember, Slot)
+  | cut_short(SampleRun, SampleMember, Slot)
+  | pass_time(Hours)
+
+type Steps = List<Step> where it.size <= 12
+
+// A file that's sent again has other values.
+fn send(edit expected: Model, from: SampleRun, member: Int, slot: Int) {
+  file = File { run: from.start, member, hour: 6 * slot }
+  version = (expected.whole.get(file) else 0) + 1
+  expected.whole[file] = version
+  write_file("in/{file.path()}", file.contents(version))
+}
+
+fn take_step(edit expected: Model, step: Step) {
+  match step {
+    :send(from, one, other) => for member in min(one, other)..=max(one, other) {
+      for slot in [3, 7, 1, 5, 2, 6, 4] { send(edit expected, from, member, slot) }
+    }
+    :send_one(from, member, slot) => send(edit expected, from, member, slot)
+    :cut_short(from, member, slot) => {
+      file = File { run: from.start, member, hour: 6 * slot }
+      expected.whole.swap_remove(file)
+      write_file("in/{file.path()}", file.contents(0).trim_suffix("d\n"))
+    }
+    :pass_time(hours) => {
+      expected.now += hours
+      move_clock(1h * hours)
+    }
+  }
+}
+
+fn told_in(folder: Str) -> Told? {
+  text = try read_file("out/{folder}/issue.json")
+  issue = json.parse(text)
+  (product, cycle) = (issue.at("product").at("name").text(), issue.at("cycle").text())
+  expect folder == "{product}/{cycle}/{issue.at("number").decode<Int>().zero_pad(3)}"
+
+  var too_thin = List<Text>()
+  for thin in issue.at("too_thin").items() {
+    too_thin.push("{thin.at("run").text()} {thin.at("members").decode<Int>()}")
+  }
+
+  times = ["issued_at", "deadline", "first_valid_at", "last_valid_at"]
+  outcome = issue.at("outcome")
+  var told = Told {
+    times: times.map(name => copy issue.at(name).text()[..13]),
+    too_thin,
+    outcome: outcome.at("status").text(),
+    values: read_file("out/{folder}/values.txt"),
+  }
+
+  if told.outcome == "available" {
+    members = outcome.at("members").decode<List<Int>>()
+    told.outcome.add(" {outcome.at("reason").text()} {outcome.at("run").text()} {members}")
+    told.sources = sources_in(text)
+  }
+
+  told
+}
+
+fn expect_outbox(expected: Model) {
+  paths = main_host().edit_disk(disk => disk.files.keys())
+  found = paths.filter_map(path => path.strip_prefix("out/")?.strip_suffix("/issue.json"))
+  expect Set.of(found.map(folder => copy folder)) == Set.of(expected.issues.keys())
+  for folder, issue in expected.issues { expect told_in(folder) == issue }
+  for product, folder in expected.latest { expect "{product}/{latest(product)}" == folder }
+}
+
+// Takes each step on both the watcher and the model, and compares all that's been published.
+fn compare_with_model(steps: [Step]) {
+  with_tool(() => {
+    write_file("products.json", model_config)
+    var expected = Model {}
+    _ = start_watcher()
+    expected.issue_what_is_due()
+    for step in steps {
+      take_step(edit expected, step)
+      wait(2s)
+      expected.issue_what_is_due()
+      expect_outbox(expected)
+    }
+  })
+}
+
+test "the watcher agrees with a plain model, in any order of arrival" (steps: Steps)
+    with scenarios {
+  set_time_limit(120s)
+  compare_with_model(steps + [:pass_time(1), :pass_time(2), :pass_time(10)])
 }
