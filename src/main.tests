@@ -3,12 +3,13 @@
 import codec
 import file_details
 import json
+import random
 import sha256
 import sim
 import tasks
 import server/scenarios {
-  CommandResult, HostProcess, becomes_true, main_host, move_clock, read_file, run_command,
-  start_command, wait, write_file,
+  CommandResult, HostProcess, becomes_true, main_host, move_clock, read_file, remove_file,
+  run_command, start_command, wait, write_file,
 }
 import ./model { File, Model, Told, model_config }
 import ./samples { config_text, file_path, file_text }
@@ -324,13 +325,18 @@ table SampleRun | start: Int {
 
 type SampleMember = Int where 0 <= it < 4
 type Slot = Int where 1 <= it <= 7  // A file's hour is six times this.
-type Hours = Int where 1 <= it <= 14
+type Hours = Int where 1 <= it <= 36
 
 type Step =
   | send(SampleRun, SampleMember, SampleMember)
   | send_one(SampleRun, SampleMember, Slot)
   | cut_short(SampleRun, SampleMember, Slot)
+  | remove(SampleRun, SampleMember, Slot)
+  | clear_away(SampleRun)
   | pass_time(Hours)
+  | stop(Stop)  // The watcher stays down during the next step.
+
+type Stop = terminate | kill | cut_power
 
 type Steps = List<Step> where it.size <= 12
 
@@ -342,7 +348,27 @@ fn send(edit expected: Model, from: SampleRun, member: Int, slot: Int) {
   write_file("in/{file.path()}", file.contents(version))
 }
 
-fn take_step(edit expected: Model, step: Step) {
+fn remove(edit expected: Model, from: SampleRun, member: Int, slot: Int) {
+  file = File { run: from.start, member, hour: 6 * slot }
+  expected.whole.swap_remove(file)
+  remove_file("in/{file.path()}")
+}
+
+fn stop(process: HostProcess, how: Stop) {
+  match how {
+    :terminate => process.signal(:term)
+    :kill => process.signal(:kill)
+    :cut_power => {
+      main_host().power_loss()
+      main_host().start()
+    }
+  }
+
+  wait(1s)
+  expect process.exit_code() is not none
+}
+
+fn take_step(edit expected: Model, step: Step, process: HostProcess) {
   match step {
     :send(from, one, other) => for member in min(one, other)..=max(one, other) {
       for slot in [3, 7, 1, 5, 2, 6, 4] { send(edit expected, from, member, slot) }
@@ -353,10 +379,15 @@ fn take_step(edit expected: Model, step: Step) {
       expected.whole.swap_remove(file)
       write_file("in/{file.path()}", file.contents(0).trim_suffix("d\n"))
     }
+    :remove(from, member, slot) => remove(edit expected, from, member, slot)
+    :clear_away(from) => for member in 0..4 {
+      for slot in 1..=7 { remove(edit expected, from, member, slot) }
+    }
     :pass_time(hours) => {
       expected.now += hours
       move_clock(1h * hours)
     }
+    :stop(how) => stop(process, how)
   }
 }
 
@@ -398,23 +429,85 @@ fn expect_outbox(expected: Model) {
 }
 
 // Takes each step on both the watcher and the model, and compares all that's been published.
-fn compare_with_model(steps: [Step]) {
+fn compare_with_model(steps: [Step]) -> Model {
+  var expected = Model {}
   with_tool(() => {
     write_file("products.json", model_config)
-    var expected = Model {}
-    _ = start_watcher()
+    var process = start_watcher(), is_down = false
     expected.issue_what_is_due()
     for step in steps {
-      take_step(edit expected, step)
-      wait(2s)
-      expected.issue_what_is_due()
+      take_step(edit expected, step, process)
+      was_down = replace(edit is_down, step is :stop(_))
+      if not is_down {
+        if was_down { process = start_watcher() }
+        wait(2s)
+        expected.issue_what_is_due()
+      }
+
       expect_outbox(expected)
     }
   })
+
+  expected
 }
 
 test "the watcher agrees with a plain model, in any order of arrival" (steps: Steps)
     with scenarios {
   set_time_limit(120s)
-  compare_with_model(steps + [:pass_time(1), :pass_time(2), :pass_time(10)])
+  _ = compare_with_model(steps + [:pass_time(1), :pass_time(2), :pass_time(10)])
+}
+
+// Generated lists tend to be short, and a reissue takes several steps that build on each other.
+test "and through a long, busy day" (seed: u16) with scenarios {
+  set_time_limit(120s)
+  var rng = random.new(seed), steps = List<Step>()
+  for _ in 0..40 {
+    (from, member, slot) = (SampleRun.all[rng.below(4)], rng.below(4), 1 + rng.below(7))
+    steps.push(match rng.below(16) {
+      0..=4 => :send(from, member, member)
+      5 => :send(from, member, rng.below(4))
+      6 => :send_one(from, member, slot)
+      7 => :cut_short(from, member, slot)
+      8 => :remove(from, member, slot)
+      9 => :clear_away(from)
+      10..=12 => :pass_time(1 + rng.below(4))
+      else => :stop(Stop.all[rng.below(3)])
+    })
+  }
+
+  _ = compare_with_model(steps)
+}
+
+// The outcomes are written out, so that this checks the model as well.
+test "and on a day when every rule comes up" with scenarios {
+  expected = compare_with_model([
+    :send(:last_noon, 0, 3),
+    :send(:noon, 0, 0),  // It's dated three hours from now.
+    :send(:midnight, 2, 2),
+    :stop(:kill),
+    :pass_time(1),
+    :send(:midnight, 0, 0),
+    :stop(:cut_power),
+    :clear_away(:midnight),
+    :send(:midnight, 0, 3),
+    :pass_time(2),
+    :stop(:terminate),
+    :pass_time(34),  // Cycles open and close while the watcher is down.
+  ])
+
+  told = expected.issues.map((folder, issue) => "{folder} {issue.outcome}").sorted()
+  expect told == [
+    "frost/2027022818/001 unavailable",
+    "frost/2027022818/002 available older_run 2027022812 [0, 1, 2, 3]",
+    "frost/2027022818/003 available newer_run 2027030100 [2]",
+    "frost/2027022818/004 available fuller_set 2027030100 [0, 1, 2, 3]",
+    "frost/2027030106/001 available enough_members 2027030112 [0]",
+    "frost/2027030206/001 unavailable",
+    "rain/2027022812/001 unavailable",
+    "rain/2027022812/002 available enough_members 2027022812 [0, 1, 2, 3]",
+    "rain/2027030100/001 available older_run 2027022812 [0, 1, 2, 3]",
+    "rain/2027030100/002 available newer_run 2027030100 [0, 2]",
+    "rain/2027030100/003 available fuller_set 2027030100 [0, 1, 2, 3]",
+    "rain/2027030212/001 unavailable",
+  ]
 }
