@@ -2,6 +2,7 @@
 // The sample product needs 2 members of 6 by 10:00, and 3 more for a reissue.
 import codec
 import file_details
+import io
 import json
 import random
 import sha256
@@ -52,6 +53,11 @@ fn values(number: Int) -> Text? {
 
 fn record(number: Int) -> Text? {
   read_file("out/rain/{today}/{number.zero_pad(3)}/issue.json")
+}
+
+fn cut_power() {
+  main_host().power_loss()
+  main_host().start()
 }
 
 // Where a product's link leads.
@@ -174,6 +180,69 @@ test "whatever fails, an issue appears whole and only once" with scenarios {
   })
 }
 
+test "whatever fails in a reissue, the last issue is untouched and the link leads to a whole one"
+    with scenarios {
+  set_time_limit(120s)
+  on_a_quiet_morning(() => {
+    deliver(today, [0, 1])
+    _ = once()
+    first = record(1)
+    deliver(today, [2, 3, 4, 5])
+    log = simulate(() => run_command("once {folders}").stderr)
+    expect record(1) == first and values(1) == "1.5 36\n"
+    expect (record(2) is none) == (values(2) is none)
+    expect latest() == "{today}/001" or (latest() == "{today}/002" and record(2) is not none)
+
+    // If a failed read left a member out of the second issue, the full set is the third.
+    last = if log.contains("can't be read") and record(2) is not none { 3 } else { 2 }
+    _ = once()
+    cut_power()
+    expect published()[last - 1..] == ["{today} [0, 1, 2, 3, 4, 5] 36"]
+    expect values(last) == "7.5 36\n" and latest() == "{today}/00{last}"
+  })
+}
+
+test "whatever fails in the very first pass, what the next one reports is durable" with scenarios {
+  set_time_limit(120s)
+  with_tool(() => {
+    simulate(() => { _ = run_command("once {folders}") })
+    _ = once()
+    cut_power()
+    expect read_file("out/rain/{yesterday}/001/issue.json") is not none
+    expect latest() == "{yesterday}/001" and once() == ""
+  })
+}
+
+test "a damaged record stops only its own edition, until its folder is removed" with scenarios {
+  with_tool(() => {
+    deliver(today, [0, 1])
+    _ = once()
+    write_file("out/rain/{today}/001/issue.json", "")
+    deliver(today, [2, 3, 4])
+    deliver(yesterday, [0, 1])
+    result = run_command("once {folders}")
+    expect result.exit_code == 1 and result.stderr.contains(`001/issue.json" is damaged`)
+    expect record(2) is none and result.stderr.contains("{yesterday}: issue 2")
+
+    main_host().run_function(() => io.remove_tree("out/rain/{today}"))
+    expect once().contains("{today}: issue 1: 5 members")
+  })
+}
+
+test "an issue stands when the clock is set back, or its product's settings change" with scenarios {
+  on_a_quiet_morning(() => {
+    deliver(yesterday, [0, 1], [18, 24, 30])
+    move_clock(1h)
+    expect once().contains("issue 1: 2 members of run {yesterday}")
+    move_clock(-1h)
+    expect once() == "" and latest() == "{today}/001"
+
+    move_clock(1h)
+    write_file("products.json", config_text.replace(`"min_members": 2`, `"min_members": 3`))
+    expect once() == "" and latest() == "{today}/001"
+  })
+}
+
 test "copies that run at the same time make one issue between them" with scenarios {
   on_a_quiet_morning(() => {
     deliver(today, [0, 1])
@@ -218,6 +287,24 @@ test "the watcher wakes at the deadline, though nothing arrives" with scenarios 
     expect record(1)?.contains(`"issued_at": "2027-03-01T09:00:45.`) == true
     expect values(1) == "1.5 72\n"
   })
+}
+
+test "it also wakes for a cycle that opens later, and for each product's deadline" with scenarios {
+  with_tool(() => {
+    write_file(
+      "products.json",
+      model_config.replace("10h", "17s").replace("[18, 6]", "[12]").replace("14h", "5s"),
+    )
+    move_clock(2h + 59m + 20s)
+    _ = start_watcher()
+    wait(2m)
+    expect issued_at("frost/2027030112/001").starts_with("2027-03-01T12:00:05.")
+    expect issued_at("rain/2027030112/001").starts_with("2027-03-01T12:00:17.")
+  })
+}
+
+fn issued_at(folder: Str) -> Text {
+  json.parse(read_file("out/{folder}/issue.json") else "").at("issued_at").text()
 }
 
 test "the watcher notices when the clock jumps past a deadline" with scenarios {
@@ -315,6 +402,45 @@ test "a file that's sent again at any point of a pass is used whole or not at al
   })
 }
 
+test "files that come just before the deadline are used, at whatever point of a pass"
+    with scenarios {
+  set_time_limit(120s)
+  operation = each(1..=200)
+  on_a_quiet_morning(() => {
+    deliver(today, [0])
+    (_, arrival) = sim.pause_at_file_operation(operation, 1m, once, _ => {
+      deliver(today, [1])
+      move_clock(1h)
+    })
+
+    if operation == 200 { expect arrival is none }  // So no operation was left out.
+    _ = once()
+    if arrival is not none { expect published() == ["{today} [0, 1] 36"] }
+  })
+}
+
+// A signal makes file calls fail, which mustn't be taken for files that are missing.
+test "a signal at any point of a pass never makes a thinner issue" with scenarios {
+  set_time_limit(120s)
+  operation = each(1..=600)
+  on_a_quiet_morning(() => {
+    deliver(today, [0, 1, 2])
+    move_clock(1h)
+    process = start_command("once {folders}")
+    (_, signal) = sim.pause_at_file_operation(
+      operation,
+      1m,
+      () => process.wait_for_exit(1m),
+      _ => process.signal(:term),
+    )
+
+    if operation == 600 { expect signal is none }  // So no operation was left out.
+    expect not process.stderr().contains("warning")
+    _ = once()
+    expect published() == ["{today} [0, 1, 2] 36"] and latest() == "{today}/001"
+  })
+}
+
 // With so few runs and members, generated steps often concern the same files.
 table SampleRun | start: Int {
   midnight      | 0
@@ -358,10 +484,7 @@ fn stop(process: HostProcess, how: Stop) {
   match how {
     :terminate => process.signal(:term)
     :kill => process.signal(:kill)
-    :cut_power => {
-      main_host().power_loss()
-      main_host().start()
-    }
+    :cut_power => cut_power()
   }
 
   wait(1s)

@@ -112,19 +112,30 @@ pub fn Outbox.make_durable(self, edition: Edition) {
 
 // Points `latest` at the last issue of the first of a product's editions that has one.
 pub fn Outbox.link_latest(self, newest_first: [Edition]) {
+  // Otherwise a power failure could keep the link and lose the issue.
+  claim before repoint(_, _) {
+    last Outbox.last_number(_, linked) returned some(_)
+      and Outbox.make_durable(_, linked) returned _
+  }
+
   for edition in newest_first {
     number = @last_number(edition) else continue
     folder = io.Folder.open_to_edit("{@path}/{edition.product.name}")
-    return repoint(folder, "{edition.cycle}/{number.zero_pad(3)}")
+    target = "{edition.cycle}/{number.zero_pad(3)}"
+    if latest_in(folder) != target.bytes {
+      @make_durable(edition)
+      repoint(folder, target)
+    }
+
+    return
   }
 }
 
-fn repoint(folder: io.Folder, target: Str) {
-  current = file_details.link_target_in(folder, "latest") catch io.Error { reason: :missing, .. } {
-    []
-  }
+fn latest_in(folder: io.Folder) -> List<u8> {
+  file_details.link_target_in(folder, "latest") catch io.Error { reason: :missing, .. } { [] }
+}
 
-  if current == target.bytes { return }
+fn repoint(folder: io.Folder, target: Str) {
   folder.remove(".latest")
   file_details.make_symlink_below(folder, ".latest", target)
   folder.rename(".latest", "latest")
