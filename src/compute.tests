@@ -33,7 +33,8 @@ test "rainfall is the members' mean total, over just the product's hours" {
 test "a file that changes after the survey isn't used, and the other members go on without it" {
   var files = full_inbox()
   lineup = newest(edit files)
-  io.save("in/2027030100/m02/f012.txt", file_text(today, 2, 12).replace("2 12", "5 12"))
+  row = each("5 12", "5.0 12")  // The second makes the file longer.
+  io.save("in/2027030100/m02/f012.txt", file_text(today, 2, 12).replace("2 12", row))
   gap = Gap { file: lineup.members[2].sources[1].id, problem: :being_written }
   expect product_values(files, rain(), lineup) fails found and found == gap
 

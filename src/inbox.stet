@@ -140,10 +140,11 @@ pub fn Inbox.read_field(self, source: Source, field: Str) -> List<Reading> {
   }
 
   file = source.id
-  contents = io.Folder.open_to_read(@path).open(file.path()).read_all() catch e {
+  found = read_unless_grown(io.Folder.open_to_read(@path).open(file.path()), source.size) catch e {
     fail Gap { file, problem: :unreadable(e.reason) }
   }
 
+  contents = found else fail Gap { file, problem: :being_written }
   if sha256.sha256(contents) != source.sha256 { fail Gap { file, problem: :being_written } }
   values = Forecast.parse(contents, @grid).values(field) catch _ { none }
   values else panic("the survey read this field from the same bytes")
@@ -344,6 +345,13 @@ fn inspect(folder: io.Folder, file: FileId, stamp: Stamp, grid: Grid, now: Momen
   Inspection { stamp, verdict, is_lasting }
 }
 
+// A larger file is searched for holes before it's loaded.
+const large_file_bytes = 64 << 20
+
+fn read_unless_grown(file: io.File, size: Int) -> List<u8>? {
+  file.read_all(size) catch io.Error { reason: :too_large, .. } { none }
+}
+
 fn judge(folder: io.Folder, file: FileId, grid: Grid) -> Verdict {
   // A whole file had no writer, and its size and digest are those of the bytes that were checked.
   claim before io.Folder.open(_, path) { path == file.path() }
@@ -367,7 +375,13 @@ fn judge(folder: io.Folder, file: FileId, grid: Grid) -> Verdict {
   tail = opened.read_exact(size - tail_size, tail_size) else return :refused(:being_written)
   if not forecasts.has_end(tail) { fail Flaw.no_end }
 
-  contents = opened.read_all()
+  // A write at a wrong offset can leave a hole that's larger than memory, and a hole reads as
+  // zeros.
+  if size > large_file_bytes {
+    opened.read_with(chunk => if chunk.has(0) { fail Flaw.not_text })
+  }
+
+  contents = read_unless_grown(opened, size) else return :refused(:being_written)
   forecast = Forecast.parse(contents, grid)
   if forecast.id != file { return :refused(:misfiled(forecast.id)) }
   for field in forecast.fields() { _ = forecast.values(field) }

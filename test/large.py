@@ -1,11 +1,11 @@
 #!/usr/bin/env python3
-# Three-day rainfall from 51 members on a global one-degree grid, which is 612 files and 40 million
+# Three-day rainfall from 52 members on a global one-degree grid, which is 624 files and 40 million
 # values. Every point is compared with a plain calculation.
 import json, os, random, subprocess, time
 from decimal import Decimal
 from pathlib import Path
 
-columns, rows, members, hours = 360, 181, 51, range(6, 73, 6)
+columns, rows, members, hours = 360, 181, 52, range(6, 73, 6)
 cycle = time.gmtime(time.time() - 3600)
 run = time.strftime("%Y%m%d%H", cycle)
 
@@ -23,11 +23,16 @@ for member in range(members):
         pick = random.randrange(len(patterns))
         text = f"run {run} member {member} hour {hour}\nfield rain\n{bodies[pick]}end\n"
         Path(f"in/{run}/m{member:02}/f{hour:03}.txt").write_text(text)
-        if member != 0:
+        if member not in (0, 1):
             uses[pick] += 1
 
 # Member 0 doesn't count, since a sender has made one of its files a sparse terabyte.
 os.truncate(f"in/{run}/m00/f036.txt", 1 << 40)
+
+# Nor does member 1, whose sender went on to write the end line after such a hole.
+os.truncate(f"in/{run}/m01/f036.txt", 1 << 40)
+with open(f"in/{run}/m01/f036.txt", "a") as holed:
+    holed.write("\nend\n")
 
 product = {
     "name": "rain", "field": "rain", "over_hours": "sum", "over_members": "mean",
