@@ -64,6 +64,13 @@ fn Issuer.attend_to(edit self, product: Product, was_clean: Bool) {
 
 // The first deadline that's still to come, among the editions that are open at `now`.
 pub fn Issuer.next_deadline(self, now: Moment) -> Moment? {
+  // The watcher is never told to sleep through an open edition's deadline.
+  claim every product in @config.products {
+    every edition in editions.open_at(product, now) {
+      if edition.deadline() > now { result is some(next) and now < next <= edition.deadline() }
+    }
+  }
+
   open = @config.products.flat_map(product => editions.open_at(product, now))
   open.map(edition => edition.deadline()).filter(deadline => deadline > now).min()
 }

@@ -35,6 +35,11 @@ pub fn OverMembers.of(self, values: [Amount]) -> Amount {
 fn mean(values: [Amount]) -> Amount {
   require values.size > 0
 
+  // It's within half a millionth of the exact mean.
+  claim -values.size
+    <= 2 * (result.units * values.size - values.sum(value => value.units))
+    <= values.size
+
   var total = i128(0)
   for value in values { total += value.units }
   half = values.size / 2
@@ -44,6 +49,9 @@ fn mean(values: [Amount]) -> Amount {
 // The lowest member's value that at least this percentage of the members are at or below.
 fn percentile(values: [Amount], percent: Percent) -> Amount {
   require values.size > 0
+  claim values.has(result)
+  claim values.count(value => value <= result) * 100 >= percent * values.size
+  claim values.count(value => value < result) * 100 < max(percent * values.size, 1)
 
   rank = max((values.size * percent).ceil_div(100), 1)
   values.sorted()[rank - 1]
