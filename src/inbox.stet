@@ -198,6 +198,12 @@ fn Inbox.line_up(
     }
   }
 
+  // No file is judged by its inspection until that's been brought up to date.
+  claim before Inbox.as_member(_, candidate, _) {
+    last Inbox.inspect_changed(_, _, files) returned _
+      and every found in candidate.files { files.has(found) }
+  }
+
   var candidates = List<Candidate>()
   for number in 0..@full_size {
     invariant every candidate in candidates {
