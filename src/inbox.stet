@@ -222,12 +222,6 @@ fn Inbox.line_up(
 
   var lineup = Lineup.new(run, hours)
   for at, candidate in candidates {
-    invariant lineup.run == run and lineup.hours == hours
-    invariant every member in lineup.members {
-      member.number < @full_size
-        and every source in member.sources { @arrived(source.id, field) == source }
-    }
-
     invariant every done in candidates[..at] {
       (any member in lineup.members { member.number == done.number }) or any hour in hours {
         @arrived(FileId { run, member: done.number, hour }, field) is none

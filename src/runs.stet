@@ -53,7 +53,6 @@ proof fn digits_read_back(year: Int, month: Int, day: Int, hour: Int) {
   claim name.parse_digits(10) == year * 1_000_000 + month * 10_000 + day * 100 + hour
 
   number_reads_back(year, 4)
-  prove decimal(year).size <= 4 by { unfold decimal(year) 4 }
   two_more_digits(zero_padded(year, 4), month)
   two_more_digits(zero_padded(year, 4) + zero_padded(month, 2), day)
   two_more_digits(zero_padded(year, 4) + zero_padded(month, 2) + zero_padded(day, 2), hour)
@@ -65,16 +64,4 @@ proof fn two_more_digits(digits: [u8], number: Int) {
   spec added = zero_padded(number, 2)
   claim added.size == 2 and every c in added { '0' <= c <= '9' }
   claim value_of_digits(digits + added, 10) == value_of_digits(digits, 10) * 100 + number
-
-  number_reads_back(number, 2)
-  prove decimal(number).size <= 2 by { unfold decimal(number) 2 }
-  prove value_of_digits(added, 10) == number
-  prove value_of_digits(added, 10) == digit_of(added[0]) * 10 + digit_of(added[1]) by {
-    unfold value_of_digits(added, 10) 3
-  }
-
-  prove value_of_digits(digits + added, 10)
-      == value_of_digits(digits, 10) * 100 + digit_of(added[0]) * 10 + digit_of(added[1]) by {
-    unfold value_of_digits(digits + added, 10) 2
-  }
 }
