@@ -1,3 +1,4 @@
+import sim
 import system { FakeDisk }
 import tasks
 import ./samples { file_path, file_text, rain, run_named, utc }
@@ -93,6 +94,51 @@ test "a member stops counting when a file is spoiled in place, and counts again 
   _ = tasks.sleep(each(0s, 1m))
   io.open_to_write("in/2027030100/m01/f012.txt").write_at(0, whole)
   expect inbox.look().counts() == "{today}:2"
+}
+
+test "a change is noticed though the sender puts the file's times back" {
+  var inbox = new_inbox()
+  for member in 0..2 { put_member(today, member, [6, 12, 18]) }
+  path: Path = "in/2027030100/m01/f012.txt"
+  sent_at = (file_details.metadata(path, false) else panic("it's there")).modified
+  expect inbox.look().counts() == "{today}:2"
+
+  _ = tasks.sleep(1m)
+  io.open_to_write(path).write_at(0, "xyz")
+  file_details.set_times(path, sent_at, sent_at)
+  expect inbox.look().counts() == "{today}:1"
+}
+
+fn overwrite(text: Str) {
+  io.open_to_write("in/2027030100/m01/f012.txt").write_at(0, text)
+}
+
+test "a file that's mended in the same tick of the disk's clock counts" {
+  var inbox = new_inbox()
+  for member in 0..2 { put_member(today, member, [6, 12, 18]) }
+  sim.set_max_delay(0ms)  // No time passes, so the file's stamp stays the same.
+  overwrite(file_text(today, 1, 12).replace("1 12", "1 1x"))
+  expect inbox.look().counts() == "{today}:1"
+
+  overwrite(file_text(today, 1, 12))
+  expect inbox.look().counts() == "{today}:2"
+}
+
+test "one that's corrected in the same tick is caught by its digest, and counts in the next pass" {
+  var inbox = new_inbox()
+  for member in 0..2 { put_member(today, member, [6, 12, 18]) }
+  sim.set_max_delay(0ms)  // No time passes, so the file's stamp stays the same.
+  overwrite(file_text(today, 1, 12))
+  _ = inbox.look()
+  overwrite(file_text(today, 1, 12).replace("1 12", "7 12"))
+  stale = inbox.look().lineups[0].members[1].sources[1]
+  gap = Gap { file: stale.id, problem: :being_written }
+  expect inbox.read_field(stale, "rain") fails found and found == gap
+
+  inbox.distrust(gap)
+  inbox.end_pass()
+  fresh = inbox.look().lineups[0].members[1].sources[1]
+  expect inbox.read_field(fresh, "rain") == [7, 12]
 }
 
 test "a file that can't be read is tried again, though it hasn't changed" {

@@ -419,6 +419,19 @@ test "files that come just before the deadline are used, at whatever point of a 
   })
 }
 
+test "a deadline that goes by at any point of a pass is answered at once" with scenarios {
+  set_time_limit(120s)
+  operation = each(1..=200)
+  on_a_quiet_morning(() => {
+    write_file("products.json", config_text.replace("10h", "9h0m10s"))
+    (_, jump) = sim.pause_at_file_operation(operation, 1m, start_watcher, _ => move_clock(10s))
+    if operation == 200 { expect jump is none }  // So no operation was left out.
+    if jump is not none {
+      expect becomes_true(2s, () => published() == ["unavailable"])
+    }
+  })
+}
+
 // A signal makes file calls fail, which mustn't be taken for files that are missing.
 test "a signal at any point of a pass never makes a thinner issue" with scenarios {
   set_time_limit(120s)
