@@ -8,6 +8,9 @@
   README.md, so GRIB or NetCDF has to be converted on its way in.
 - **Does a corrected file justify a reissue?** The spec only speaks of a fuller set, so it doesn't.
   The next reissue, if there is one, uses the corrected file.
+- **Should a file's size be limited?** The spec gives no limit, so there's none. A large file with a
+  hole is refused before it's loaded, but one whose real contents don't fit in memory stops the
+  watcher.
 
 ## Rules that must always hold
 1. A product never mixes runs.
@@ -19,6 +22,7 @@
 6. A product is issued again only for a newer run or a fuller set. It never goes back to an older
    run or to being unavailable, and a restart doesn't repeat it.
 7. An issue appears whole or not at all, never changes, and lists exactly the files it was made from.
+8. `latest` always leads to a whole issue, even after a power failure.
 
 ## Other rules
 - A cycle that closed while the watcher was down gets no issue. One that's still open is issued late.
@@ -27,6 +31,8 @@
 - Other names in the inbox are ignored, and symbolic links inside it aren't followed.
 - One bad value in any field spoils the whole file. That includes NaN and anything beyond ±10⁹, which
   is how missing data is usually marked.
+- A file that can't be read keeps its member out, and is tried again in the next pass. One that was
+  found whole goes on counting if it's opened for writing, until it changes.
 - Values are kept to six decimal places. Forecast hours and deadlines go up to 366 days.
 - A percentile is a member's own value (the nearest rank). A member exactly at a chance's limit is
   neither above nor below it.
@@ -34,6 +40,7 @@
 - A record's `too_thin` lists the newer runs that had some members, but not enough.
 - An issue stands even if its sources are removed or its product's settings change. The configuration
   is read only at the start.
+- The clock decides which cycles are open. If it's set back before a cycle, `latest` goes back too.
 - If the inbox can't be read at a deadline, the product is marked unavailable. `watch` won't start
   without its inbox.
 - The watcher also looks every 30 s, for network disks and to retry what failed.

@@ -58,9 +58,23 @@ On four cores, three-day rainfall from 51 members on a global half-degree grid (
 
 ## What's proved
 
-- The members that a product is made from are all of one run. Each counts once, and has a file on record for every hour that was asked of that run.
-- The hours worked out for a run stand for the product's real times, with no gap, and the run isn't too old.
-- Among the runs that were found, the choice is the newest with enough members, and the decision to issue, reissue or mark unavailable follows the three rules above. Given the last issue, it never repeats it, goes back to an older run or withdraws a product.
-- An issue's record names the run and members that were just chosen, and the computation is given the same ones.
+| What's proved | Where the proof stops |
+|-|-|
+| **Cycles.** A pass takes up every open cycle of every product, and no other. Unless a failure stops that, it gets a decision, and what's decided is published. | That the watcher makes a pass when a file arrives or a deadline comes is only tested. |
+| **Runs.** The search misses no run in the inbox's listing that the product can use, unless a newer one has enough members. It takes none that's too old or dated in the future. Each run is asked for the hours that stand for the product's real times, with no gap. | An inbox that can't be read is taken to have no runs. |
+| **Members.** They're all of one run, and each counts once. One counts only if each of its files was found whole, with the product's field. It's left out only if one wasn't, or couldn't be found or read, or changed while in use. | Telling a whole file from a partial or damaged one is only tested. So is noticing that a file has changed since it was found whole. |
+| **The decision.** It's given the cycle's last issue, what the search has just found, and the time that was read just before that search. It chooses the newest run with enough members, follows the three rules above, and gives the true reason. | It's about what the search saw. A file that comes during a search may wait for the next pass. Working out a cycle's deadline is only tested. |
+| **Reissues.** An issue never has too few members, repeats the last one, goes back to an older run or withdraws a product. The last issue is read from the folder with the highest number, and if that file is as it was saved, it reads back as the issue that was published. | That the disk keeps it through a crash, and that only one copy publishes at a time, are only tested. |
+| **Sources.** A record lists every file of the chosen members and no other, with the size and SHA-256 of the bytes that were checked. Those files, and no others, are read to compute the values that are published. | That a file still has its SHA-256 is checked each time it's used. How a path is spelled is only tested. |
+| **Saving.** An issue's files are saved in a draft and synced, and then renamed to a name that's free. `status` changes no file. | That `latest` leads to the newest issue, and to a whole one after a power cut, is only tested. |
+| **Arithmetic.** The mean of some values is within half a millionth, and their percentile is the nearest rank. | Reading and writing numbers, combining hours and grid points, and chances are only tested. |
 
-The rest is only tested: telling that a file has fully arrived, finding the runs and the open cycles, waking on time, the arithmetic, the list of sources, and saving issues and reading them back. The tests use a plain model of the spec, simulated kills, power cuts and bad disks, and the real kernel. That a source still has the listed SHA-256 is checked each time it's used.
+The proofs don't rule out a panic or running out of memory.
+
+## What's tested
+
+- The watcher is compared with a plain model of the spec (src/model.tests), on two products over several cycles. Files arrive in any order, and are cut short, corrected and removed. The watcher is signaled, killed and loses power. After each step, every issue's reason, times, thin runs, members, sources and values have to match, and so does `latest`.
+- Kills, power cuts and disk errors are simulated throughout a first issue and a reissue. A signal, a resent file and a deadline are tried at each file operation of a pass, and several copies are run at once.
+- The scripts in test/ try the real kernel, and a full-size ensemble with two sparse files of a terabyte.
+
+Network disks haven't been tried.
