@@ -402,6 +402,30 @@ test "a file that's sent again at any point of a pass is used whole or not at al
   })
 }
 
+// Half of the correction is written, so the file is well formed, but has values from both versions.
+test "nor is one used while it's being corrected in place, whenever that begins" with scenarios {
+  set_time_limit(120s)
+  operation = each(1..=600)
+  on_a_quiet_morning(() => {
+    deliver(today, [0, 1, 2])
+    (result, writer) = sim.pause_at_file_operation(
+      operation,
+      1m,
+      () => run_command("once {folders}"),
+      _ => main_host().run_function(() => {
+        file = io.open_to_write("in/{today}/m02/f012.txt")
+        file.write_at(0, "run {today} member 2 hour 12\nfield rain\n8")
+        file
+      }),
+    )
+
+    if operation == 600 { expect writer is none }  // So no operation was left out.
+    expect result.exit_code == 0
+    expect (published(), values(1) else "") == (["{today} [0, 1] 36"], "1.5 36\n")
+      or (published(), values(1) else "") == (["{today} [0, 1, 2] 36"], "3 36\n")
+  })
+}
+
 test "files that come just before the deadline are used, at whatever point of a pass"
     with scenarios {
   set_time_limit(120s)
