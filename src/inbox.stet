@@ -365,6 +365,9 @@ fn judge(folder: io.Folder, file: FileId, grid: Grid) -> Verdict {
       and source.sha256 == sha256.sha256(contents)
   }
 
+  // That answer comes after the bytes were read, since a sender can begin at any time.
+  claim after io.File.read_all returned _ { io.Folder.is_open_for_writing(_, file.path()) called }
+
   // Where Linux can't tell, as on NFS, the contents alone decide.
   if folder.is_open_for_writing(file.path()) == true { return :refused(:being_written) }
 
