@@ -385,6 +385,8 @@ fn judge(folder: io.Folder, file: FileId, grid: Grid) -> Verdict {
   }
 
   contents = read_unless_grown(opened, size) else return :refused(:being_written)
+  if folder.is_open_for_writing(file.path()) == true { return :refused(:being_written) }
+
   forecast = Forecast.parse(contents, grid)
   if forecast.id != file { return :refused(:misfiled(forecast.id)) }
   for field in forecast.fields() { _ = forecast.values(field) }
