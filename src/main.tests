@@ -426,6 +426,26 @@ test "nor is one used while it's being corrected in place, whenever that begins"
   })
 }
 
+// The rename is atomic, so the run has enough members at every instant.
+test "a correction that's renamed in at any point of a pass doesn't make a product unavailable"
+    with scenarios {
+  set_time_limit(120s)
+  operation = each(1..=400)
+  on_a_quiet_morning(() => {
+    deliver(today, [0, 1])
+    move_clock(1h)
+    corrected = file_text(today, 1, 12).replace("1 12", "4 12")
+    (_, correction) = sim.pause_at_file_operation(operation, 1m, once, _ => {
+      main_host().run_function(() => io.save("in/{today}/m01/f012.txt", corrected))
+    })
+
+    if operation == 400 { expect correction is none }  // So no operation was left out.
+    expect published() == ["{today} [0, 1] 36"]
+    is_corrected = correction is not none and sources(1) == files_now(today, [0, 1])
+    expect values(1) == if is_corrected { "3 36\n" } else { "1.5 36\n" }
+  })
+}
+
 test "files that come just before the deadline are used, at whatever point of a pass"
     with scenarios {
   set_time_limit(120s)
