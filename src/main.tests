@@ -446,6 +446,36 @@ test "a correction that's renamed in at any point of a pass doesn't make a produ
   })
 }
 
+test "however a corrected run is renamed in, each member is used, as its sources say" (seed: u16)
+    with scenarios {
+  set_time_limit(120s)
+  var rng = random.new(seed), files = List<(Int, Int)>()
+  for member in 0..3 {
+    for hour in [6, 12, 18] { files.push((member, hour)) }
+  }
+
+  rng.shuffle(edit files)
+  pauses = files.map(_ => 1ms * rng.below(60))
+  on_a_quiet_morning(() => {
+    deliver(today, [0, 1, 2])
+    originals = files_now(today, [0, 1, 2])
+    move_clock(1h)
+    _ = tasks.all(once, () => main_host().run_function(() => {
+      for at, (member, hour) in files {
+        wait(pauses[at])
+        text = file_text(today, member, hour).replace("\n{member} ", "\n{member + 30} ")
+        io.save("in/{today}/m0{member}/f{hour.zero_pad(3)}.txt", text)
+      }
+    }))
+
+    // Each correction that's used adds 10 to the mean.
+    corrections = files_now(today, [0, 1, 2])
+    expect published() == ["{today} [0, 1, 2] 36"]
+    expect sources(1).all(source => originals.has(source) or corrections.has(source))
+    expect values(1) == "{3 + 10 * sources(1).count(source => corrections.has(source))} 36\n"
+  })
+}
+
 test "files that come just before the deadline are used, at whatever point of a pass"
     with scenarios {
   set_time_limit(120s)
