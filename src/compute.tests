@@ -30,7 +30,7 @@ test "rainfall is the members' mean total, over just the product's hours" {
   expect product_values(files, rain(), lineup) == [3, 36]
 }
 
-test "a file that changes after the survey isn't used, and the other members go on without it" {
+test "a file that changes after the survey isn't used, and the second time its member is left out" {
   var files = full_inbox()
   lineup = newest(edit files)
   row = each("5 12", "5.0 12")  // The second makes the file longer.
@@ -38,11 +38,17 @@ test "a file that changes after the survey isn't used, and the other members go 
   gap = Gap { file: lineup.members[2].sources[1].id, problem: :being_written }
   expect product_values(files, rain(), lineup) fails found and found == gap
 
-  files.distrust(gap)
+  files.doubt(gap)
+  again = newest(edit files)
+  expect product_values(files, rain(), again) == [4, 36]
+
+  io.save("in/2027030100/m02/f012.txt", file_text(today, 2, 12).replace("2 12", "8 12"))
+  expect product_values(files, rain(), again) fails second and second == gap
+  files.doubt(gap)
   others = newest(edit files)
   expect product_values(files, rain(), others) == [1.5, 36]
 
   files.end_pass()
   corrected = newest(edit files)
-  expect product_values(files, rain(), corrected) == [4, 36]
+  expect product_values(files, rain(), corrected) == [5, 36]
 }

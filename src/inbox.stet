@@ -60,6 +60,7 @@ pub type Inbox {
   full_size: Size,
   inspections: Map<FileId, Inspection> = Map(),
   in_use: Set<FileId> = Set(),
+  doubted: Set<FileId> = Set(),
   distrusted: Map<FileId, Problem> = Map(),
 }
 
@@ -150,11 +151,16 @@ pub fn Inbox.read_field(self, source: Source, field: Str) -> List<Reading> {
   values else panic("the survey read this field from the same bytes")
 }
 
-// Keeps a file out of the surveys for the rest of this pass, and has it inspected again after that.
-pub fn Inbox.distrust(edit self, gap: Gap) { @distrusted[gap.file] = gap.problem }
+// Has a file that couldn't be used inspected again, since a whole one may have replaced it. If this
+// has already happened to it in this pass, it's kept out of the rest, so that the pass ends.
+pub fn Inbox.doubt(edit self, gap: Gap) {
+  @inspections.swap_remove(gap.file)
+  if not @doubted.add(gap.file) { @distrusted[gap.file] = gap.problem }
+}
 
 // Ends a pass over the products, and forgets the files that none of them needed.
 pub fn Inbox.end_pass(edit self) {
+  @doubted = Set()
   for file, _ in replace(edit @distrusted, Map()) { @in_use.swap_remove(file) }
   used = replace(edit @in_use, Set())
   @inspections.retain((file, _) => used.has(file))

@@ -124,7 +124,7 @@ test "a file that's mended in the same tick of the disk's clock counts" {
   expect inbox.look().counts() == "{today}:2"
 }
 
-test "one that's corrected in the same tick is caught by its digest, and counts in the next pass" {
+test "one that's corrected in the same tick is caught by its digest, and then counts" {
   var inbox = new_inbox()
   for member in 0..2 { put_member(today, member, [6, 12, 18]) }
   sim.set_max_delay(0ms)  // No time passes, so the file's stamp stays the same.
@@ -135,8 +135,7 @@ test "one that's corrected in the same tick is caught by its digest, and counts 
   gap = Gap { file: stale.id, problem: :being_written }
   expect inbox.read_field(stale, "rain") fails found and found == gap
 
-  inbox.distrust(gap)
-  inbox.end_pass()
+  inbox.doubt(gap)
   fresh = inbox.look().lineups[0].members[1].sources[1]
   expect inbox.read_field(fresh, "rain") == [7, 12]
 }

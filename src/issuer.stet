@@ -130,7 +130,7 @@ fn Issuer.update(edit self, edition: Edition) {
   standing = last?.standing() else :nothing
   number = (last?.number else 0) + 1
 
-  // This repeats only if a file changes while it's in use, and then with one file fewer.
+  // This repeats only if a file changes while it's in use, and at most twice for each file.
   loop {
     // The clock is read first, so that a file that came before the deadline is never missed.
     now = Clock.now()
@@ -149,7 +149,7 @@ fn Issuer.update(edit self, edition: Edition) {
       :issue(lineup, reason) => {
         values = compute.product_values(@incoming, edition.product, lineup) catch gap {
           if tasks.is_canceled() { fail gap }
-          @incoming.distrust(gap)
+          @incoming.doubt(gap)
           continue
         }
 
