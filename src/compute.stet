@@ -1,21 +1,36 @@
 // Computes a product's values from a lineup's files.
 import cores
 import ./forecasts { Amount }
-import ./inbox { Inbox }
+import ./inbox { Gap, Inbox }
 import ./lineups { Lineup, Member }
 import ./products { Product }
 
-// Returns a value for each grid point. Fails with a Gap if a file has changed since the survey.
-pub fn product_values(files: Inbox, product: Product, lineup: Lineup) -> List<Amount> {
+// The values of the members that have been read for a product. A Member has its files' digests, so
+// one with a corrected file is another key.
+pub type Progress = Map<Member, List<Amount>>
+
+// Returns a value for each grid point. Fails with a Gap if a file has changed since the survey, and
+// leaves the other members in `progress`. So another try is shorter, and less likely to fail.
+pub fn product_values(
+  files: Inbox,
+  product: Product,
+  lineup: Lineup,
+  edit progress: Progress,
+) -> List<Amount> {
   require lineup.members.size > 0
   claim never uses files except [member_values]
   claim if succeeds {
-    every member in lineup.members { member_values(files, product, member) returned _ }
+    every member in lineup.members { was_read(member, product, old progress) }
+  }
+
+  claim every member: Member {
+    if progress.has(member) { was_read(member, product, old progress) }
   }
 
   claim before member_values(_, _, member) { lineup.members.has(member) }
 
-  by_member = cores.map(lineup.members, member => member_values(files, product, member))
+  read_members(files, product, lineup.members, edit progress)
+  by_member = lineup.members.map(member => progress.swap_remove(member) else panic("it was read"))
   var values = List<Amount>(), at_point = List<Amount>()
   for point in 0..by_member[0].size {
     at_point.clear()
@@ -24,6 +39,53 @@ pub fn product_values(files: Inbox, product: Product, lineup: Lineup) -> List<Am
   }
 
   values
+}
+
+spec fn was_read(member: Member, product: Product, earlier: Progress) -> Bool {
+  earlier.has(member) or member_values(_, product, member) returned _
+}
+
+type Attempt = done(List<Amount>) | failed(Gap)
+
+fn read_members(files: Inbox, product: Product, members: [Member], edit progress: Progress) {
+  claim if succeeds {
+    every member in members { was_read(member, product, old progress) }
+  }
+
+  claim every member: Member {
+    if progress.has(member) { was_read(member, product, old progress) }
+  }
+
+  claim before member_values(_, _, member) { members.has(member) }
+
+  progress.retain((member, _) => members.has(member))
+  unread = members.filter(member => not progress.has(member))
+  attempts = cores.map(unread, member => {
+    Attempt.done(member_values(files, product, member)) catch gap { Attempt.failed(gap) }
+  })
+
+  spec made = attempts
+  prove every at in 0..unread.size {
+    if made[at] is :done(_) { member_values(_, product, unread[at]) returned _ }
+  }
+
+  var gaps = List<Gap>()
+  for at, attempt in take attempts {
+    invariant every member: Member {
+      if progress.has(member) { was_read(member, product, old progress) }
+    }
+
+    invariant if gaps.is_empty() {
+      every done in 0..at { made[done] is :done(_) }
+    }
+
+    match take attempt {
+      :done(values) => progress[unread[at]] = values
+      :failed(gap) => gaps.push(gap)
+    }
+  }
+
+  if gaps.first() is some(gap) { fail gap }
 }
 
 fn member_values(files: Inbox, product: Product, member: Member) -> List<Amount> {

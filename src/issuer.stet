@@ -7,6 +7,7 @@ import ./editions { Edition }
 import ./forecasts
 import ./inbox { Inbox, Survey }
 import ./issues { Basis, Issue, Outcome }
+import ./lineups { Member }
 import ./outbox { Outbox }
 import ./policy { Decision, Situation }
 import ./products { Config, Product }
@@ -103,7 +104,7 @@ fn Issuer.update(edit self, edition: Edition) {
   }
 
   // The values are the ones that were computed from the chosen members.
-  claim before compute.product_values(_, product, used) {
+  claim before compute.product_values(_, product, used, _) {
     last Situation.decide(_) returned :issue(chosen, _)
       and used == chosen
       and product == edition.product
@@ -113,6 +114,15 @@ fn Issuer.update(edit self, edition: Edition) {
     if rows is some(text) {
       last compute.product_values returned computed
         and text == forecasts.format_rows(computed, (old self).config.grid)
+    }
+  }
+
+  // Each of those was read for this product, in this try or an earlier one.
+  claim before Outbox.publish(_, _, _) {
+    if last Situation.decide(_) returned :issue(chosen, _) {
+      every member in chosen.members {
+        compute.member_values(_, edition.product, member) returned _
+      }
     }
   }
 
@@ -129,9 +139,14 @@ fn Issuer.update(edit self, edition: Edition) {
   last = @outgoing.last_issue(edition)
   standing = last?.standing() else :nothing
   number = (last?.number else 0) + 1
+  var progress: compute.Progress = Map()
 
   // This repeats only if a file changes while it's in use, and at most twice for each file.
   loop {
+    invariant every member: Member {
+      if progress.has(member) { compute.member_values(_, edition.product, member) returned _ }
+    }
+
     // The clock is read first, so that a file that came before the deadline is never missed.
     now = Clock.now()
     lineups = @survey(edition, now).lineups
@@ -147,7 +162,12 @@ fn Issuer.update(edit self, edition: Edition) {
       :wait => {}
       :mark_unavailable => @publish(Issue.new(situation, number, Clock.now(), :unavailable), none)
       :issue(lineup, reason) => {
-        values = compute.product_values(@incoming, edition.product, lineup) catch gap {
+        values = compute.product_values(
+          @incoming,
+          edition.product,
+          lineup,
+          edit progress,
+        ) catch gap {
           if tasks.is_canceled() { fail gap }
           @incoming.doubt(gap)
           continue
