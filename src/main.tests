@@ -169,6 +169,19 @@ test "a misspelled setting is refused" with scenarios {
   })
 }
 
+// Yesterday's hour 12 stands for today's hour 0, but holds the rain of the six hours before it.
+test "a total never takes in rain from before its cycle just because its run is older"
+    with scenarios {
+  with_tool(() => {
+    write_file("products.json", config_text.replace(`"first": 6`, `"first": 0`))
+    deliver(yesterday, [0, 1], [12, 18, 24, 30])
+    move_clock(1h)
+    result = run_command("once {folders}")
+    expect values(1) is none
+    expect result.exit_code == 2 and result.stderr.contains("first hour is less than its step")
+  })
+}
+
 test "whatever fails, an issue appears whole and only once" with scenarios {
   on_a_quiet_morning(() => {
     deliver(today, [0, 1])
