@@ -1,5 +1,5 @@
 // An edition is one product for one cycle, such as the three-day rainfall from midnight on Friday.
-import ./products { Product }
+import ./products { Config, Product }
 import ./runs { Hour, RunTime, max_hour }
 
 pub data Edition { product: Product, cycle: RunTime }
@@ -21,6 +21,21 @@ pub spec fn Edition.is_covered_by(self, run: RunTime, hours: [Hour]) -> Bool {
   span = @product.hours
   (hours.size - 1) * span.step == span.last - span.first
     and every at, hour in hours { Int(run) + hour == Int(@cycle) + span.first + at * span.step }
+}
+
+// When the rain that a total has from this run began to fall: a step before the first file's time,
+// or else at the start of the run.
+spec fn Edition.total_begins(self, run: RunTime) -> Int {
+  max(Int(run), Int(@cycle) + @product.hours.first - @product.hours.step)
+}
+
+// Under any configuration that's accepted, a total is of the same hours whichever run is used.
+claim every config: Config, edition: Edition, run: RunTime {
+  if config.products.has(edition.product)
+      and edition.product.over_hours is :sum
+      and edition.can_use(run) {
+    edition.total_begins(run) == edition.total_begins(edition.cycle)
+  }
 }
 
 // Returns the forecast hours that this edition needs from a run, or none if it can't use that run.
