@@ -32,7 +32,7 @@ demo/products.json is an example. `members` is the size of a full run, numbered 
 |-|-|
 | `name`, `field` | Its folder, and the field that it's made from |
 | `cycles` | Hours of the day, in UTC |
-| `hours` | `first`, `last` and `step`, counted from the cycle. `step` is the time between files |
+| `hours` | `first`, `last` and `step`, counted from the cycle. `step` is the time between files. A sum begins one step before `first`, so a `first` below `step` is refused unless `max_run_age_hours` is 0 |
 | `deadline` | The time after the cycle, such as `"5h30m"` |
 | `min_members`, `reissue_gain` | How many members are enough, and how many more justify a reissue |
 | `max_run_age_hours` | Optional: how long before the cycle a run may have started |

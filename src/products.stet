@@ -11,7 +11,9 @@ pub data Config {
   products: Products,
 }
   where products.all(product => product.min_members <= members),
-    "has a product whose min_members is more than the members of a full run"
+    "has a product whose min_members is more than the members of a full run",
+    not products.any(product => product.could_sum_earlier_hours()),
+    "has a sum whose first hour is less than its step, so older runs would add earlier hours"
 
 pub type Products = List<Product> where has_distinct_names(it), "must have different names"
 
@@ -30,6 +32,13 @@ pub data Product {
   min_members: Count,
   reissue_gain: Count,  // how many more members justify another issue
   max_run_age_hours: Hour = max_hour,
+}
+
+// A summed file holds the step before its hour, which can reach back past the cycle only in an
+// older run. This isn't a rule of Product, since a saved issue has to be read whatever its settings
+// were.
+fn Product.could_sum_earlier_hours(self) -> Bool {
+  @over_hours is :sum and @hours.first < @hours.step and @max_run_age_hours > 0
 }
 
 // The hours of the day, in UTC, that a product is made for.

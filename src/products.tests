@@ -25,6 +25,16 @@ test "a product that could never be made is refused" {
   expect refusal("10h", "-1s").contains("from 0s to a year")
 }
 
+test "only a sum that can use older runs has to begin a whole step after its cycle" {
+  early = config_text.replace(
+    `"first": 6, "last": 18`,
+    each(`"first": 0, "last": 18`, `"first": 5, "last": 17`),
+  )
+  expect json.decode_strict<Config>(early) fails e and "{e}".contains("less than its step")
+  _ = json.decode_strict<Config>(early.replace(`"sum"`, each(`"min"`, `"max"`)))
+  _ = json.decode_strict<Config>(early.replace(`_hours": 24`, `_hours": 0`))
+}
+
 test "each product's name is a folder of its own" {
   expect refusal(`"name": "rain"`, `"name": "../rain"`).contains("must be letters")
   expect Products.of([rain(), rain()]) is none
