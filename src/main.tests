@@ -291,6 +291,16 @@ test "the watcher notices new folders at once, and a restart repeats nothing" wi
   })
 }
 
+// The lock's file never changes, so it's the first to go when old files are cleared away.
+test "a second copy is still kept out when the lock's file has been removed" with scenarios {
+  with_tool(() => {
+    _ = start_watcher()
+    remove_file("out/.lock")
+    result = run_command("once {folders}")
+    expect result.exit_code == 2 and result.stderr.contains("another copy")
+  })
+}
+
 test "the watcher wakes at the deadline, though nothing arrives" with scenarios {
   with_tool(() => {
     write_file("products.json", config_text.replace("10h", "9h0m45s"))
