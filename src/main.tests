@@ -7,6 +7,7 @@ import json
 import random
 import sha256
 import sim
+import system
 import tasks
 import server/scenarios {
   CommandResult, HostProcess, becomes_true, main_host, move_clock, read_file, remove_file,
@@ -298,6 +299,35 @@ test "a second copy is still kept out when the lock's file has been removed" wit
     remove_file("out/.lock")
     result = run_command("once {folders}")
     expect result.exit_code == 2 and result.stderr.contains("another copy")
+  })
+}
+
+table Cleanup | removed: Str {
+  lock_file   | "out/.lock"
+  product     | "out/rain"
+  outbox      | "out"
+}
+
+test "whatever is cleared away, one copy publishes, and a watcher is left to carry on"
+    with scenarios {
+  (cleanup, idle_time) = (each(Cleanup.all), each(0s, 1m))
+  with_tool(() => {
+    first = start_watcher()
+    main_host().run_function(() => io.remove_tree(system.any_path(cleanup.removed)))
+    wait(idle_time)
+    second = start_watcher()
+    wait(1m)
+
+    deliver(today, [0, 1])
+    wait(1m)
+    expect published() == ["{today} [0, 1] 36"]
+    expect not (first.stderr() + second.stderr()).contains("warning: rain")
+    expect second.exit_code() == 2 or first.stderr().count("another copy") == 1
+
+    second.signal(:kill)
+    deliver(today, [2, 3, 4])
+    expect becomes_true(31s, () => values(2) == "6 36\n")
+    expect run_command("once {folders}").exit_code == 2
   })
 }
 
