@@ -1,10 +1,10 @@
 import cli
-import error
 import io
 import settings
 import sockets
 import system
 import ./issuer { Issuer }
+import ./locks { OutboxLock }
 import ./outbox
 import ./products { Config }
 import ./status
@@ -16,7 +16,7 @@ claim never uses outbox.Outbox.publish except [Issuer.update]
 
 claim never uses files except [
   files.read,
-  lock_outbox,
+  OutboxLock.hold,
   outbox.Outbox.publish,
   outbox.Outbox.make_durable,
   outbox.Outbox.link_latest,
@@ -42,29 +42,23 @@ Options is cli.Cli {
   command as "COMMAND"
 }
 
-// The system releases the lock however this process ends.
-fn lock_outbox(out: Path) -> io.Lock {
-  io.make_folders(out)
-  io.lock("{out}/.lock", 0s) catch io.Error { reason: :busy, .. } {
-    fail error.other("another copy is publishing in {out.display()}")
-  }
-}
-
 fn run(options: Options) -> Bool {
+  claim before Issuer.pass(_) { last OutboxLock.hold returned _ }
+
   config = settings.json_file<Config>(options.config.path())
   (inbox, out) = (options.inbox.path(), options.out.path())
-  var products = Issuer.new(config, inbox, out)
+  var products = Issuer.new(config, inbox, out), lock = OutboxLock.new(out)
 
   match options.command {
     :watch => {
       // A mistyped inbox shouldn't get every product marked unavailable.
       _ = io.Folder.open_to_read(inbox)
-      _lock = lock_outbox(out)
-      watcher.watch(edit products, inbox)
+      lock.hold()
+      watcher.watch(edit products, edit lock, inbox)
       true
     }
     :once => {
-      _lock = lock_outbox(out)
+      lock.hold()
       products.pass()
     }
     :status => {

@@ -2,8 +2,10 @@
 // lost or out of order can delay an issue but never make it wrong.
 import clock
 import file_watch { TreeWatch }
+import system
 import tasks
 import ./issuer { Issuer }
+import ./locks { OutboxLock }
 
 // Linux reports nothing of what other machines write to a network disk, so there's a pass at least
 // this often. It also retries whatever failed, and since it divides an hour, it meets each cycle.
@@ -13,13 +15,16 @@ const rescan_interval = 30s
 const gathering_time = 250ms
 
 // Makes passes until the task is canceled.
-pub fn watch(edit products: Issuer, inbox: Path) {
-  var changes = Changes { inbox }
+pub fn watch(edit products: Issuer, edit lock: OutboxLock, inbox: Path) {
+  claim before Issuer.pass(_) { last OutboxLock.hold returned _ }
+
+  var changes = Changes { inbox }, has_lock = true
   while not tasks.is_canceled() {
     // The watch begins before the pass, so that no file can arrive unseen between the two.
     changes.start()
     began = Clock.now()
-    _ = products.pass()  // It logs its own failures.
+    has_lock = keep_lock(edit lock, has_lock)
+    if has_lock { _ = products.pass() }  // It logs its own failures.
 
     rescan = began.round_down(rescan_interval) + rescan_interval
     wake_at = min(rescan, products.next_deadline(began) else rescan)
@@ -29,6 +34,20 @@ pub fn watch(edit products: Issuer, inbox: Path) {
       tasks.cancel_when(() => changes.wait(), () => { _ = clock.sleep_until(wake_at, 1s) })
     })
   }
+}
+
+// If the outbox was replaced, another copy may have got there first. That one may soon exit, so the
+// watcher stands by.
+fn keep_lock(edit lock: OutboxLock, had_lock: Bool) -> Bool {
+  lock.hold() catch e {
+    if had_lock and not tasks.is_canceled() {
+      Log.line(system.unquoted_line("warning: standing by, for want of the lock: {e}"))
+    }
+
+    return false
+  }
+
+  true
 }
 
 type Changes { inbox: Path, tree: TreeWatch? = none, has_warned: Bool = false }

@@ -43,6 +43,8 @@ watcher = subprocess.Popen(command)
 try:
     expect_members([])
     assert subprocess.run(command, timeout=10).returncode == 2, "the folder is locked"
+    os.remove("out/.lock")
+    assert subprocess.run(command, timeout=10).returncode == 2, "it's locked without that file"
 
     # A file that's still open doesn't count, even with its end line.
     with open(place(0), "w") as slow:
