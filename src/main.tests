@@ -243,6 +243,16 @@ test "a damaged record stops only its own edition, until its folder is removed" 
   })
 }
 
+test "a stray file with a number for a name doesn't lead the link astray" with scenarios {
+  with_tool(() => {
+    deliver(today, [0, 1])
+    _ = once()
+    write_file("out/rain/{today}/7", "")
+    expect run_command("once {folders}").exit_code == 1
+    expect latest() == "{today}/001"
+  })
+}
+
 test "an issue stands when the clock is set back, or its product's settings change" with scenarios {
   on_a_quiet_morning(() => {
     deliver(yesterday, [0, 1], [18, 24, 30])
