@@ -118,6 +118,12 @@ pub fn Outbox.link_latest(self, newest_first: [Edition]) {
       and Outbox.make_durable(_, linked) returned _
   }
 
+  // A name alone doesn't make an issue, so the link never moves to one whose record can't be read.
+  claim before repoint(_, _) {
+    last Outbox.last_number(_, linked) returned some(_)
+      and last Outbox.last_issue(_, linked) returned some(_)
+  }
+
   for edition in newest_first {
     number = @last_number(edition) else continue
     folder = io.Folder.open_to_edit("{@path}/{edition.product.name}")
