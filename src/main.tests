@@ -208,7 +208,9 @@ test "whatever fails in a reissue, the last issue is untouched and the link lead
     expect latest() == "{today}/001" or (latest() == "{today}/002" and record(2) is not none)
 
     // If a failed read left a member out of the second issue, the full set is the third.
-    last = if log.contains("can't be read") and record(2) is not none { 3 } else { 2 }
+    is_thin = record(2) is not none and sources(2) != files_now(today, [0, 1, 2, 3, 4, 5])
+    if is_thin { expect log.contains("can't be read") }
+    last = if is_thin { 3 } else { 2 }
     _ = once()
     cut_power()
     expect published()[last - 1..] == ["{today} [0, 1, 2, 3, 4, 5] 36"]
