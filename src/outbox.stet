@@ -129,6 +129,7 @@ pub fn Outbox.link_latest(self, newest_first: [Edition]) {
     folder = io.Folder.open_to_edit("{@path}/{edition.product.name}")
     target = "{edition.cycle}/{number.zero_pad(3)}"
     if latest_in(folder) != target.bytes {
+      if @last_issue(edition) is none { continue }
       @make_durable(edition)
       repoint(folder, target)
     }
