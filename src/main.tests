@@ -429,6 +429,18 @@ test "status says why members don't count, beside a running watcher" with scenar
   })
 }
 
+test "status goes on past a damaged record" with scenarios {
+  with_tool(() => {
+    deliver(today, [0, 1])
+    _ = once()
+    write_file("out/rain/{today}/001/issue.json", "")
+    result = run_command("status {folders}")
+    expect result.stdout.contains("run {today} has 2 of 6")
+    expect result.stdout.contains("issue 1: UNAVAILABLE")
+    expect result.exit_code == 1 and result.stdout.contains(`001/issue.json" is damaged`)
+  })
+}
+
 // Each issue's run, its members and its second value, which is the sum of the hours that it used.
 fn published() -> List<Text> {
   var found = List<Text>()
