@@ -9,6 +9,9 @@ pub fn report(config: Config, inbox_path: Path, out_path: Path, now: Moment) -> 
   // So it's safe to run beside a watcher.
   claim never uses files except [files.read]
 
+  // No edition's trouble hides the others. Only the inbox, which they all need, can stop a report.
+  claim if fails { Inbox.survey failed _ }
+
   var incoming = Inbox.new(inbox_path, config.grid, config.members), text = ""
   outgoing = Outbox { path: out_path }
   for product in config.products {
