@@ -14,7 +14,7 @@ A Linux watcher for a folder that an ensemble forecast arrives in. It issues eac
 
 The demo's deadlines have already passed. So rainfall is first marked unavailable, then issued from the previous run, and then from the new run as that fills.
 
-`watch` runs until it's signaled, and logs each issue to standard error. `once` issues what's due and exits, with 1 if part of that failed. `status` changes nothing, and names a file that each absent member is waiting for. All exit with 2 if they can't run, as when another copy is publishing in the same folder.
+`watch` runs until it's signaled, and logs each issue to standard error. `once` issues what's due and exits, with 1 if part of that failed. `status` changes nothing, and names a file that each absent member is waiting for. It exits with 1 if an issue can't be read. All exit with 2 if they can't run, as when another copy is publishing in the same folder.
 
 ## When a product is issued
 

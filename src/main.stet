@@ -62,8 +62,9 @@ fn run(options: Options) -> Bool {
       products.pass()
     }
     :status => {
-      io.write_stdout(status.report(config, inbox, out, Clock.now()))
-      true
+      report = status.report(config, inbox, out, Clock.now())
+      io.write_stdout(report.text)
+      report.is_complete
     }
   }
 }

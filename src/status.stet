@@ -5,14 +5,17 @@ import ./inbox { Inbox }
 import ./outbox { Outbox }
 import ./products { Config }
 
-pub fn report(config: Config, inbox_path: Path, out_path: Path, now: Moment) -> Text {
+// It isn't complete if some edition's last issue couldn't be read.
+pub data Report { text: Text, is_complete: Bool }
+
+pub fn report(config: Config, inbox_path: Path, out_path: Path, now: Moment) -> Report {
   // So it's safe to run beside a watcher.
   claim never uses files except [files.read]
 
   // No edition's trouble hides the others. Only the inbox, which they all need, can stop a report.
   claim if fails { Inbox.survey failed _ }
 
-  var incoming = Inbox.new(inbox_path, config.grid, config.members), text = ""
+  var incoming = Inbox.new(inbox_path, config.grid, config.members), text = "", is_complete = true
   outgoing = Outbox { path: out_path }
   for product in config.products {
     for edition in editions.open_at(product, now) {
@@ -20,7 +23,12 @@ pub fn report(config: Config, inbox_path: Path, out_path: Path, now: Moment) -> 
       text.add(
         "{product.name} {edition.cycle}: needs {needed} by {time.Timestamp.of(edition.deadline())}\n"
       )
-      text.add("  {outgoing.last_issue(edition)?.summary() else "not issued yet"}\n")
+      standing: Text = (outgoing.last_issue(edition)?.summary() else "not issued yet") catch e {
+        is_complete = false
+        "can't be reissued: {e}"
+      }
+
+      text.add("  {standing}\n")
 
       survey = incoming.survey(edition, now)
       for lineup in survey.lineups {
@@ -31,5 +39,5 @@ pub fn report(config: Config, inbox_path: Path, out_path: Path, now: Moment) -> 
     }
   }
 
-  text
+  Report { text, is_complete }
 }
