@@ -10,7 +10,24 @@
   The next reissue, if there is one, uses the corrected file.
 - **Should a file's size be limited?** The spec gives no limit, so there's none. A large file with a
   hole is refused before it's loaded, but one whose real contents don't fit in memory stops the
-  watcher.
+  watcher, for every product and again after a restart. A sound file takes about its own size, on each
+  core, and a damaged one up to 17 times that. The alternative is a limit in the configuration.
+- **Should a read that hangs be given up on?** It isn't, and it holds up every product's deadline. A
+  file server that won't give up its lease on a file does that for 45 s. Giving up would issue on time
+  without that member.
+- **Should files between a product's steps be an error?** They're ignored. So if files come every 3
+  hours and a sum's `step` is 6, it silently has only half of the rain.
+- **Do senders mark missing data with values such as 9999 or -9999?** Those are taken as real, since
+  only NaN and values beyond ±10⁹ are refused. The alternative is a range for each field.
+- **Should `once` refuse a missing inbox, as `watch` does?** It doesn't, so that a deadline is always
+  answered. A mistyped path then marks what's due and not yet issued as unavailable, and exits with 1.
+  A file that can't be read is logged, but doesn't change the exit code.
+- **Should the watcher distrust a clock that goes back?** It doesn't. It answers the cycles that are
+  open by that clock, and `latest` goes back to them until the clock is right. Never going back would
+  leave `latest` stuck after a clock that was wrongly ahead.
+- **Should `max_run_age_hours` be required?** Without it, a year of runs is searched whenever none has
+  enough members. At 4 runs a day and 51 members, that's about 0.5 s a pass for each product, and
+  150,000 lines of `status`.
 
 ## Rules that must always hold
 1. A product never mixes runs.
@@ -40,9 +57,13 @@
 - A record's `too_thin` lists the newer runs that had some members, but not enough.
 - An issue stands even if its sources are removed or its product's settings change. The configuration
   is read only at the start.
-- The clock decides which cycles are open. If it's set back before a cycle, `latest` goes back too.
+- A file that's replaced while it's in use is read again, so an issue can wait for a fast burst of
+  corrections to end. If that happens to it twice in a pass, its member is left out of that pass.
+- If the outbox is removed or replaced, the watcher locks the new one before its next pass. If another
+  copy has got there first, it warns and stands by until that one exits.
 - If the inbox can't be read at a deadline, the product is marked unavailable. `watch` won't start
   without its inbox.
 - The watcher also looks every 30 s, for network disks and to retry what failed.
-- A damaged issue.json stops reissues for that product and cycle until its folder is removed.
+- A damaged issue.json stops reissues for that product and cycle until its folder is removed. So does
+  anything else in the cycle's folder that's named by a higher number.
 - No run or issue is ever deleted. If an open cycle's issues are removed, it's issued afresh.
