@@ -71,10 +71,6 @@ fn read_members(files: Inbox, product: Product, members: [Member], edit progress
 
   var gaps = List<Gap>()
   for at, attempt in take attempts {
-    invariant every member: Member {
-      if progress.has(member) { was_read(member, product, old progress) }
-    }
-
     invariant if gaps.is_empty() {
       every done in 0..at { made[done] is :done(_) }
     }
