@@ -1,13 +1,6 @@
 # Notes
 
 ## Open questions
-- **Should a thin new run replace a full older one after the deadline?** It does, once it has the
-  minimum of members, since it would have won at the deadline too. So a reissue can have fewer
-  members than the issue before it.
-- **What format do the files have?** The spec names none. The program reads the text format in
-  README.md, so GRIB or NetCDF has to be converted on its way in.
-- **Does a corrected file justify a reissue?** The spec only speaks of a fuller set, so it doesn't.
-  The next reissue, if there is one, uses the corrected file.
 - **Should a file's size be limited?** The spec gives no limit, so there's none. A large file with a
   hole is refused before it's loaded, but one whose real contents don't fit in memory stops the
   watcher, for every product and again after a restart. A sound file takes about its own size, on each
@@ -17,17 +10,6 @@
   without that member.
 - **Should files between a product's steps be an error?** They're ignored. So if files come every 3
   hours and a sum's `step` is 6, it silently has only half of the rain.
-- **Do senders mark missing data with values such as 9999 or -9999?** Those are taken as real, since
-  only NaN and values beyond ±10⁹ are refused. The alternative is a range for each field.
-- **Should `once` refuse a missing inbox, as `watch` does?** It doesn't, so that a deadline is always
-  answered. A mistyped path then marks what's due and not yet issued as unavailable, and exits with 1.
-  A file that can't be read is logged, but doesn't change the exit code.
-- **Should the watcher distrust a clock that goes back?** It doesn't. It answers the cycles that are
-  open by that clock, and `latest` goes back to them until the clock is right. Never going back would
-  leave `latest` stuck after a clock that was wrongly ahead.
-- **Should `max_run_age_hours` be required?** Without it, a year of runs is searched whenever none has
-  enough members. At 4 runs a day and 51 members, that's about 0.5 s a pass for each product, and
-  150,000 lines of `status`.
 
 ## Rules that must always hold
 1. A product never mixes runs.
@@ -42,14 +24,17 @@
 8. `latest` always leads to a whole issue, even after a power failure.
 
 ## Other rules
+- A thin new run with enough members replaces a fuller, older one, so a reissue can have fewer members.
+- A corrected file alone brings no reissue. The next reissue, if there is one, uses it.
 - A cycle that closed while the watcher was down gets no issue. One that's still open is issued late.
 - A run that's dated in the future is ignored until its time comes.
 - A run from after the cycle has to start at least one step before the product's first hour.
 - Other names in the inbox are ignored, and symbolic links inside it aren't followed.
 - One bad value in any field spoils the whole file. That includes NaN and anything beyond ±10⁹, which
   is how missing data is usually marked.
-- A file that can't be read keeps its member out, and is tried again in the next pass. One that was
-  found whole goes on counting if it's opened for writing, until it changes.
+- A file that can't be read keeps its member out, and is tried again in the next pass. It's logged,
+  but doesn't change the exit code. One that was found whole goes on counting if it's opened for
+  writing, until it changes.
 - Values are kept to six decimal places. Forecast hours and deadlines go up to 366 days.
 - A percentile is a member's own value (the nearest rank). A member exactly at a chance's limit is
   neither above nor below it.
@@ -61,8 +46,10 @@
   corrections to end. If that happens to it twice in a pass, its member is left out of that pass.
 - If the outbox is removed or replaced, the watcher locks the new one before its next pass. If another
   copy has got there first, it warns and stands by until that one exits.
-- If the inbox can't be read at a deadline, the product is marked unavailable. `watch` won't start
-  without its inbox.
+- If the inbox is missing or can't be read at a deadline, the product is marked unavailable, and
+  `once` exits with 1. `watch` won't start without its inbox.
+- The clock is trusted, even when it goes back. The cycles that are open by it are answered, and
+  `latest` goes back to them until the clock is right.
 - The watcher also looks every 30 s, for network disks and to retry what failed.
 - A damaged issue.json stops reissues for that product and cycle until its folder is removed. So does
   anything else in the cycle's folder that's named by a higher number.

@@ -35,13 +35,13 @@ demo/products.json is an example. `members` is the size of a full run, numbered 
 | `hours` | `first`, `last` and `step`, counted from the cycle. `step` is the time between files. A sum begins one step before `first`, so a `first` below `step` is refused unless `max_run_age_hours` is 0 |
 | `deadline` | The time after the cycle, such as `"5h30m"` |
 | `min_members`, `reissue_gain` | How many members are enough, and how many more justify a reissue |
-| `max_run_age_hours` | Optional: how long before the cycle a run may have started |
+| `max_run_age_hours` | Optional: how long before the cycle a run may have started. Do set it: otherwise up to a year of runs is searched, and listed by `status`, whenever none has enough members |
 | `over_hours` | How each member's hours are combined: `"sum"`, `"min"` or `"max"` |
 | `over_members` | How the members then are: `"mean"`, `{"percentile": 90}`, `{"chance_above": 50}` or `{"chance_below": 0}`. A chance is from 0 to 1 |
 
 ## The files
 
-Member 3's hour 24, in the run of 2027-01-08 at 00 UTC, is `INBOX/2027010800/m03/f024.txt`. It has any number of fields, each with a line for every row of the grid. A field that's summed holds what fell since the previous file, not since the run began.
+Member 3's hour 24, in the run of 2027-01-08 at 00 UTC, is `INBOX/2027010800/m03/f024.txt`. It's text, so GRIB or NetCDF has to be converted on its way in. It has any number of fields, each with a line for every row of the grid. A field that's summed holds what fell since the previous file, not since the run began.
 
     run 2027010800 member 3 hour 24
     field rain
@@ -49,6 +49,8 @@ Member 3's hour 24, in the run of 2027-01-08 at 00 UTC, is `INBOX/2027010800/m03
     2 0 0.25 0
     0 0 0 7
     end
+
+**Senders: don't mark missing data with 9999 or -9999.** They're real values, and go into the product. Write `nan`, which keeps the member out, or don't send the file.
 
 A file has fully arrived when it ends with `end`, its first line matches its path, all its values are there and are numbers, and nobody has it open for writing. Linux tells that last part only on a local disk, to the file's owner or root. Senders can write in place or rename.
 

@@ -49,6 +49,10 @@ test "damage is reported with its line" {
   }
 }
 
+test "9999 and -9999 are real values" {
+  expect read_all(sample.replace("0 1.5", "9999 -9999"))[0] == [9999, -9999, 0.002, 0]
+}
+
 test "values read back exactly" (a: Reading, b: Reading, c: Reading, d: Reading) {
   rows = format_rows([a, b, c, d], grid)
   expect read_all("run 2027010800 member 0 hour 0\nfield x\n{rows}end\n") == [[a, b, c, d]]
