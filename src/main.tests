@@ -183,6 +183,77 @@ test "a total never takes in rain from before its cycle just because its run is 
   })
 }
 
+// Three members on one grid point, and a total of hours 12 and 18 that's already due.
+const small_config = """
+  \{
+    "members": 3,
+    "grid": \{"columns": 1, "rows": 1\},
+    "products": [\{
+      "name": "rain", "field": "rain", "over_hours": "sum", "over_members": "mean",
+      "cycles": [0, 12], "hours": \{"first": 12, "last": 18, "step": 6\}, "deadline": "0s",
+      "min_members": 2, "reissue_gain": 1
+    \}]
+  \}
+  """
+
+fn deliver_rain(member: Int, hours: [Int], amount: Str) {
+  for hour in hours {
+    text = "run {today} member {member} hour {hour}\nfield rain\n{amount}\nend\n"
+    write_file(file_path(today, member, hour), text)
+  }
+}
+
+fn with_small_run(scene: fn()) {
+  with_tool(() => {
+    write_file("products.json", small_config)
+    for member, amount in ["1", "2", "6"] { deliver_rain(member, [12, 18], amount) }
+    scene()
+  })
+}
+
+fn members(number: Int) -> List<Int> {
+  json.parse(record(number) else "").at("outcome").at("members").decode<List<Int>>()
+}
+
+test "files every 3 hours don't make a total of half the rain, in steps of 6" with scenarios {
+  with_tool(() => {
+    write_file("products.json", small_config.replace(`12, "last": 18`, `6, "last": 12`))
+    for member in 0..3 { deliver_rain(member, [3, 6, 9, 12], "1") }
+    log = once()
+    expect values(1) is none
+    expect log.count("between steps") == 6 and log.contains("UNAVAILABLE")
+  })
+}
+
+test "a file between steps keeps its member out of a total, and is logged once while it lasts"
+    with scenarios {
+  with_small_run(() => {
+    deliver_rain(2, [9], "6")
+    deliver_rain(0, [3, 6, 21], "1")
+    process = start_watcher()
+    wait(2m)
+    expect members(1) == [0, 1] and values(1) == "3\n"
+    named = "{today}/m02/f009.txt is between steps"
+    expect process.stderr().count("warning") == 1 and process.stderr().contains(named)
+    expect run_command("status {folders}").stdout.contains(named)
+
+    remove_file(file_path(today, 2, 9))
+    expect becomes_true(1s, () => values(2) == "6\n")
+    expect members(2) == [0, 1, 2]
+  })
+}
+
+test "files between steps don't matter to a minimum or a maximum" with scenarios {
+  with_small_run(() => {
+    for member in 0..3 { deliver_rain(member, [15], "100") }
+    expect once().contains("{today}: issue 1: UNAVAILABLE")
+
+    write_file("products.json", small_config.replace(`"sum"`, each(`"min"`, `"max"`)))
+    expect not once().contains("warning")
+    expect members(2) == [0, 1, 2] and values(2) == "3\n"
+  })
+}
+
 test "whatever fails, an issue appears whole and only once" with scenarios {
   on_a_quiet_morning(() => {
     deliver(today, [0, 1])
