@@ -686,6 +686,7 @@ table SampleRun | start: Int {
 
 type SampleMember = Int where 0 <= it < 4
 type Slot = Int where 1 <= it <= 7  // A file's hour is six times this.
+type AnyHour = Int where 0 <= it <= 48
 type Hours = Int where 1 <= it <= 36
 
 type Step =
@@ -693,6 +694,8 @@ type Step =
   | send_one(SampleRun, SampleMember, Slot)
   | cut_short(SampleRun, SampleMember, Slot)
   | remove(SampleRun, SampleMember, Slot)
+  | send_extra(SampleRun, SampleMember, AnyHour, is_whole: Bool)
+  | remove_extras(SampleRun)
   | clear_away(SampleRun)
   | pass_time(Hours)
   | stop(Stop)  // The watcher stays down during the next step.
@@ -701,17 +704,27 @@ type Stop = terminate | kill | cut_power
 
 type Steps = List<Step> where it.size <= 12
 
+fn file_at(from: SampleRun, member: Int, slot: Int) -> File {
+  File { run: from.start, member, hour: 6 * slot }
+}
+
 // A file that's sent again has other values.
-fn send(edit expected: Model, from: SampleRun, member: Int, slot: Int) {
-  file = File { run: from.start, member, hour: 6 * slot }
+fn send(edit expected: Model, file: File) {
   version = (expected.whole.get(file) else 0) + 1
   expected.whole[file] = version
+  expected.present.add(file)
   write_file("in/{file.path()}", file.contents(version))
 }
 
-fn remove(edit expected: Model, from: SampleRun, member: Int, slot: Int) {
-  file = File { run: from.start, member, hour: 6 * slot }
+fn cut_short(edit expected: Model, file: File) {
   expected.whole.swap_remove(file)
+  expected.present.add(file)
+  write_file("in/{file.path()}", file.contents(0).trim_suffix("d\n"))
+}
+
+fn remove(edit expected: Model, file: File) {
+  expected.whole.swap_remove(file)
+  expected.present.swap_remove(file)
   remove_file("in/{file.path()}")
 }
 
@@ -729,17 +742,20 @@ fn stop(process: HostProcess, how: Stop) {
 fn take_step(edit expected: Model, step: Step, process: HostProcess) {
   match step {
     :send(from, one, other) => for member in min(one, other)..=max(one, other) {
-      for slot in [3, 7, 1, 5, 2, 6, 4] { send(edit expected, from, member, slot) }
+      for slot in [3, 7, 1, 5, 2, 6, 4] { send(edit expected, file_at(from, member, slot)) }
     }
-    :send_one(from, member, slot) => send(edit expected, from, member, slot)
-    :cut_short(from, member, slot) => {
-      file = File { run: from.start, member, hour: 6 * slot }
-      expected.whole.swap_remove(file)
-      write_file("in/{file.path()}", file.contents(0).trim_suffix("d\n"))
+    :send_one(from, member, slot) => send(edit expected, file_at(from, member, slot))
+    :cut_short(from, member, slot) => cut_short(edit expected, file_at(from, member, slot))
+    :remove(from, member, slot) => remove(edit expected, file_at(from, member, slot))
+    :send_extra(from, member, hour, is_whole) => {
+      file = File { run: from.start, member, hour }
+      if is_whole { send(edit expected, file) } else { cut_short(edit expected, file) }
     }
-    :remove(from, member, slot) => remove(edit expected, from, member, slot)
-    :clear_away(from) => for member in 0..4 {
-      for slot in 1..=7 { remove(edit expected, from, member, slot) }
+    :remove_extras(from) => for file in expected.present.keys() {
+      if file.run == from.start and file.hour % 6 != 0 { remove(edit expected, file) }
+    }
+    :clear_away(from) => for file in expected.present.keys() {
+      if file.run == from.start { remove(edit expected, file) }
     }
     :pass_time(hours) => {
       expected.now += hours
@@ -821,7 +837,7 @@ test "and through a long, busy day" (seed: u16) with scenarios {
   var rng = random.new(seed), steps = List<Step>()
   for _ in 0..40 {
     (from, member, slot) = (SampleRun.all[rng.below(4)], rng.below(4), 1 + rng.below(7))
-    steps.push(match rng.below(16) {
+    steps.push(match rng.below(19) {
       0..=4 => :send(from, member, member)
       5 => :send(from, member, rng.below(4))
       6 => :send_one(from, member, slot)
@@ -829,11 +845,24 @@ test "and through a long, busy day" (seed: u16) with scenarios {
       8 => :remove(from, member, slot)
       9 => :clear_away(from)
       10..=12 => :pass_time(1 + rng.below(4))
+      13 | 14 => :send_extra(from, member, rng.below(49), rng.below(2) == 0)
+      15 => :remove_extras(from)
       else => :stop(Stop.all[rng.below(3)])
     })
   }
 
   _ = compare_with_model(steps)
+}
+
+test "and with one more file at any hour, in the cycle's own run or an older one" with scenarios {
+  set_time_limit(120s)
+  (from, hour) = (each(SampleRun.midnight, SampleRun.last_noon), each(0..=31))
+  _ = compare_with_model([
+    :send_extra(from, 0, hour, hour % 2 == 0),
+    :send(from, 0, 1),
+    :pass_time(1),
+    :remove_extras(from),
+  ])
 }
 
 // The outcomes are written out, so that this checks the model as well.

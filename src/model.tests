@@ -70,6 +70,7 @@ data Choice { run: Int, members: List<Int>, hours: List<Int> }
 pub data Model {
   now: Int = 9,
   whole: Map<File, Int> = Map(),    // the version of each file that has fully arrived
+  present: Set<File> = Set(),       // every file in the inbox, whole or not
   issues: Map<Text, Told> = Map(),  // by folder, such as rain/2027030100/001
   latest: Map<Text, Text> = Map(),  // each product's newest folder
   // the run that each edition was last made from, and its size
@@ -125,13 +126,24 @@ fn Model.choose(self, kind: Kind, cycle: Int) -> (Choice?, List<Text>) {
     for valid in cycle + kind.first..=cycle + 18 by 6 { hours.push(valid - run) }
     if hours[0] < 6 { continue }
 
-    members =
-      [0, 1, 2, 3].filter(member => hours.all(hour => @whole.has(File { run, member, hour })))
+    members = [0, 1, 2, 3].filter(member => {
+      hours.all(hour => @whole.has(File { run, member, hour }))
+        and (kind is :frost or @files_of_rain(cycle, run, member) == hours.size)
+    })
+
     if members.size >= kind.minimum { return (Choice { run, members, hours }, too_thin) }
     if members.size > 0 { too_thin.push("{name(run)} {members.size}") }
   }
 
   (none, too_thin)
+}
+
+// How many files have some of the rain that falls in the 18 hours after the cycle. A total has to
+// use them all.
+fn Model.files_of_rain(self, cycle: Int, run: Int, member: Int) -> Int {
+  @present.count(file => {
+    file.run == run and file.member == member and cycle < run + file.hour <= cycle + 18
+  })
 }
 
 fn Model.reason(self, kind: Kind, cycle: Int, chosen: Choice, used: (Int, Int)?) -> Text? {
