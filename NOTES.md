@@ -8,8 +8,6 @@
 - **Should a read that hangs be given up on?** It isn't, and it holds up every product's deadline. A
   file server that won't give up its lease on a file does that for 45 s. Giving up would issue on time
   without that member.
-- **Should files between a product's steps be an error?** They're ignored. So if files come every 3
-  hours and a sum's `step` is 6, it silently has only half of the rain.
 
 ## Rules that must always hold
 1. A product never mixes runs.
@@ -22,6 +20,8 @@
    run or to being unavailable, and a restart doesn't repeat it.
 7. An issue appears whole or not at all, never changes, and lists exactly the files it was made from.
 8. `latest` always leads to a whole issue, even after a power failure.
+9. A total is never issued from a member that's known to have rain in its period that the total leaves
+   out.
 
 ## Other rules
 - A thin new run with enough members replaces a fuller, older one, so a reissue can have fewer members.
@@ -30,6 +30,8 @@
 - A run that's dated in the future is ignored until its time comes.
 - A run from after the cycle has to start at least one step before the product's first hour.
 - Other names in the inbox are ignored, and symbolic links inside it aren't followed.
+- A file between steps is known by its name alone, so an empty file or a link named f009.txt is one, and
+  f9.txt isn't. Each is logged and named by `status`, even while its member lacks other files.
 - One bad value in any field spoils the whole file. That includes NaN and anything beyond ±10⁹, which
   is how missing data is usually marked.
 - A file that can't be read keeps its member out, and is tried again in the next pass. It's logged,

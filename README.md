@@ -54,6 +54,8 @@ Member 3's hour 24, in the run of 2027-01-08 at 00 UTC, is `INBOX/2027010800/m03
 
 A file has fully arrived when it ends with `end`, its first line matches its path, all its values are there and are numbers, and nobody has it open for writing. Linux tells that last part only on a local disk, to the file's owner or root. Senders can write in place or rename.
 
+**Files between steps.** A sum's period begins one step before the first hour that it needs from a run, and ends at the last. A member that has any other file inside that period, whole or not, doesn't count toward the sum, which would leave that rain out. So if files come every 3 hours, `step` has to be 3. Such a file is logged as "between steps", and `status` names it. A file exactly at the period's beginning doesn't matter, and minimums and maximums ignore them all. A file that hasn't come yet can't be known of: if hours 6 and 12 arrive before 3 and 9, a total that's too small can still be issued, and it isn't withdrawn.
+
 Each issue is a folder, `OUT/PRODUCT/CYCLE/001` and so on, which appears whole and never changes. Its issue.json has `outcome.status`, `available` or `unavailable`. An available one also gives its reason, run and members, and each source's path, size and SHA-256, and has its grid in values.txt. `OUT/PRODUCT/latest` links to the newest issue. Resolve that link once if you read both files.
 
 On four cores, three-day rainfall from 51 members on a global half-degree grid (612 files, 800 MB) takes about 1.5 s and 130 MB.
@@ -63,8 +65,8 @@ On four cores, three-day rainfall from 51 members on a global half-degree grid (
 | What's proved | Where the proof stops |
 |-|-|
 | **Cycles.** A pass takes up every open cycle of every product, and no other. Unless a failure stops that, it gets a decision, and what's decided is published. | That the watcher makes a pass when a file arrives or a deadline comes is only tested. |
-| **Runs.** The search misses no run in the inbox's listing that the product can use, unless a newer one has enough members. It takes none that's too old or dated in the future. Each run is asked for the hours that stand for the product's real times, with no gap, and a total covers the same hours whichever run it's from. | An inbox that can't be read is taken to have no runs. Nothing checks that the files really are `step` hours apart. |
-| **Members.** They're all of one run, and each counts once. One counts only if each of its files was found whole, with the product's field, and Linux reported no writer after it was read. It's left out only if one wasn't, or couldn't be found or read, or changed while in use. | Telling a whole file from a partial or damaged one is only tested. So is noticing that a file has changed since it was found whole. |
+| **Runs.** The search misses no run in the inbox's listing that the product can use, unless a newer one has enough members. It takes none that's too old or dated in the future. Each run is asked for the hours that stand for the product's real times, with no gap, and a total covers the same hours whichever run it's from. | An inbox that can't be read is taken to have no runs. |
+| **Members.** They're all of one run, and each counts once. One counts only if each of its files was found whole, with the product's field, and Linux reported no writer after it was read. For a total, a listing of its folder also had no file for any other hour in the period. It's left out only if one of those doesn't hold, or a file or its folder couldn't be found or read, or a file changed while in use. | Telling a whole file from a partial or damaged one is only tested. So is noticing that a file has changed since it was found whole, and that the folder is listed after the needed files are found. |
 | **The decision.** It's given the cycle's last issue, what the search has just found, and the time that was read just before that search. It chooses the newest run with enough members, follows the three rules above, and gives the true reason. | It's about what the search saw. A file that comes during a search may wait for the next pass. Working out a cycle's deadline is only tested. |
 | **Reissues.** An issue never has too few members, repeats the last one, goes back to an older run or withdraws a product. The last issue is read from the folder with the highest number, and if that file is as it was saved, it reads back as the issue that was published. | That the disk keeps it through a crash is only tested. No pass begins without checking the lock, but that the lock keeps other copies out is only tested. |
 | **Sources.** A record lists every file of the chosen members and no other, with the size and SHA-256 of the bytes that were checked. Each of those files is read again to compute the values that are published. | That a file still has its SHA-256 is checked each time it's used. How a path is spelled is only tested. So is dropping what was read from a file that's then replaced. |
@@ -75,7 +77,7 @@ The proofs don't rule out a panic or running out of memory.
 
 ## What's tested
 
-- The watcher is compared with a plain model of the spec (src/model.tests), on two products over several cycles. Files arrive in any order, and are cut short, corrected and removed. The watcher is signaled, killed and loses power. After each step, every issue's reason, times, thin runs, members, sources and values have to match, and so does `latest`.
+- The watcher is compared with a plain model of the spec (src/model.tests), on two products over several cycles. Files arrive in any order, also between steps, and are cut short, corrected and removed. The watcher is signaled, killed and loses power. After each step, every issue's reason, times, thin runs, members, sources and values have to match, and so does `latest`.
 - Kills, power cuts and disk errors are simulated throughout a first issue and a reissue. A signal, a resent or corrected file and a deadline are tried at each file operation of a pass. Several copies are run at once, also after the lock's file or the whole outbox is removed.
 - The scripts in test/ try the real kernel, and a full-size ensemble with two sparse files of a terabyte.
 

@@ -58,6 +58,29 @@ pub fn Edition.hours_from(self, run: RunTime) -> List<Hour>? {
   hours
 }
 
+// Whether a run's file for this hour would hold rain that falls in the edition's total.
+pub spec fn Edition.is_in_total(self, run: RunTime, hour: Hour) -> Bool {
+  (time, cycle, span) = (Int(run) + hour, Int(@cycle), @product.hours)
+  @product.over_hours is :sum and cycle + span.first - span.step < time <= cycle + span.last
+}
+
+// Returns the hours that a member mustn't have a file for, since a total of the `needed` hours
+// would leave out its rain.
+pub fn Edition.hours_between_steps(self, run: RunTime, needed: [Hour]) -> List<Hour> {
+  claim every hour: Hour {
+    result.has(hour) == (@is_in_total(run, hour) and not needed.has(hour))
+  }
+
+  if @product.over_hours is not :sum { return [] }
+  (span, age) = (@product.hours, Int(@cycle) - Int(run))
+  var between = List<Hour>()
+  for inside in span.first + age - span.step + 1..span.last + age + 1 {
+    if Hour.of(inside) is some(hour) and not needed.has(hour) { between.push(hour) }
+  }
+
+  between
+}
+
 spec fn is_cycle(product: Product, hour: Int) -> Bool {
   any of_day in product.cycles { of_day == hour.floor_mod(24) }
 }

@@ -7,9 +7,9 @@ import system { FileTime, FsError }
 import ./editions { Edition }
 import ./forecasts { Flaw, Forecast, Grid, Reading }
 import ./lineups { Lineup, Member, Source }
-import ./runs { FileId, Hour, RunTime }
+import ./runs { FileId, Hour, RunTime, file_name, member_folder }
 
-// Why a file doesn't count.
+// Why a file keeps its member out.
 pub type Problem =
   | missing
   | being_written
@@ -17,6 +17,7 @@ pub type Problem =
   | flawed(Flaw)
   | misfiled(really: FileId)
   | lacks_field(Text)
+  | between_steps
 
 // Whether it's just how a file looks on its way in.
 pub fn Problem.is_routine(self) -> Bool { self is :missing | :being_written | :flawed(:no_end) }
@@ -33,6 +34,7 @@ pub Gap is Shown {
       :flawed(flaw) => "{flaw}"
       :misfiled(really) => "says that it's {really.path()}"
       :lacks_field(field) => "has no field {field}"
+      :between_steps => "is between steps, so a total would leave it out"
     }
 
     "{@file.path()} {problem}"
@@ -80,8 +82,15 @@ pub fn Inbox.new(path: Path, grid: Grid, full_size: Size) -> Inbox {
 // no older one could be chosen. A run that's dated after `now` is passed over.
 pub fn Inbox.survey(edit self, edition: Edition, now: Moment) -> Survey {
   // Each run is asked for the product's field, at the hours that stand for the edition's times.
-  claim before Inbox.line_up(_, _, run, hours, field, _) {
+  claim before Inbox.line_up(_, _, run, hours, _, field, _) {
     edition.is_covered_by(run, hours) and field == edition.product.field
+  }
+
+  // Any other hour with rain for its total is looked out for, and no more than those.
+  claim before Inbox.line_up(_, _, run, hours, between, _, _) {
+    every hour: Hour {
+      between.has(hour) == (edition.is_in_total(run, hour) and not hours.has(hour))
+    }
   }
 
   claim if succeeds {
@@ -97,9 +106,11 @@ pub fn Inbox.survey(edit self, edition: Edition, now: Moment) -> Survey {
   }
 
   claim if succeeds {
-    last io.Folder.list_names(_, "") returned names and every name in names {
-      if RunTime.parse(name) is some(run) and edition.can_use(run) and run.moment() <= now {
-        is_accounted_for(run, result.lineups, edition)
+    any io.Folder.list_names(_, below) returned names {
+      below == "" and every name in names {
+        if RunTime.parse(name) is some(run) and edition.can_use(run) and run.moment() <= now {
+          is_accounted_for(run, result.lineups, edition)
+        }
       }
     }
   }
@@ -107,10 +118,17 @@ pub fn Inbox.survey(edit self, edition: Edition, now: Moment) -> Survey {
   folder = io.Folder.open_to_read(@path)
   oldest_first = folder.list_names().filter_map(name => RunTime.parse(name)).sorted()
   var survey = Survey {}
-  for run in reverse oldest_first {
+  for at, run in reverse oldest_first {
+    invariant every done in oldest_first[at..] {
+      if edition.can_use(done) and done.moment() <= now {
+        any lineup in survey.lineups { lineup.run == done }
+      }
+    }
+
     if run.moment() > now { continue }
     hours = edition.hours_from(run) else continue
-    lineup = @line_up(folder, run, hours, edition.product.field, edit survey.gaps)
+    between = edition.hours_between_steps(run, hours)
+    lineup = @line_up(folder, run, hours, between, edition.product.field, edit survey.gaps)
     has_enough = lineup.members.size >= edition.product.min_members
     survey.lineups.push(lineup)
     if has_enough { break }
@@ -180,6 +198,7 @@ fn Inbox.line_up(
   folder: io.Folder,
   run: RunTime,
   hours: [Hour],
+  between: [Hour],
   field: Str,
   edit gaps: List<Gap>,
 ) -> Lineup {
@@ -193,11 +212,16 @@ fn Inbox.line_up(
     }
   }
 
-  // It's left out only if one of its files couldn't be found, or hasn't arrived.
+  // Nor does it count unless its folder was found to have no file between the steps.
+  claim if succeeds {
+    every member in result.members { is_clear(run, member.number, between) }
+  }
+
+  // It's left out only if it may have one, or one of its files couldn't be found or hasn't arrived.
   claim if succeeds {
     every number in 0..@full_size {
       (any member in result.members { member.number == number })
-        or find_candidate(number: number) failed _
+        or was_passed_over(number)
         or any hour in hours {
           @arrived(FileId { run, member: number, hour }, field) is none
         }
@@ -213,15 +237,29 @@ fn Inbox.line_up(
   var candidates = List<Candidate>()
   for number in 0..@full_size {
     invariant every candidate in candidates {
-      candidate.number < number and is_for(candidate, run, hours)
+      candidate.number < number
+        and is_for(candidate, run, hours)
+        and is_clear(run, candidate.number, between)
     }
 
     invariant every done in 0..number {
-      (any candidate in candidates { candidate.number == done })
-        or find_candidate(number: done) failed _
+      (any candidate in candidates { candidate.number == done }) or was_passed_over(done)
     }
 
-    candidates.push(find_candidate(folder, run, number, hours)) catch gap { gaps.push(gap) }
+    found: Candidate? = find_candidate(folder, run, number, hours) catch gap {
+      gaps.push(gap)
+      none
+    }
+
+    // This comes second, so that no file is missed that arrived before the needed ones.
+    extras = find_files(folder, run, number, between) catch e {
+      file = FileId { run, member: number, hour: hours[0] }
+      if found is not none { gaps.push(Gap { file, problem: :unreadable(e.reason) }) }
+      continue
+    }
+
+    for file in extras { gaps.push(Gap { file, problem: :between_steps }) }
+    if found is some(candidate) and extras.is_empty() { candidates.push(candidate) }
   }
 
   @inspect_changed(folder, candidates.flat_map(candidate => candidate.files))
@@ -263,6 +301,35 @@ fn find_candidate(folder: io.Folder, run: RunTime, number: Size, hours: [Hour]) 
   }
 
   Candidate { number, files }
+}
+
+// Returns the files that a member has for any of these hours, whole or not.
+fn find_files(folder: io.Folder, run: RunTime, member: Size, hours: [Hour]) -> List<FileId> {
+  claim before io.Folder.list_names(_, path) { path == member_folder(run, member) }
+  claim if succeeds {
+    if hours.is_empty() {
+      result.is_empty()
+    } else {
+      last io.Folder.list_names returned names
+        and result.is_empty() == every hour in hours { not names.has(file_name(hour)) }
+    }
+  }
+
+  if hours.is_empty() { return [] }
+  names = folder.list_names(member_folder(run, member))
+  hours.filter(hour => names.has(file_name(hour))).map(hour => FileId { run, member, hour })
+}
+
+spec fn is_clear(run: RunTime, member: Size, between: [Hour]) -> Bool {
+  any find_files(_, of_run, of_member, hours) returned files {
+    of_run == run and of_member == member and hours == between and files.is_empty()
+  }
+}
+
+spec fn was_passed_over(number: Size) -> Bool {
+  find_candidate(number: number) failed _
+    or find_files(member: number) failed _
+    or any find_files(_, _, member, _) returned files { member == number and not files.is_empty() }
 }
 
 fn Inbox.as_member(self, candidate: Candidate, field: Str) -> Member {

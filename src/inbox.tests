@@ -151,6 +151,22 @@ test "a file that can't be read is tried again, though it hasn't changed" {
   expect inbox.look().counts() == "{today}:2"
 }
 
+test "each file between steps is named, even while its member lacks another" {
+  var inbox = new_inbox()
+  put_member(today, 0, [0, 6, 12, 18, 19])
+  for name in ["f9.txt", "f0009.txt", "f009.txt.part"] {
+    Fs.write_file("in/{today}/m00/{name}", "")
+  }
+
+  put_member(today, 1, [1, 6, 17, 18])
+  expect inbox.look().counts() == "{today}:1"
+  expect inbox.look().gap_lines() == """
+    {today}/m01/f012.txt is missing
+    {today}/m01/f001.txt is between steps, so a total would leave it out
+    {today}/m01/f017.txt is between steps, so a total would leave it out
+    """
+}
+
 test "a member from beyond the ensemble doesn't count" {
   var inbox = new_inbox()
   for member in [0, 2] { put_member(today, member, [6, 12, 18]) }

@@ -641,6 +641,20 @@ test "files that come just before the deadline are used, at whatever point of a 
   })
 }
 
+test "a file between steps is seen if it came before the needed ones, at whatever point of a pass"
+    with scenarios {
+  set_time_limit(120s)
+  operation = each(1..=200)
+  on_a_quiet_morning(() => {
+    deliver(today, [0])
+    (_, arrival) =
+      sim.pause_at_file_operation(operation, 1m, once, _ => { deliver(today, [1], [6, 9, 12, 18]) })
+
+    if operation == 200 { expect arrival is none }  // So no operation was left out.
+    expect record(1) is none
+  })
+}
+
 test "a deadline that goes by at any point of a pass is answered at once" with scenarios {
   set_time_limit(120s)
   operation = each(1..=200)

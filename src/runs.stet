@@ -41,7 +41,10 @@ pub fn RunTime.moment(self) -> Moment { Moment.from_seconds(Int(self) * 3600) }
 pub data FileId { run: RunTime, member: Size, hour: Hour }
 
 // Where the file belongs, below the inbox.
-pub fn FileId.path(self) -> Text { "{@run}/m{@member.zero_pad(2)}/f{@hour.zero_pad(3)}.txt" }
+pub fn FileId.path(self) -> Text { "{member_folder(@run, @member)}/{file_name(@hour)}" }
+
+pub fn member_folder(run: RunTime, member: Size) -> Text { "{run}/m{member.zero_pad(2)}" }
+pub fn file_name(hour: Hour) -> Text { "f{hour.zero_pad(3)}.txt" }
 
 // The parts of a run's name, written side by side, are one number of ten digits.
 proof fn digits_read_back(year: Int, month: Int, day: Int, hour: Int) {
