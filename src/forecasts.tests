@@ -1,3 +1,5 @@
+import tasks
+
 const grid = Grid { columns: 2, rows: 2 }
 const sample = """
   run 2027010800 member 3 hour 24
@@ -59,3 +61,16 @@ test "values read back exactly" (a: Reading, b: Reading, c: Reading, d: Reading)
 }
 
 expect format_rows([100, 0, -0.5, 0.000001], grid) == "100 0\n-0.5 0.000001\n"
+
+// Checks a file as the inbox does, in no more spare memory than the file's own size.
+fn is_sound_in_little_memory(contents: [u8]) -> Bool {
+  tasks.isolated(limits: tasks.Limits { memory: contents.size }, () => {
+    _ = read_all(contents) catch _ { return false }
+    true
+  })
+}
+
+test "millions of empty lines take no memory" {
+  text = "run 2027010800 member 3 hour 24\nfield rain\n{"\n".repeat(2_000_000)}end\n"
+  expect not is_sound_in_little_memory(text)
+}
