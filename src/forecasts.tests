@@ -74,3 +74,14 @@ test "millions of empty lines take no memory" {
   text = "run 2027010800 member 3 hour 24\nfield rain\n{"\n".repeat(2_000_000)}end\n"
   expect not is_sound_in_little_memory(text)
 }
+
+// Each # is numbered, so that names differ. Some of these files are sound, which mustn't cost more.
+test "nor does a flood of anything else, at any place in a file" {
+  set_time_limit(120s)
+  piece = each("\n", " ", "x", " 0", " x", "0\n", "0 0\n", "field a\n\n\n", "field a#\n0 0\n0 0\n")
+  var flood = ""
+  while flood.size < 100_000 { flood.add(piece.replace("#", "{flood.size}")) }
+  for at in 0..=sample.size {
+    _ = is_sound_in_little_memory("{sample[..at]}{flood}{sample[at..]}")
+  }
+}
