@@ -3,8 +3,8 @@
 ## Open questions
 - **Should a file's size be limited?** The spec gives no limit, so there's none. A large file with a
   hole is refused before it's loaded, but one whose real contents don't fit in memory stops the
-  watcher, for every product and again after a restart. A sound file takes about its own size, on each
-  core, and a damaged one up to 17 times that. The alternative is a limit in the configuration.
+  watcher, for every product and again after a restart. A file takes about its own size, on each
+  core. The alternative is a limit in the configuration.
 - **Should a read that hangs be given up on?** It isn't, and it holds up every product's deadline. A
   file server that won't give up its lease on a file does that for 45 s. Giving up would issue on time
   without that member.

@@ -1,8 +1,7 @@
 import io
 import system { FakeDisk }
 import ./editions { Edition }
-import ./forecasts { Grid }
-import ./samples { file_path, file_text, rain, run_named, utc }
+import ./samples { config_for, file_path, file_text, rain, run_named, utc }
 
 with Fs, Disk, FileInfo, FileControl = FakeDisk.new()
 
@@ -15,7 +14,7 @@ fn full_inbox() -> Inbox {
     }
   }
 
-  Inbox.new("in", Grid { columns: 2, rows: 1 }, 3)
+  Inbox.new("in", config_for(3))
 }
 
 fn newest(edit files: Inbox) -> Lineup {

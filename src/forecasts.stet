@@ -5,6 +5,7 @@
 //     0 1.5 0
 //     2 0 0.25
 //     end
+import siphash
 import ./runs { FileId, Hour, RunTime }
 
 // Values are exact, so that 0.1 mm and then 0.2 mm don't add up to more than 0.3 mm.
@@ -44,37 +45,40 @@ pub Flaw is Shown {
   }
 }
 
-// A file that's been cut into fields. The numbers are only read when they're asked for.
-pub type Forecast {
-  pub readonly id: FileId,
-  grid: Grid,
-  lines: List<Str>,
-  first_rows: Map<Text, Size>,  // for each field, where its values begin in `lines`
-}
+// A file whose fields each have a heading and enough rows. The numbers are only read when they're
+// asked for. A file can have any number of lines, words or fields, so nothing is kept for each.
+pub type Forecast { pub readonly id: FileId, grid: Grid, text: Str }
 
 pub fn has_end(tail: [u8]) -> Bool { tail.trim_end().ends_with("\nend") }
 
 pub fn Forecast.parse(contents: [u8], grid: Grid) -> Forecast {
   if not has_end(contents) { fail Flaw.no_end }
-  lines = (contents.utf8() else fail Flaw.not_text).trim_end().lines()
-  id = parse_header(lines[0]) else fail Flaw.bad_header
+  text = (contents.utf8() else fail Flaw.not_text).trim_prefix("\u{feff}").trim_end()
+  id = parse_header(line_at(text, 0)) else fail Flaw.bad_header
 
-  end = lines.size - 1
-  var first_rows = Map<Text, Size>(), at = 1
-  while at < end {
-    words = lines[at].words().list()
-    ["field", name] = words else fail Flaw.bad_field(at + 1)
-    if not is_name(name) or first_rows.has(name) { fail Flaw.bad_field(at + 1) }
-    at += 1
-    if grid.rows > end - at { fail Flaw.bad_row(end + 1) }
-    first_rows[name] = at
-    at += grid.rows
+  var at = next_line(text, 0)
+  while not is_end(text, at) {
+    if not is_heading(line_at(text, at)) { fail Flaw.bad_field(line_number(text, at)) }
+    at = next_line(text, at)
+    for _ in 0..grid.rows {
+      if is_end(text, at) { fail Flaw.bad_row(line_number(text, at)) }
+      at = next_line(text, at)
+    }
   }
 
-  Forecast { id, grid, lines, first_rows }
+  forecast = Forecast { id, grid, text }
+  if forecast.first_repeat() is some(heading) { fail Flaw.bad_field(line_number(text, heading)) }
+  forecast
 }
 
+// A line is known by where it begins in the text.
+fn line_at(text: Str, at: Size) -> Str { text[at..].cut('\n').0 }
+fn next_line(text: Str, at: Size) -> Size { at + line_at(text, at).size + 1 }
+fn is_end(text: Str, at: Size) -> Bool { at == text.size - "end".size }
+fn line_number(text: Str, at: Size) -> Int { text[..at].count("\n") + 1 }
+
 fn parse_header(line: Str) -> FileId? {
+  if line.words().count() != 6 { return none }
   words = line.words().list()
   ["run", run, "member", member, "hour", hour] = words else return none
   FileId {
@@ -84,22 +88,88 @@ fn parse_header(line: Str) -> FileId? {
   }
 }
 
-pub fn Forecast.fields(self) -> List<Text> { @first_rows.keys() }
+fn is_heading(line: Str) -> Bool {
+  line.words().count() == 2 and line.words().first() == "field" and is_name(name_at(line, 0))
+}
+
+fn name_at(text: Str, heading: Size) -> Str {
+  line_at(text, heading).words().get(1) else panic("a heading has two words")
+}
+
+type Headings { text: Str, rows: Count, at: Size }
+
+Headings is Iterator {
+  fn next(edit self) -> Size? {
+    if is_end(@text, @at) { return none }
+    heading = @at
+    for _ in 0..=@rows { @at = next_line(@text, @at) }
+    heading
+  }
+}
+
+fn Forecast.headings(self) -> Headings {
+  Headings { text: @text, rows: @grid.rows, at: next_line(@text, 0) }
+}
+
+// Finds the first heading whose name has been used before. A Set of the names could take several
+// times the file's size, so this hash table has only a short mark for each.
+fn Forecast.first_repeat(self) -> Size? {
+  // The seed depends on every name, so that names can't be chosen to collide.
+  var seed: u64 = 0, count = 0
+  for heading in @headings() {
+    seed = hash_name(seed, name_at(@text, heading))
+    count += 1
+  }
+
+  var marks = List.filled(2 * count, u32(0))
+  for heading in @headings() {
+    name = name_at(@text, heading)
+    hash = hash_name(seed, name)
+    mark = u32.wrap(hash) | 1
+    var slot = Int(hash >> 32) % marks.size
+    while marks[slot] != 0 and marks[slot] != mark { slot = (slot + 1) % marks.size }
+    if marks[slot] == mark and @heading_of(name) != heading { return heading }
+    marks[slot] = mark
+  }
+
+  none
+}
+
+fn hash_name(seed: u64, name: Str) -> u64 { siphash.siphash13([0; 16], seed, name) }
+
+fn Forecast.heading_of(self, field: Str) -> Size? {
+  @headings().first_where(heading => name_at(@text, heading) == field)
+}
+
+pub fn Forecast.has_field(self, field: Str) -> Bool { @heading_of(field) is not none }
+
+// Fails unless every field fits the grid, and all of its values are good.
+pub fn Forecast.check_values(self) {
+  for heading in @headings() {
+    @each_value(heading, _ => {})
+  }
+}
 
 // Returns a field's values row by row, or none if the file doesn't have that field.
 pub fn Forecast.values(self, field: Str) -> List<Reading>? {
-  first = try @first_rows.get(field)
   var values = List<Reading>()
-  for at in first..first + @grid.rows {
-    row_start = values.size
-    for word in @lines[at].words() {
-      values.push(parse_reading(word) else fail Flaw.bad_value(at + 1))
+  @each_value(try @heading_of(field), value => values.push(value))
+  values
+}
+
+fn Forecast.each_value(self, heading: Size, use: fn(Reading)) {
+  var at = next_line(@text, heading)
+  for _ in 0..@grid.rows {
+    row = line_at(@text, at)
+    var columns = 0
+    for word in row.words() {
+      use(parse_reading(word) else fail Flaw.bad_value(line_number(@text, at)))
+      columns += 1
     }
 
-    if values.size - row_start != @grid.columns { fail Flaw.bad_row(at + 1) }
+    if columns != @grid.columns { fail Flaw.bad_row(line_number(@text, at)) }
+    at += row.size + 1
   }
-
-  values
 }
 
 // A Reading has at most 15 digits, so going by way of a float loses none of them.

@@ -12,13 +12,17 @@ const sample = """
   end
   """
 
+fn Forecast.fields(self) -> List<Text> { @headings().map(heading => copy name_at(@text, heading)) }
+
 fn read_all(contents: [u8]) -> List<List<Reading>> {
   forecast = Forecast.parse(contents, grid)
+  forecast.check_values()
   forecast.fields().filter_map(field => forecast.values(field))
 }
 
 test "a file gives its identity and its fields" {
-  text = "{sample}\n".replace("\n", each("\n", "\r\n"))
+  mark = each("", "\u{feff}")
+  text = "{mark}{sample}\n".replace("\n", each("\n", "\r\n"))
   forecast = Forecast.parse(text, grid)
   expect forecast.id.path() == "2027010800/m03/f024.txt"
   expect forecast.fields() == ["rain", "cold"]
@@ -51,6 +55,19 @@ test "damage is reported with its line" {
   }
 }
 
+test "a repeated name is reported where it first comes again" (names: List<u8>) {
+  fields = names.map(name => "field f{name}\n0 0\n0 0\n")
+  text = "run 2027010800 member 0 hour 0\n{fields.join("")}end\n"
+  for at, name in names {
+    if names[..at].has(name) {
+      expect read_all(text) fails :bad_field(line) and line == 2 + 3 * at
+      return
+    }
+  }
+
+  expect Forecast.parse(text, grid).fields() == names.map(name => "f{name}")
+}
+
 test "9999 and -9999 are real values" {
   expect read_all(sample.replace("0 1.5", "9999 -9999"))[0] == [9999, -9999, 0.002, 0]
 }
@@ -62,12 +79,15 @@ test "values read back exactly" (a: Reading, b: Reading, c: Reading, d: Reading)
 
 expect format_rows([100, 0, -0.5, 0.000001], grid) == "100 0\n-0.5 0.000001\n"
 
-// Checks a file as the inbox does, in no more spare memory than the file's own size.
+// Checks a file as the inbox does.
+fn is_sound(contents: [u8]) -> Bool {
+  Forecast.parse(contents, grid).check_values() catch _ { return false }
+  true
+}
+
+// The same, in no more spare memory than the file's own size.
 fn is_sound_in_little_memory(contents: [u8]) -> Bool {
-  tasks.isolated(limits: tasks.Limits { memory: contents.size }, () => {
-    _ = read_all(contents) catch _ { return false }
-    true
-  })
+  tasks.isolated(limits: tasks.Limits { memory: contents.size }, () => is_sound(contents))
 }
 
 test "millions of empty lines take no memory" {
@@ -82,6 +102,7 @@ test "nor does a flood of anything else, at any place in a file" {
   var flood = ""
   while flood.size < 100_000 { flood.add(piece.replace("#", "{flood.size}")) }
   for at in 0..=sample.size {
-    _ = is_sound_in_little_memory("{sample[..at]}{flood}{sample[at..]}")
+    text = "{sample[..at]}{flood}{sample[at..]}"
+    expect is_sound_in_little_memory(text) == is_sound(text)
   }
 }

@@ -5,8 +5,9 @@ import io
 import sha256
 import system { FileTime, FsError }
 import ./editions { Edition }
-import ./forecasts { Flaw, Forecast, Grid, Reading }
+import ./forecasts { Flaw, Forecast, Reading }
 import ./lineups { Lineup, Member, Source }
+import ./products { Config }
 import ./runs { FileId, Hour, RunTime, file_name, member_folder }
 
 // Why a file keeps its member out.
@@ -51,6 +52,7 @@ data Stamp { inode: Int, size: Int, changed: FileTime }
 // A disk's clock may be this coarse, so a stamp can miss a change that follows another this soon.
 const disk_tick = 2s
 
+// A file can have any number of fields, so `fields` has only those that a product is made from.
 type Verdict = whole(Source, fields: List<Text>) | refused(Problem)
 
 // `is_lasting` means that the verdict holds for as long as the stamp does.
@@ -58,8 +60,7 @@ data Inspection { stamp: Stamp, verdict: Verdict, is_lasting: Bool }
 
 pub type Inbox {
   path: Path,
-  grid: Grid,
-  full_size: Size,
+  config: Config,
   inspections: Map<FileId, Inspection> = Map(),
   in_use: Set<FileId> = Set(),
   doubted: Set<FileId> = Set(),
@@ -74,9 +75,7 @@ spec fn Inbox.arrived(self, file: FileId, field: Str) -> Source? {
   if any name in fields { name == field } { source } else { none }
 }
 
-pub fn Inbox.new(path: Path, grid: Grid, full_size: Size) -> Inbox {
-  Inbox { path, grid, full_size }
-}
+pub fn Inbox.new(path: Path, take config: Config) -> Inbox { Inbox { path, config } }
 
 // Looks at the runs that the edition can use, as far back as the first with enough members, since
 // no older one could be chosen. A run that's dated after `now` is passed over.
@@ -155,7 +154,7 @@ pub fn Inbox.read_field(self, source: Source, field: Str) -> List<Reading> {
   claim if succeeds {
     last io.File.read_all returned contents
       and sha256.sha256(contents) == source.sha256
-      and Forecast.parse(contents, @grid).values(field) == result
+      and Forecast.parse(contents, @config.grid).values(field) == result
   }
 
   file = source.id
@@ -165,7 +164,7 @@ pub fn Inbox.read_field(self, source: Source, field: Str) -> List<Reading> {
 
   contents = found else fail Gap { file, problem: :being_written }
   if sha256.sha256(contents) != source.sha256 { fail Gap { file, problem: :being_written } }
-  values = Forecast.parse(contents, @grid).values(field) catch _ { none }
+  values = Forecast.parse(contents, @config.grid).values(field) catch _ { none }
   values else panic("the survey read this field from the same bytes")
 }
 
@@ -207,7 +206,7 @@ fn Inbox.line_up(
   // A member counts only if it belongs to the ensemble and each of its files has arrived.
   claim if succeeds {
     every member in result.members {
-      member.number < @full_size
+      member.number < @config.members
         and every source in member.sources { @arrived(source.id, field) == source }
     }
   }
@@ -219,7 +218,7 @@ fn Inbox.line_up(
 
   // It's left out only if it may have one, or one of its files couldn't be found or hasn't arrived.
   claim if succeeds {
-    every number in 0..@full_size {
+    every number in 0..@config.members {
       (any member in result.members { member.number == number })
         or was_passed_over(number)
         or any hour in hours {
@@ -235,7 +234,7 @@ fn Inbox.line_up(
   }
 
   var candidates = List<Candidate>()
-  for number in 0..@full_size {
+  for number in 0..@config.members {
     invariant every candidate in candidates {
       candidate.number < number
         and is_for(candidate, run, hours)
@@ -354,7 +353,7 @@ fn Inbox.as_member(self, candidate: Candidate, field: Str) -> Member {
 }
 
 fn Inbox.inspect_changed(edit self, folder: io.Folder, files: [(FileId, Stamp)]) {
-  claim @full_size == old @full_size
+  claim @config.members == old @config.members
 
   // No verdict is stale. Each was just reached, or else is a lasting one for the same stamp.
   claim if succeeds {
@@ -372,9 +371,10 @@ fn Inbox.inspect_changed(edit self, folder: io.Folder, files: [(FileId, Stamp)])
     not (@inspections.get(file) is some(last) and last.is_lasting and last.stamp == stamp)
   })
 
-  grid = @grid
+  config = @config
   now = Clock.now()
-  inspected = cores.map(changed, ((file, stamp)) => (file, inspect(folder, file, stamp, grid, now)))
+  inspected =
+    cores.map(changed, ((file, stamp)) => (file, inspect(folder, file, stamp, config, now)))
   spec fresh = inspected
   prove every at in 0..changed.size { fresh[at].0 == changed[at].0 }
   prove every pair in fresh { was_inspected(pair.0, pair.1) }
@@ -396,13 +396,19 @@ spec fn was_inspected(file: FileId, inspection: Inspection) -> Bool {
   any inspect(_, inspected, _, _, _) returned made { inspected == file and made == inspection }
 }
 
-fn inspect(folder: io.Folder, file: FileId, stamp: Stamp, grid: Grid, now: Moment) -> Inspection {
+fn inspect(
+  folder: io.Folder,
+  file: FileId,
+  stamp: Stamp,
+  config: Config,
+  now: Moment,
+) -> Inspection {
   claim if succeeds { result.stamp == stamp }
   claim if succeeds and result.verdict is :whole(_, _) {
-    last judge(_, file, grid) returned verdict and verdict == result.verdict
+    last judge(_, file, config) returned verdict and verdict == result.verdict
   }
 
-  verdict = judge(folder, file, grid) catch failure {
+  verdict = judge(folder, file, config) catch failure {
     match failure {
       Flaw(flaw) => :refused(:flawed(flaw))
       io.Error(e) => if e.reason is :canceled { fail e } else { :refused(:unreadable(e.reason)) }
@@ -425,7 +431,7 @@ fn read_unless_grown(file: io.File, size: Int) -> List<u8>? {
   file.read_all(size) catch io.Error { reason: :too_large, .. } { none }
 }
 
-fn judge(folder: io.Folder, file: FileId, grid: Grid) -> Verdict {
+fn judge(folder: io.Folder, file: FileId, config: Config) -> Verdict {
   // A whole file had no writer, and its size and digest are those of the bytes that were checked.
   claim before io.Folder.open(_, path) { path == file.path() }
   claim if succeeds and result is :whole(source, _) {
@@ -433,7 +439,7 @@ fn judge(folder: io.Folder, file: FileId, grid: Grid) -> Verdict {
       and last io.Folder.is_open_for_writing(_, file.path()) returned is_open
       and is_open != true
       and last io.File.read_all returned contents
-      and Forecast.parse(contents, grid).id == file
+      and Forecast.parse(contents, config.grid).id == file
       and source.size == contents.size
       and source.sha256 == sha256.sha256(contents)
   }
@@ -460,9 +466,10 @@ fn judge(folder: io.Folder, file: FileId, grid: Grid) -> Verdict {
   contents = read_unless_grown(opened, size) else return :refused(:being_written)
   if folder.is_open_for_writing(file.path()) == true { return :refused(:being_written) }
 
-  forecast = Forecast.parse(contents, grid)
+  forecast = Forecast.parse(contents, config.grid)
   if forecast.id != file { return :refused(:misfiled(forecast.id)) }
-  for field in forecast.fields() { _ = forecast.values(field) }
+  forecast.check_values()
   source = Source { id: forecast.id, size: contents.size, sha256: sha256.sha256(contents) }
-  :whole(source, forecast.fields())
+  needed: List<Text> = config.products.map(product => product.field)
+  :whole(source, needed.filter(field => forecast.has_field(field)))
 }

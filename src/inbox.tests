@@ -1,7 +1,7 @@
 import sim
 import system { FakeDisk }
 import tasks
-import ./samples { file_path, file_text, rain, run_named, utc }
+import ./samples { config_for, file_path, file_text, rain, run_named, utc }
 
 with Fs, Disk, FileInfo, FileControl = FakeDisk.new()
 
@@ -13,7 +13,7 @@ fn put_member(run: Str, member: Int, hours: [Int]) {
   }
 }
 
-fn new_inbox() -> Inbox { Inbox.new("in", Grid { columns: 2, rows: 1 }, 2) }
+fn new_inbox() -> Inbox { Inbox.new("in", config_for(2)) }
 
 fn Inbox.look(edit self, now: Str = "2027-03-01T09:00") -> Survey {
   @survey(Edition { product: rain(), cycle: run_named(today) }, utc(now))

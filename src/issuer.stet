@@ -24,7 +24,7 @@ pub type Issuer {
 }
 
 pub fn Issuer.new(take config: Config, inbox_path: Path, out_path: Path) -> Issuer {
-  incoming = Inbox.new(inbox_path, config.grid, config.members)
+  incoming = Inbox.new(inbox_path, config)
   Issuer { config, incoming, outgoing: Outbox { path: out_path } }
 }
 

@@ -16,9 +16,12 @@ pub const config_text = """
   \}
   """
 
-pub fn rain() -> Product {
-  (json.try_decode<Config>(config_text) else panic("the sample is valid")).products[0]
+pub fn config_for(members: Int) -> Config {
+  text = config_text.replace(`"members": 6`, "\"members\": {members}")
+  json.try_decode<Config>(text) else panic("the sample is valid")
 }
+
+pub fn rain() -> Product { config_for(6).products[0] }
 
 pub fn run_named(name: Str) -> RunTime { RunTime.parse(name) else panic("that's a run") }
 

@@ -15,7 +15,7 @@ pub fn report(config: Config, inbox_path: Path, out_path: Path, now: Moment) -> 
   // No edition's trouble hides the others. Only the inbox, which they all need, can stop a report.
   claim if fails { Inbox.survey failed _ }
 
-  var incoming = Inbox.new(inbox_path, config.grid, config.members), text = "", is_complete = true
+  var incoming = Inbox.new(inbox_path, config), text = "", is_complete = true
   outgoing = Outbox { path: out_path }
   for product in config.products {
     for edition in editions.open_at(product, now) {
