@@ -1,10 +1,6 @@
 # Notes
 
 ## Open questions
-- **Should a file's size be limited?** The spec gives no limit, so there's none. A large file with a
-  hole is refused before it's loaded, but one whose real contents don't fit in memory stops the
-  watcher, for every product and again after a restart. A file takes about its own size, on each
-  core. The alternative is a limit in the configuration.
 - **Should a read that hangs be given up on?** It isn't, and it holds up every product's deadline. A
   file server that won't give up its lease on a file does that for 45 s. Giving up would issue on time
   without that member.
@@ -22,6 +18,7 @@
 8. `latest` always leads to a whole issue, even after a power failure.
 9. A total is never issued from a member that's known to have rain in its period that the total leaves
    out.
+10. No single file's size or contents can keep the other members, or other products, from being issued.
 
 ## Other rules
 - A thin new run with enough members replaces a fuller, older one, so a reissue can have fewer members.
@@ -32,6 +29,8 @@
 - Other names in the inbox are ignored, and symbolic links inside it aren't followed.
 - A file between steps is known by its name alone, so an empty file or a link named f009.txt is one, and
   f9.txt isn't. Each is logged and named by `status`, even while its member lacks other files.
+- Like a damaged file, one that's too large is only named once its member has all the files that are
+  needed. It's too large even if it's unfinished.
 - One bad value in any field spoils the whole file. That includes NaN and anything beyond ±10⁹, which
   is how missing data is usually marked.
 - A file that can't be read keeps its member out, and is tried again in the next pass. It's logged,

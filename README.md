@@ -26,7 +26,9 @@ A product is made for each of its daily *cycles*, and covers a fixed span of hou
 
 ## The configuration
 
-demo/products.json is an example. `members` is the size of a full run, numbered from 0, and `grid` is the shape of every field. Each product has:
+demo/products.json is an example. `members` is the size of a full run, numbered from 0, and `grid` is the shape of every field. `max_file_bytes` is optional, and 500000000 if it's left out. A larger file is never loaded: it keeps its member out, is logged as "too large", and is named by `status`. Checking a file, sound or damaged, takes about its own size in memory, and at most twice that. Each core checks one at a time, so set the limit to suit the machine.
+
+Each product has:
 
 | Key | Meaning |
 |-|-|
@@ -66,7 +68,7 @@ On four cores, three-day rainfall from 51 members on a global half-degree grid (
 |-|-|
 | **Cycles.** A pass takes up every open cycle of every product, and no other. Unless a failure stops that, it gets a decision, and what's decided is published. | That the watcher makes a pass when a file arrives or a deadline comes is only tested. |
 | **Runs.** The search misses no run in the inbox's listing that the product can use, unless a newer one has enough members. It takes none that's too old or dated in the future. Each run is asked for the hours that stand for the product's real times, with no gap, and a total covers the same hours whichever run it's from. | An inbox that can't be read is taken to have no runs. |
-| **Members.** They're all of one run, and each counts once. One counts only if each of its files was found whole, with the product's field, and Linux reported no writer after it was read. For a total, a listing of its folder also had no file for any other hour in the period. It's left out only if one of those doesn't hold, or a file or its folder couldn't be found or read, or a file changed while in use. | Telling a whole file from a partial or damaged one is only tested. So is noticing that a file has changed since it was found whole, and that the folder is listed after the needed files are found. |
+| **Members.** They're all of one run, and each counts once. One counts only if each of its files was found whole, within `max_file_bytes` and with the product's field, and Linux reported no writer after it was read. For a total, a listing of its folder also had no file for any other hour in the period. It's left out only if one of those doesn't hold, or a file or its folder couldn't be found or read, or a file changed while in use. | Telling a whole file from a partial or damaged one is only tested. So is noticing that a file has changed since it was found whole, and that the folder is listed after the needed files are found. |
 | **The decision.** It's given the cycle's last issue, what the search has just found, and the time that was read just before that search. It chooses the newest run with enough members, follows the three rules above, and gives the true reason. | It's about what the search saw. A file that comes during a search may wait for the next pass. Working out a cycle's deadline is only tested. |
 | **Reissues.** An issue never has too few members, repeats the last one, goes back to an older run or withdraws a product. The last issue is read from the folder with the highest number, and if that file is as it was saved, it reads back as the issue that was published. | That the disk keeps it through a crash is only tested. No pass begins without checking the lock, but that the lock keeps other copies out is only tested. |
 | **Sources.** A record lists every file of the chosen members and no other, with the size and SHA-256 of the bytes that were checked. Each of those files is read again to compute the values that are published. | That a file still has its SHA-256 is checked each time it's used. How a path is spelled is only tested. So is dropping what was read from a file that's then replaced. |
@@ -79,6 +81,7 @@ The proofs don't rule out a panic or running out of memory.
 
 - The watcher is compared with a plain model of the spec (src/model.tests), on two products over several cycles. Files arrive in any order, also between steps, and are cut short, corrected and removed. The watcher is signaled, killed and loses power. After each step, every issue's reason, times, thin runs, members, sources and values have to match, and so does `latest`.
 - Kills, power cuts and disk errors are simulated throughout a first issue and a reissue. A signal, a resent or corrected file and a deadline are tried at each file operation of a pass. Several copies are run at once, also after the lock's file or the whole outbox is removed.
-- The scripts in test/ try the real kernel, and a full-size ensemble with two sparse files of a terabyte.
+- The scripts in test/ try the real kernel, and a full-size ensemble with two sparse files of a terabyte. They also try a file of 200 million empty lines, and files at the default size limit.
+- Files that are flooded with lines, words, values or fields are checked under a limit on memory.
 
 Network disks haven't been tried.

@@ -15,6 +15,7 @@ pub type Problem =
   | missing
   | being_written
   | unreadable(FsError)
+  | too_large
   | flawed(Flaw)
   | misfiled(really: FileId)
   | lacks_field(Text)
@@ -32,6 +33,7 @@ pub Gap is Shown {
       :missing => "is missing"
       :being_written => "is still being written"
       :unreadable(reason) => "can't be read: {reason}"
+      :too_large => "is too large for max_file_bytes"
       :flawed(flaw) => "{flaw}"
       :misfiled(really) => "says that it's {really.path()}"
       :lacks_field(field) => "has no field {field}"
@@ -216,11 +218,12 @@ fn Inbox.line_up(
     every member in result.members { is_clear(run, member.number, between) }
   }
 
-  // It's left out only if it may have one, or one of its files couldn't be found or hasn't arrived.
+  // It's left out only if it may have one, or one of its files couldn't be found, is too large or
+  // hasn't arrived.
   claim if succeeds {
     every number in 0..@config.members {
       (any member in result.members { member.number == number })
-        or was_passed_over(number)
+        or was_passed_over(number, @config.max_file_bytes)
         or any hour in hours {
           @arrived(FileId { run, member: number, hour }, field) is none
         }
@@ -242,7 +245,8 @@ fn Inbox.line_up(
     }
 
     invariant every done in 0..number {
-      (any candidate in candidates { candidate.number == done }) or was_passed_over(done)
+      (any candidate in candidates { candidate.number == done })
+        or was_passed_over(done, @config.max_file_bytes)
     }
 
     found: Candidate? = find_candidate(folder, run, number, hours) catch gap {
@@ -258,7 +262,10 @@ fn Inbox.line_up(
     }
 
     for file in extras { gaps.push(Gap { file, problem: :between_steps }) }
-    if found is some(candidate) and extras.is_empty() { candidates.push(candidate) }
+    candidate = found else continue
+    oversized = candidate.files.filter(((_, stamp)) => stamp.size > @config.max_file_bytes)
+    for (file, _) in oversized { gaps.push(Gap { file, problem: :too_large }) }
+    if extras.is_empty() and oversized.is_empty() { candidates.push(candidate) }
   }
 
   @inspect_changed(folder, candidates.flat_map(candidate => candidate.files))
@@ -325,8 +332,11 @@ spec fn is_clear(run: RunTime, member: Size, between: [Hour]) -> Bool {
   }
 }
 
-spec fn was_passed_over(number: Size) -> Bool {
+spec fn was_passed_over(number: Size, max_file_bytes: Int) -> Bool {
   find_candidate(number: number) failed _
+    or (any find_candidate returned candidate {
+      candidate.number == number and any found in candidate.files { found.1.size > max_file_bytes }
+    })
     or find_files(member: number) failed _
     or any find_files(_, _, member, _) returned files { member == number and not files.is_empty() }
 }
@@ -447,12 +457,17 @@ fn judge(folder: io.Folder, file: FileId, config: Config) -> Verdict {
   // That answer comes after the bytes were read, since a sender can begin at any time.
   claim after io.File.read_all returned _ { io.Folder.is_open_for_writing(_, file.path()) called }
 
+  // Nothing above the limit is loaded, even if the file has grown since it was found.
+  claim before io.File.read_all(_, max_bytes) { max_bytes <= config.max_file_bytes }
+  claim if succeeds and result is :whole(source, _) { source.size <= config.max_file_bytes }
+
   // Where Linux can't tell, as on NFS, the contents alone decide.
   if folder.is_open_for_writing(file.path()) == true { return :refused(:being_written) }
 
   // An unfinished file may be huge, and may be looked at in every pass, so only its tail is read.
   opened = folder.open(file.path())
   size = opened.size()
+  if size > config.max_file_bytes { return :refused(:too_large) }
   tail_size = min(size, 4096)
   tail = opened.read_exact(size - tail_size, tail_size) else return :refused(:being_written)
   if not forecasts.has_end(tail) { fail Flaw.no_end }

@@ -157,6 +157,7 @@ test "without an inbox, the deadline is still answered" with scenarios {
     move_clock(1h)
     result = run_command("once --config products.json --inbox gone --out out")
     expect result.exit_code == 1 and result.stderr.contains("can't read the inbox")
+    expect result.stderr.contains("UNAVAILABLE")
     expect record(1)?.contains(`"status": "unavailable"`) == true
   })
 }
@@ -251,6 +252,60 @@ test "files between steps don't matter to a minimum or a maximum" with scenarios
     write_file("products.json", small_config.replace(`"sum"`, each(`"min"`, `"max"`)))
     expect not once().contains("warning")
     expect members(2) == [0, 1, 2] and values(2) == "3\n"
+  })
+}
+
+fn set_max_file_bytes(value: Str) {
+  write_file(
+    "products.json",
+    small_config.replace(`"grid"`, "\"max_file_bytes\": {value}, \"grid\""),
+  )
+}
+
+test "a file of exactly max_file_bytes counts" with scenarios {
+  with_small_run(() => {
+    set_max_file_bytes("49")
+    expect read_file(file_path(today, 2, 18))?.size == 49
+    expect not once().contains("warning")
+    expect members(1) == [0, 1, 2] and values(1) == "6\n"
+  })
+}
+
+test "a larger one keeps its member out, and is logged once while it lasts" with scenarios {
+  with_small_run(() => {
+    set_max_file_bytes("49")
+    deliver_rain(2, [18], "6.0")
+    process = start_watcher()
+    wait(1m)
+    deliver_rain(2, [18], "6.00")
+    wait(1m)
+    expect members(1) == [0, 1] and values(1) == "3\n"
+    named = "{today}/m02/f018.txt is too large"
+    expect process.stderr().count("warning") == 1 and process.stderr().contains(named)
+    expect run_command("status {folders}").stdout.contains(named)
+
+    deliver_rain(2, [18], "6")
+    expect becomes_true(1s, () => values(2) == "6\n")
+  })
+}
+
+test "with a max_file_bytes of 1, each file is too large and the deadline is answered"
+    with scenarios {
+  with_small_run(() => {
+    set_max_file_bytes("1")
+    log = once()
+    expect log.count("too large") == 6 and log.contains("UNAVAILABLE")
+  })
+}
+
+test "a bad max_file_bytes is refused at the start" with scenarios {
+  (command, value) = (each("once", "status", "watch"), each("0", `"1GB"`))
+  with_tool(() => {
+    set_max_file_bytes(value)
+    result = run_command("{command} {folders}")
+    expect result.exit_code == 2
+      and result.stdout == ""
+      and result.stderr.contains("max_file_bytes")
   })
 }
 

@@ -7,6 +7,7 @@ import ./statistics { OverHours, OverMembers }
 
 pub data Config {
   members: Count,  // in a full run, where they're numbered from 0
+  max_file_bytes: Count = 500_000_000,
   grid: Grid,
   products: Products,
 }

@@ -35,6 +35,13 @@ test "only a sum that can use older runs has to begin a whole step after its cyc
   _ = json.decode_strict<Config>(early.replace(`_hours": 24`, `_hours": 0`))
 }
 
+test "max_file_bytes is a whole number of at least 1, and may be left out" {
+  expect json.decode_strict<Config>(config_text).max_file_bytes == 500_000_000
+  expect refusal(`"grid"`, `"max_file_bytes": 1, "grid"`) == "accepted"
+  value = each("0", "-1", "1.5", `"1GB"`, `"49"`, "null", "true", "[1]")
+  expect refusal(`"grid"`, "\"max_file_bytes\": {value}, \"grid\"").contains("max_file_bytes")
+}
+
 test "each product's name is a folder of its own" {
   expect refusal(`"name": "rain"`, `"name": "../rain"`).contains("must be letters")
   expect Products.of([rain(), rain()]) is none

@@ -40,6 +40,7 @@ product = {
     "min_members": 20, "reissue_gain": 5,
 }
 config = {"members": members, "grid": {"columns": columns, "rows": rows}, "products": [product]}
+config["max_file_bytes"] = 1 << 41  # So it's the holes that keep those two out, and not their size.
 Path("products.json").write_text(json.dumps(config))
 command = [os.environ["PROGRAM"], *"once --config products.json --inbox in --out out".split()]
 subprocess.run(command, check=True, timeout=60)
