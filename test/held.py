@@ -1,0 +1,130 @@
+#!/usr/bin/env python3
+# Holds write leases on files, as a file server does. The simulated disk has no leases.
+import fcntl, json, os, signal, subprocess, tempfile, time
+from pathlib import Path
+
+start = time.time() - 3600
+hours = (12, 18)
+folders = "--config products.json --inbox in --out out".split()
+signal.signal(signal.SIGIO, signal.SIG_IGN)  # This is the request to give a lease up.
+
+
+def run_name(age):
+    return time.strftime("%Y%m%d%H", time.gmtime(start - 3600 * age))
+
+
+def path_of(member, hour, age=0):
+    return Path(f"in/{run_name(age)}/m{member:02}/f{hour + age:03}.txt")
+
+
+def deliver(member, value, age=0, hours=hours):
+    for hour in hours:
+        path = path_of(member, hour, age)
+        path.parent.mkdir(parents=True, exist_ok=True)
+        header = f"run {run_name(age)} member {member} hour {hour + age}"
+        path.write_text(f"{header}\nfield rain\n{value}\nend\n")
+
+
+def product(name, minimum, hours=hours):
+    return {
+        "name": name, "field": "rain", "over_hours": "sum", "over_members": "mean",
+        "cycles": [time.gmtime(start).tm_hour], "deadline": "0s",
+        "hours": {"first": hours[0], "last": hours[-1], "step": 6},
+        "min_members": minimum, "reissue_gain": 1,
+    }
+
+
+def latest(name="rain"):
+    path = Path(f"out/{name}/latest/issue.json")
+    return json.loads(path.read_text())["outcome"] if path.exists() else {}
+
+
+class Scene:
+    """A new folder, and the leases that are held in it."""
+
+    def __init__(self, members, products):
+        os.chdir(tempfile.mkdtemp(dir=top))
+        os.mkdir("in")
+        config = {"members": members, "grid": {"columns": 1, "rows": 1}, "products": products}
+        Path("products.json").write_text(json.dumps(config))
+        self.leases, self.processes = {}, []
+
+    def __enter__(self):
+        return self
+
+    def __exit__(self, *_):
+        self.release_all()
+        for process in self.processes:
+            process.kill()
+            process.wait()
+
+    # The lease is let go `delay` seconds after it's asked for, or else never.
+    def hold(self, path, delay=float("inf")):
+        file = os.open(path, os.O_RDONLY)
+        fcntl.fcntl(file, fcntl.F_SETLEASE, fcntl.F_WRLCK)
+        self.leases[file] = (delay, None)
+
+    def release_all(self):
+        while self.leases:
+            os.close(self.leases.popitem()[0])
+
+    def wait_until(self, is_done):
+        give_up = time.monotonic() + 10
+        while not is_done():
+            now = time.monotonic()
+            assert now < give_up, "it's more than 10 s late"
+            for file, (delay, due) in list(self.leases.items()):
+                if due is None and fcntl.fcntl(file, fcntl.F_GETLEASE) != fcntl.F_WRLCK:
+                    self.leases[file] = (delay, now + delay)
+                elif due is not None and now >= due:
+                    del self.leases[file]
+                    os.close(file)
+            time.sleep(0.01)
+
+    def start(self, command):
+        with open("log", "w") as log:
+            arguments = [os.environ["PROGRAM"], command, *folders]
+            self.processes.append(subprocess.Popen(arguments, stdout=log, stderr=log))
+        return self.processes[-1]
+
+    def run(self, command="once", exit_code=0):
+        process = self.start(command)
+        self.wait_until(lambda: process.poll() is not None)
+        assert process.returncode == exit_code, Path("log").read_text()
+        return Path("log").read_text()
+
+
+def five_of_ten_are_held():
+    with Scene(10, [product("rain", 5)]) as scene:
+        for member in range(10):
+            deliver(member, 1)
+        for member in range(5):
+            scene.hold(path_of(member, 18))
+        assert scene.run().count("can't be read") == 5
+        assert latest()["members"] == [5, 6, 7, 8, 9]
+
+
+def a_held_file_is_logged_once_and_tried_again():
+    with Scene(3, [product("rain", 2)]) as scene:
+        for member, value in enumerate([1, 2, 6]):
+            deliver(member, value)
+        scene.hold(path_of(2, 18))
+        assert "m02/f018.txt can't be read" in scene.run("status")
+        scene.start("watch")
+        scene.wait_until(latest)
+        assert latest()["members"] == [0, 1]
+        assert Path("out/rain/latest/values.txt").read_text() == "3\n"
+
+        # Any change in the inbox brings a pass, and this one shows in the log.
+        deliver(0, "x", hours=[12])
+        scene.wait_until(lambda: "bad value" in Path("log").read_text())
+        scene.release_all()
+        deliver(0, 1, hours=[12])
+        scene.wait_until(lambda: latest()["members"] == [0, 1, 2])
+        assert Path(f"out/rain/{run_name(0)}/002/values.txt").read_text() == "6\n"
+        assert Path("log").read_text().count("m02/f018.txt can't be read") == 1
+
+
+top = os.getcwd()
+five_of_ten_are_held()
+a_held_file_is_logged_once_and_tried_again()
