@@ -1,6 +1,6 @@
 #!/usr/bin/env python3
 # Holds write leases on files, as a file server does. The simulated disk has no leases.
-import fcntl, json, os, signal, subprocess, tempfile, time
+import fcntl, json, os, random, signal, subprocess, tempfile, time
 from pathlib import Path
 
 start = time.time() - 3600
@@ -125,6 +125,55 @@ def a_held_file_is_logged_once_and_tried_again():
         assert Path("log").read_text().count("m02/f018.txt can't be read") == 1
 
 
+# Twelve products each have their own files in several runs, and any of those may be held. The answer
+# is on time, and is what it would be if just the files that are never let go were missing. A running
+# watcher has found the files whole before they're held, and only meets the leases as it uses them.
+def any_files_are_held(seed, is_watching):
+    draw = random.Random(seed)
+    spans = {f"rain{n}": (6 + 12 * n, 12 + 12 * n) for n in range(12)}
+    ages, members = (0, 6, 12, 18), range(6)
+    with Scene(len(members), [product(name, 3, span) for name, span in spans.items()]) as scene:
+        files = [(m, hour, age) for age in ages for m in members for hour in range(6, 145, 6)]
+        early = [file for file in files if file[0] < 2 or not is_watching]
+        for member, hour, age in early:
+            deliver(member, 1, age, [hour])
+        if is_watching:
+            watcher = scene.start("watch")
+            scene.wait_until(lambda: all(map(latest, spans)))
+            time.sleep(0.5)
+            while not 1 < time.time() % 30 < 29:  # It's stopped between passes, and not in a rescan.
+                time.sleep(0.1)
+            watcher.send_signal(signal.SIGSTOP)
+            for member, hour, age in set(files) - set(early):
+                deliver(member, 1, age, [hour])
+
+        stuck = {file for file in files if draw.random() < 0.35}
+        for file in files:
+            if file in stuck:
+                scene.hold(path_of(*file))
+            elif draw.random() < 0.5:
+                scene.hold(path_of(*file), delay=draw.uniform(0, 0.7))
+
+        expected = {}
+        for name, span in spans.items():
+            for age in reversed(ages):
+                free = [m for m in members if not any((m, hour, age) in stuck for hour in span)]
+                if len(free) >= 3:
+                    expected[name] = (run_name(age), free)
+
+        if is_watching:
+            watcher.send_signal(signal.SIGCONT)
+            scene.wait_until(lambda: all("run" in latest(name) for name in expected))
+        else:
+            scene.run()
+        for name in spans:
+            outcome = latest(name)
+            found = (outcome["run"], outcome["members"]) if "run" in outcome else None
+            assert found == expected.get(name), (seed, name, found, expected.get(name))
+
+
 top = os.getcwd()
 five_of_ten_are_held()
 a_held_file_is_logged_once_and_tried_again()
+for seed in range(6):
+    any_files_are_held(seed, is_watching=seed % 2 == 1)
