@@ -1,10 +1,5 @@
 # Notes
 
-## Open questions
-- **Should a read that hangs be given up on?** It isn't, and it holds up every product's deadline. A
-  file server that won't give up its lease on a file does that for 45 s. Giving up would issue on time
-  without that member.
-
 ## Rules that must always hold
 1. A product never mixes runs.
 2. A member counts only if every hour that the product needs has fully arrived, and it counts once.
@@ -36,6 +31,10 @@
 - A file that can't be read keeps its member out, and is tried again in the next pass. It's logged,
   but doesn't change the exit code. One that was found whole goes on counting if it's opened for
   writing, until it changes.
+- A file that's still held 1.2 s after it was asked for is left out of the rest of the pass. A pass waits
+  3 s in all for the inbox's files, so if new leases keep being taken during it, the last ones get less
+  than their second. Before it waits, it checks the files of every product, so that they share the wait.
+- A lease on a file that has already been found whole is only noticed when an issue needs its values.
 - Values are kept to six decimal places. Forecast hours and deadlines go up to 366 days.
 - A percentile is a member's own value (the nearest rank). A member exactly at a chance's limit is
   neither above nor below it.

@@ -4,8 +4,10 @@ import file_details
 import io
 import sha256
 import system { FileTime, FsError }
+import tasks
 import ./editions { Edition }
 import ./forecasts { Flaw, Forecast, Reading }
+import ./leases { Patience }
 import ./lineups { Lineup, Member, Source }
 import ./products { Config }
 import ./runs { FileId, Hour, RunTime, file_name, member_folder }
@@ -32,6 +34,7 @@ pub Gap is Shown {
     problem: Text = match @problem {
       :missing => "is missing"
       :being_written => "is still being written"
+      :unreadable(:busy) => "can't be read: another program is holding it"
       :unreadable(reason) => "can't be read: {reason}"
       :too_large => "is too large for max_file_bytes"
       :flawed(flaw) => "{flaw}"
@@ -67,6 +70,7 @@ pub type Inbox {
   in_use: Set<FileId> = Set(),
   doubted: Set<FileId> = Set(),
   distrusted: Map<FileId, Problem> = Map(),
+  patience: Patience = Patience { left: leases.inbox_allowance },
 }
 
 // The file as it was when it was last inspected, if it was whole and had the field.
@@ -79,9 +83,70 @@ spec fn Inbox.arrived(self, file: FileId, field: Str) -> Source? {
 
 pub fn Inbox.new(path: Path, take config: Config) -> Inbox { Inbox { path, config } }
 
+// Finds what the runs have for an edition, once the holders of any files have had time to let go.
+pub fn Inbox.survey(edit self, edition: Edition, now: Moment) -> Survey {
+  claim if succeeds {
+    last Inbox.search(_, edition, now) returned found and result == found
+  }
+
+  claim if fails { Inbox.search(_, edition, now) failed _ }
+
+  loop {
+    survey = @search(edition, now)
+    if @patience.is_spent() or @newly_held().is_empty() { return survey }
+
+    // A search asks for each held file that it meets. So one wait serves every edition, and files
+    // that stay held can't use up the time of those that would be let go.
+    for product in copy @config.products {
+      for other in editions.open_at(product, now) {
+        _ = @search(other, now) catch _ { continue }
+      }
+    }
+
+    @wait_for_holders()
+  }
+}
+
+// The files that were found held, and haven't been given up on in this pass.
+fn Inbox.newly_held(self) -> List<FileId> {
+  @inspections.filter_map((file, inspection) => {
+    is_new = inspection.verdict is :refused(:unreadable(:busy)) and not @distrusted.has(file)
+    if is_new { file } else { none }
+  })
+}
+
+// A file that's still held afterwards is kept out of the rest of the pass.
+fn Inbox.wait_for_holders(edit self) {
+  var held = @newly_held()
+  for file in held { @inspections.swap_remove(file) }
+  @patience.wait(() => {
+    while not held.is_empty() and tasks.sleep(100ms) is :woke {
+      held.retain(file => is_held(@path, file))
+    }
+  })
+
+  for file in held {
+    if is_held(@path, file) { @distrusted[file] = :unreadable(:busy) }
+  }
+}
+
+fn is_held(inbox: Path, file: FileId) -> Bool {
+  _ = open(io.Folder.open_to_read(inbox), file) catch e { return e.reason is :busy }
+  false
+}
+
+fn open(folder: io.Folder, file: FileId) -> io.File {
+  leases.without_waiting(() => folder.open(file.path()))
+}
+
+// Where Linux can't tell, as on NFS, the contents alone decide.
+fn has_writer(folder: io.Folder, file: FileId) -> Bool {
+  leases.without_waiting(() => folder.is_open_for_writing(file.path())) == true
+}
+
 // Looks at the runs that the edition can use, as far back as the first with enough members, since
 // no older one could be chosen. A run that's dated after `now` is passed over.
-pub fn Inbox.survey(edit self, edition: Edition, now: Moment) -> Survey {
+fn Inbox.search(edit self, edition: Edition, now: Moment) -> Survey {
   // Each run is asked for the product's field, at the hours that stand for the edition's times.
   claim before Inbox.line_up(_, _, run, hours, _, field, _) {
     edition.is_covered_by(run, hours) and field == edition.product.field
@@ -160,7 +225,7 @@ pub fn Inbox.read_field(self, source: Source, field: Str) -> List<Reading> {
   }
 
   file = source.id
-  found = read_unless_grown(io.Folder.open_to_read(@path).open(file.path()), source.size) catch e {
+  found = read_unless_grown(open(io.Folder.open_to_read(@path), file), source.size) catch e {
     fail Gap { file, problem: :unreadable(e.reason) }
   }
 
@@ -175,11 +240,17 @@ pub fn Inbox.read_field(self, source: Source, field: Str) -> List<Reading> {
 pub fn Inbox.doubt(edit self, gap: Gap) {
   @inspections.swap_remove(gap.file)
   if not @doubted.add(gap.file) { @distrusted[gap.file] = gap.problem }
+
+  // Others that were found whole may be held too, and they should all share one wait.
+  if gap.problem is :unreadable(:busy) {
+    @inspections.retain((file, _) => not is_held(@path, file))
+  }
 }
 
 // Ends a pass over the products, and forgets the files that none of them needed.
 pub fn Inbox.end_pass(edit self) {
   @doubted = Set()
+  @patience.left = leases.inbox_allowance
   for file, _ in replace(edit @distrusted, Map()) { @in_use.swap_remove(file) }
   used = replace(edit @in_use, Set())
   @inspections.retain((file, _) => used.has(file))
@@ -461,11 +532,10 @@ fn judge(folder: io.Folder, file: FileId, config: Config) -> Verdict {
   claim before io.File.read_all(_, max_bytes) { max_bytes <= config.max_file_bytes }
   claim if succeeds and result is :whole(source, _) { source.size <= config.max_file_bytes }
 
-  // Where Linux can't tell, as on NFS, the contents alone decide.
-  if folder.is_open_for_writing(file.path()) == true { return :refused(:being_written) }
+  if has_writer(folder, file) { return :refused(:being_written) }
 
   // An unfinished file may be huge, and may be looked at in every pass, so only its tail is read.
-  opened = folder.open(file.path())
+  opened = open(folder, file)
   size = opened.size()
   if size > config.max_file_bytes { return :refused(:too_large) }
   tail_size = min(size, 4096)
@@ -479,7 +549,7 @@ fn judge(folder: io.Folder, file: FileId, config: Config) -> Verdict {
   }
 
   contents = read_unless_grown(opened, size) else return :refused(:being_written)
-  if folder.is_open_for_writing(file.path()) == true { return :refused(:being_written) }
+  if has_writer(folder, file) { return :refused(:being_written) }
 
   forecast = Forecast.parse(contents, config.grid)
   if forecast.id != file { return :refused(:misfiled(forecast.id)) }

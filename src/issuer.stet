@@ -44,16 +44,15 @@ pub fn Issuer.pass(edit self) -> Bool {
 
 fn Issuer.attend_to(edit self, product: Product, was_clean: Bool) {
   // Each edition that's open now is updated, unless its folder can't be synced, and no other is.
-  claim before editions.open_at(_, time) { last Clock.now returned read_at and time == read_at }
-  claim last editions.open_at(product) returned found and every edition in found {
+  claim last open_now(product) returned found and every edition in found {
     Issuer.update(edition: edition) called or Outbox.make_durable(edition: edition) failed _
   }
 
   claim before Issuer.update(_, edition) {
-    last editions.open_at(product) returned found and found.has(edition)
+    last open_now(product) returned found and found.has(edition)
   }
 
-  open = editions.open_at(product, Clock.now())
+  open = open_now(product)
   for edition in open {
     {
       if not was_clean { @outgoing.make_durable(edition) }
@@ -64,6 +63,13 @@ fn Issuer.attend_to(edit self, product: Product, was_clean: Bool) {
   }
 
   @outgoing.link_latest(open) catch e { @report_failure("{product.name}: {e}") }
+}
+
+fn open_now(product: Product) -> List<Edition> {
+  claim before editions.open_at(_, time) { last Clock.now returned read_at and time == read_at }
+  claim last editions.open_at(product) returned found and result == found
+
+  editions.open_at(product, Clock.now())
 }
 
 // The first deadline that's still to come, among the editions that are open at `now`.

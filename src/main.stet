@@ -3,6 +3,7 @@ import io
 import settings
 import sockets
 import system
+import ./inbox as incoming
 import ./issuer { Issuer }
 import ./locks { OutboxLock }
 import ./outbox
@@ -21,6 +22,10 @@ claim never uses files except [
   outbox.Outbox.make_durable,
   outbox.Outbox.link_latest,
 ]
+
+// A forecast file is only opened in the ways that don't wait for another program's lease.
+claim never uses io.Folder.open except [incoming.open]
+claim never uses io.Folder.is_open_for_writing except [incoming.has_writer]
 
 // Issues forecast products when enough members of an ensemble have arrived.
 data Options {
