@@ -1,6 +1,6 @@
 #!/usr/bin/env python3
 # Holds write leases on files, as a file server does. The simulated disk has no leases.
-import fcntl, json, os, random, signal, subprocess, tempfile, time
+import fcntl, json, os, random, shutil, signal, subprocess, tempfile, time
 from pathlib import Path
 
 start = time.time() - 3600
@@ -125,6 +125,30 @@ def a_held_file_is_logged_once_and_tried_again():
         assert Path("log").read_text().count("m02/f018.txt can't be read") == 1
 
 
+# A forecaster's file server can hold an issue's record, which is read to decide on a reissue.
+def records_are_held():
+    names = [f"rain{n}" for n in range(12)]
+    with Scene(3, [product(name, 1) for name in names]) as scene:
+        deliver(0, 1)
+        scene.run()
+        deliver(1, 1)
+        scene.hold("out/rain0/latest/issue.json", delay=0.7)
+        scene.run()
+        assert all(latest(name)["members"] == [0, 1] for name in names)
+
+        deliver(2, 1)
+        shutil.rmtree("out/rain11")
+        for name in names[:11]:
+            scene.hold(f"out/{name}/latest/issue.json")
+        assert scene.run("status", exit_code=1).count("can't be reissued") == 11
+        scene.run(exit_code=1)
+        assert latest("rain11")["members"] == [0, 1, 2]
+
+        scene.release_all()
+        scene.run()
+        assert all(latest(name)["members"] == [0, 1, 2] for name in names)
+
+
 # Twelve products each have their own files in several runs, and any of those may be held. The answer
 # is on time, and is what it would be if just the files that are never let go were missing. A running
 # watcher has found the files whole before they're held, and only meets the leases as it uses them.
@@ -175,5 +199,6 @@ def any_files_are_held(seed, is_watching):
 top = os.getcwd()
 five_of_ten_are_held()
 a_held_file_is_logged_once_and_tried_again()
+records_are_held()
 for seed in range(6):
     any_files_are_held(seed, is_watching=seed % 2 == 1)
