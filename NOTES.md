@@ -35,6 +35,8 @@
   3 s in all for the inbox's files, so if new leases keep being taken during it, the last ones get less
   than their second. Before it waits, it checks the files of every product, so that they share the wait.
 - A lease on a file that has already been found whole is only noticed when an issue needs its values.
+- A pass waits 1.2 s in all for issue.json files that are held. One that's still held is a failure, and
+  stops only its own product and cycle, until the next pass.
 - Values are kept to six decimal places. Forecast hours and deadlines go up to 366 days.
 - A percentile is a member's own value (the nearest rank). A member exactly at a chance's limit is
   neither above nor below it.

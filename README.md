@@ -58,7 +58,7 @@ A file has fully arrived when it ends with `end`, its first line matches its pat
 
 **Files between steps.** A sum's period begins one step before the first hour that it needs from a run, and ends at the last. A member that has any other file inside that period, whole or not, doesn't count toward the sum, which would leave that rain out. So if files come every 3 hours, `step` has to be 3. Such a file is logged as "between steps", and `status` names it. A file exactly at the period's beginning doesn't matter, and minimums and maximums ignore them all. A file that hasn't come yet can't be known of: if hours 6 and 12 arrive before 3 and 9, a total that's too small can still be issued, and it isn't withdrawn.
 
-**Held files.** A file that another program holds a write lease on, as a file server may, is asked for. It counts if it's let go within a second. Otherwise it's logged as one that can't be read, keeps its member out, and is tried again in each pass. However many are held, waiting for them delays a deadline's answer by less than 10 s, and usually by just over one. A read is never given up, however slow it is. So one that hangs, as on a dead network disk, still holds up every product until the disk answers.
+**Held files.** A file that another program holds a write lease on, as a file server may, is asked for. It counts if it's let go within a second. Otherwise it's logged as one that can't be read, keeps its member out, and is tried again in each pass. However many are held, waiting for them delays a deadline's answer by less than 10 s, and usually by just over one. A read is never given up, however slow it is. So one that hangs, as on a dead network disk, still holds up every product until the disk answers. Nor can the program start while its configuration or OUT/.lock is held, which Linux allows for 45 s by default.
 
 Each issue is a folder, `OUT/PRODUCT/CYCLE/001` and so on, which appears whole and never changes. Its issue.json has `outcome.status`, `available` or `unavailable`. An available one also gives its reason, run and members, and each source's path, size and SHA-256, and has its grid in values.txt. `OUT/PRODUCT/latest` links to the newest issue. Resolve that link once if you read both files.
 

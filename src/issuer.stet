@@ -39,6 +39,7 @@ pub fn Issuer.pass(edit self) -> Bool {
   was_clean = replace(edit @is_clean, true)
   for product in copy @config.products { @attend_to(product, was_clean) }
   @incoming.end_pass()
+  @outgoing.end_pass()
   @is_clean
 }
 

@@ -8,6 +8,7 @@ const grace = 1200ms
 // A deadline can come just after one pass has begun, and then waits for the next too. So the
 // allowances add up to less than half of the 10 s that it may be delayed.
 pub const inbox_allowance = 3s
+pub const outbox_allowance = grace
 
 // How much longer this pass may wait for held files.
 pub data Patience { left: Duration }
@@ -18,7 +19,11 @@ pub fn Patience.is_spent(self) -> Bool { @left <= 0s }
 // would be given up too.
 pub fn Patience.wait<R, E>(edit self, f: fn() -> R fails E) -> R fails E {
   began = Clock.monotonic()
-  value = tasks.limit_waits(min(grace, @left), f)
+  value = tasks.limit_waits(min(grace, @left), f) catch e {
+    @left -= Clock.monotonic() - began
+    fail e
+  }
+
   @left -= Clock.monotonic() - began
   value
 }

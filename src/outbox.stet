@@ -9,8 +9,11 @@ import io
 import json
 import ./editions { Edition }
 import ./issues { Issue }
+import ./leases { Patience }
 
-pub data Outbox { path: Path }
+pub data Outbox { path: Path, patience: Patience = Patience { left: leases.outbox_allowance } }
+
+pub fn Outbox.end_pass(edit self) { @patience.left = leases.outbox_allowance }
 
 fn Outbox.folder_of(self, edition: Edition) -> Path {
   "{@path}/{edition.product.name}/{edition.cycle}"
@@ -45,26 +48,26 @@ fn Outbox.last_number(self, edition: Edition) -> Int? {
   names.filter_map(name => name.parse_digits(10)).max()
 }
 
-pub fn Outbox.last_issue(self, edition: Edition) -> Issue? {
+pub fn Outbox.last_issue(edit self, edition: Edition) -> Issue? {
   claim if succeeds {
     (result is none) == (last Outbox.last_number(_, edition) returned none)
   }
 
-  claim before io.read(path, _) {
+  claim before io.open(path) {
     last Outbox.last_number(_, edition) returned some(highest)
-      and path == record_in(@issue_folder(edition, highest))
+      and path == record_in((old self).issue_folder(edition, highest))
   }
 
   // If the file is as `publish` left it, the result is the issue that was published.
   claim every published: Issue {
-    if last io.read returned bytes and is_record_of(bytes, published) {
+    if last io.File.read_all returned bytes and is_record_of(bytes, published) {
       succeeds and result == published
     }
   }
 
   number = try @last_number(edition)
   file = record_in(@issue_folder(edition, number))
-  contents = io.read(file)
+  contents = @patience.wait(() => io.open(file)).read_all()
   json.decode_saved<Issue>(contents) catch e {
     fail error.other("{file.display()} is damaged: {e}")
   }
@@ -111,7 +114,7 @@ pub fn Outbox.make_durable(self, edition: Edition) {
 }
 
 // Points `latest` at the last issue of the first of a product's editions that has one.
-pub fn Outbox.link_latest(self, newest_first: [Edition]) {
+pub fn Outbox.link_latest(edit self, newest_first: [Edition]) {
   // Otherwise a power failure could keep the link and lose the issue.
   claim before repoint(_, _) {
     last Outbox.last_number(_, linked) returned some(_)

@@ -16,7 +16,7 @@ pub fn report(config: Config, inbox_path: Path, out_path: Path, now: Moment) -> 
   claim if fails { Inbox.survey failed _ }
 
   var incoming = Inbox.new(inbox_path, config), text = "", is_complete = true
-  outgoing = Outbox { path: out_path }
+  var outgoing = Outbox { path: out_path }
   for product in config.products {
     for edition in editions.open_at(product, now) {
       needed = product.min_members.with_noun("member", "members")
