@@ -1,5 +1,10 @@
 # Notes
 
+## Open questions
+- **Should a file for hour 0 keep its member out of a sum whose `first` is between 0 and its `step`?** It
+  does, since the period begins a whole step before `first`. But that file can hold no rain, so it could
+  be let off.
+
 ## Rules that must always hold
 1. A product never mixes runs.
 2. A member counts only if every hour that the product needs has fully arrived, and it counts once.

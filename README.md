@@ -71,7 +71,8 @@ On four cores, three-day rainfall from 51 members on a global half-degree grid (
 | **Cycles.** A pass takes up every open cycle of every product, and no other. Unless a failure stops that, it gets a decision, and what's decided is published. | That the watcher makes a pass when a file arrives or a deadline comes is only tested. |
 | **Runs.** The search misses no run in the inbox's listing that the product can use, unless a newer one has enough members. It takes none that's too old or dated in the future. Each run is asked for the hours that stand for the product's real times, with no gap, and a total covers the same hours whichever run it's from. | An inbox that can't be read is taken to have no runs. |
 | **Members.** They're all of one run, and each counts once. One counts only if each of its files was found whole, within `max_file_bytes` and with the product's field, and Linux reported no writer after it was read. For a total, a listing of its folder also had no file for any other hour in the period. It's left out only if one of those doesn't hold, or a file or its folder couldn't be found or read, or a file changed while in use. | Telling a whole file from a partial or damaged one is only tested. So is noticing that a file has changed since it was found whole, and that the folder is listed after the needed files are found. |
-| **The decision.** It's given the cycle's last issue, what the search has just found, and the time that was read just before that search. It chooses the newest run with enough members, follows the three rules above, and gives the true reason. | It's about what the search saw. A file that comes during a search may wait for the next pass. Working out a cycle's deadline is only tested. |
+| **Large and held files.** Checking a file never asks to load more than `max_file_bytes`. Forecast files are opened by just two small functions. | That those don't wait for a lease, how long a pass waits, and how much memory a file takes are only tested. |
+| **The decision.** It's given the cycle's last issue, what the search has just found, and a time that was read before that search. It chooses the newest run with enough members, follows the three rules above, and gives the true reason. | It's about what the search saw. A file that comes during a search may wait for the next pass. Working out a cycle's deadline is only tested. |
 | **Reissues.** An issue never has too few members, repeats the last one, goes back to an older run or withdraws a product. The last issue is read from the folder with the highest number, and if that file is as it was saved, it reads back as the issue that was published. | That the disk keeps it through a crash is only tested. No pass begins without checking the lock, but that the lock keeps other copies out is only tested. |
 | **Sources.** A record lists every file of the chosen members and no other, with the size and SHA-256 of the bytes that were checked. Each of those files is read again to compute the values that are published. | That a file still has its SHA-256 is checked each time it's used. How a path is spelled is only tested. So is dropping what was read from a file that's then replaced. |
 | **Saving.** An issue's files are saved in a draft and synced, and then renamed to a name that's free. `latest` only moves to an issue whose record can be read. `status` changes no file. | That `latest` leads to the newest issue, and to a whole one after a power cut, is only tested. |
@@ -83,7 +84,7 @@ The proofs don't rule out a panic or running out of memory.
 
 - The watcher is compared with a plain model of the spec (src/model.tests), on two products over several cycles. Files arrive in any order, also between steps, and are cut short, corrected and removed. The watcher is signaled, killed and loses power. After each step, every issue's reason, times, thin runs, members, sources and values have to match, and so does `latest`.
 - Kills, power cuts and disk errors are simulated throughout a first issue and a reissue. A signal, a resent or corrected file and a deadline are tried at each file operation of a pass. Several copies are run at once, also after the lock's file or the whole outbox is removed.
-- The scripts in test/ try the real kernel, and a full-size ensemble with two sparse files of a terabyte. They also try a file of 200 million empty lines, and files at the default size limit.
+- The scripts in test/ try the real kernel, and a full-size ensemble with two sparse files of a terabyte. They also try a file of 200 million empty lines, and files at the default size limit. Hundreds of real leases are held over many products and runs, some for good and some briefly.
 - Files that are flooded with lines, words, values or fields are checked under a limit on memory.
 
 Network disks haven't been tried.
