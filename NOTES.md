@@ -1,9 +1,9 @@
 # Notes
 
 ## Open questions
-- **Should a file for hour 0 keep its member out of a sum whose `first` is between 0 and its `step`?** It
-  does, since the period begins a whole step before `first`. But that file can hold no rain, so it could
-  be let off.
+- **Should a member that lacks the file at a period's beginning count toward a sum?** It does, unless the
+  field is a running total, since only later files are needed. That trusts `file_hours`: if the model
+  really skipped that hour, its next file holds rain from before the period.
 
 ## Rules that must always hold
 1. A product never mixes runs.
@@ -19,16 +19,26 @@
 9. A total is never issued from a member that's known to have rain in its period that the total leaves
    out.
 10. No single file's size or contents can keep the other members, or other products, from being issued.
+11. A total over a period has all of that period's rain once, and no other, whichever run it's from.
+12. A sum made from running totals is never negative.
 
 ## Other rules
 - A thin new run with enough members replaces a fuller, older one, so a reissue can have fewer members.
 - A corrected file alone brings no reissue. The next reissue, if there is one, uses it.
 - A cycle that closed while the watcher was down gets no issue. One that's still open is issued late.
 - A run that's dated in the future is ignored until its time comes.
-- A run from after the cycle has to start at least one step before the product's first hour.
+- For a product with `hours`, a run from after the cycle has to start at least one step before the first.
+- A run that doesn't fit a period isn't listed by `status` or in `too_thin`.
 - Other names in the inbox are ignored, and symbolic links inside it aren't followed.
 - A file between steps is known by its name alone, so an empty file or a link named f009.txt is one, and
   f9.txt isn't. Each is logged and named by `status`, even while its member lacks other files.
+- A file for hour 0 holds no rain, so it's never between steps. A period never needs it.
+- A running total is 0 at its run's start, so in a period that begins there, a value below 0 is a fall.
+- A fall is only looked for in the product's own field, and once both of its files are whole. It keeps
+  the member out of just the products that use that pair. A later file is logged once for each field
+  that falls, however many products it affects.
+- A tolerance with more than six decimal places is rounded up to six. `running_totals` may name a field
+  that no product uses.
 - Like a damaged file, one that's too large is only named once its member has all the files that are
   needed. It's too large even if it's unfinished.
 - One bad value in any field spoils the whole file. That includes NaN and anything beyond ±10⁹, which
@@ -39,7 +49,8 @@
 - A file that's still held 1.2 s after it was asked for is left out of the rest of the pass. A pass waits
   3 s in all for the inbox's files, so if new leases keep being taken during it, the last ones get less
   than their second. Before it waits, it checks the files of every product, so that they share the wait.
-- A lease on a file that has already been found whole is only noticed when an issue needs its values.
+- A lease on a file that has already been found whole is only noticed when its values are needed, for an
+  issue or to compare a running total with a new file's.
 - A pass waits 1.2 s in all for issue.json files that are held. One that's still held is a failure, and
   stops only its own product and cycle, until the next pass.
 - Values are kept to six decimal places. Forecast hours and deadlines go up to 366 days.
