@@ -58,10 +58,13 @@ pub fn Edition.hours_from(self, run: RunTime) -> List<Hour>? {
   hours
 }
 
-// Whether a run's file for this hour would hold rain that falls in the edition's total.
+// Whether a run's file for this hour would hold rain that falls in the edition's total. One for
+// hour 0 holds none.
 pub spec fn Edition.is_in_total(self, run: RunTime, hour: Hour) -> Bool {
   (time, cycle, span) = (Int(run) + hour, Int(@cycle), @product.hours)
-  @product.over_hours is :sum and cycle + span.first - span.step < time <= cycle + span.last
+  @product.over_hours is :sum
+    and hour > 0
+    and cycle + span.first - span.step < time <= cycle + span.last
 }
 
 // Returns the hours that a member mustn't have a file for, since a total of the `needed` hours
@@ -74,7 +77,7 @@ pub fn Edition.hours_between_steps(self, run: RunTime, needed: [Hour]) -> List<H
   if @product.over_hours is not :sum { return [] }
   (span, age) = (@product.hours, Int(@cycle) - Int(run))
   var between = List<Hour>()
-  for inside in span.first + age - span.step + 1..span.last + age + 1 {
+  for inside in max(span.first + age - span.step, 0) + 1..span.last + age + 1 {
     if Hour.of(inside) is some(hour) and not needed.has(hour) { between.push(hour) }
   }
 

@@ -244,6 +244,18 @@ test "a file between steps keeps its member out of a total, and is logged once w
   })
 }
 
+test "a file for hour 0 is never between steps" with scenarios {
+  with_tool(() => {
+    early = small_config.replace(`12, "last": 18`, `3, "last": 9`)
+    write_file("products.json", early.replace(`"deadline"`, `"max_run_age_hours": 0, "deadline"`))
+    for member in 0..3 { deliver_rain(member, [0, 3, 9], "1") }
+    deliver_rain(2, [1], "1")
+    log = once()
+    expect members(1) == [0, 1] and values(1) == "2\n"
+    expect log.count("warning") == 1 and log.contains("m02/f001.txt is between steps")
+  })
+}
+
 test "files between steps don't matter to a minimum or a maximum" with scenarios {
   with_small_run(() => {
     for member in 0..3 { deliver_rain(member, [15], "100") }
