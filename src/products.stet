@@ -7,6 +7,7 @@ import ./statistics { OverHours, OverMembers }
 
 pub data Config {
   members: Count,  // in a full run, where they're numbered from 0
+  file_hours: FileHours?,
   max_file_bytes: Count = 500_000_000,
   grid: Grid,
   products: Products,
@@ -15,6 +16,12 @@ pub data Config {
     "has a product whose min_members is more than the members of a full run",
     not products.any(product => product.could_sum_earlier_hours()),
     "has a sum whose first hour is less than its step, so older runs would add earlier hours"
+
+// The hours of a run that the model writes a file for.
+pub type FileHours = List<Span>
+  where it.size > 0, "can't be empty",
+    (every at in 1..it.size { it[at - 1].last < it[at].first }),
+    "must have each span begin after the last one ends"
 
 pub type Products = List<Product> where has_distinct_names(it), "must have different names"
 
@@ -49,7 +56,7 @@ pub type Cycles = List<time.Hour> where it.size > 0, "can't be empty"
 pub type Delay = time.NanoDuration
   where 0s <= it.duration() <= 1h * max_hour, "must be from 0s to a year"
 
-// The hours after its cycle that a product covers.
+// Evenly spaced hours, after a product's cycle or the start of a run.
 pub data Span { first: Hour, last: Hour, step: Step }
   where first <= last and (last - first) % step == 0, "must reach last from first in whole steps"
 

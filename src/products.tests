@@ -42,6 +42,26 @@ test "max_file_bytes is a whole number of at least 1, and may be left out" {
   expect refusal(`"grid"`, "\"max_file_bytes\": {value}, \"grid\"").contains("max_file_bytes")
 }
 
+fn file_hours_refusal(spans: Str) -> Text { refusal(`"grid"`, "\"file_hours\": {spans}, \"grid\"") }
+
+test "file_hours has spans, and each begins after the last one ends" {
+  early = `{"first": 0, "last": 12, "step": 3}`
+  expect file_hours_refusal("[{early}]") == "accepted"
+  expect file_hours_refusal("[{early}, " + `{"first": 13, "last": 13, "step": 6}]`) == "accepted"
+
+  spans = each(
+    "[]",
+    `{"first": 3, "last": 12, "step": 3}`,
+    `[{"first": 3, "last": 13, "step": 3}]`,
+    `[{"first": 3, "last": 12, "step": 0}]`,
+    `[{"first": -3, "last": 12, "step": 3}]`,
+    `[{"first": 3, "last": 12}]`,
+    `[{"first": 3, "last": 12, "step": 3}, {"first": 12, "last": 36, "step": 6}]`,
+    `[{"first": 18, "last": 36, "step": 6}, {"first": 3, "last": 12, "step": 3}]`,
+  )
+  expect file_hours_refusal(spans).contains("file_hours")
+}
+
 test "each product's name is a folder of its own" {
   expect refusal(`"name": "rain"`, `"name": "../rain"`).contains("must be letters")
   expect Products.of([rain(), rain()]) is none
