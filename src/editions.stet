@@ -1,53 +1,96 @@
 // An edition is one product for one cycle, such as the three-day rainfall from midnight on Friday.
-import ./products { Config, Product }
+import ./products { Config, Period, Product, Span }
 import ./runs { Hour, RunTime, max_hour }
 
 pub data Edition { product: Product, cycle: RunTime }
 
 pub fn Edition.deadline(self) -> Moment { @cycle.moment() + @product.deadline.duration() }
 
-// A run can be used unless it's too old, or no forecast could reach the end of the span. One from
-// after the cycle has to begin at least a step before the span, since a file's rainfall is what
-// fell during the step before it.
-pub spec fn Edition.can_use(self, run: RunTime) -> Bool {
-  (start, cycle, span) = (Int(run), Int(@cycle), @product.hours)
-  start + @product.max_run_age_hours >= cycle
-    and start + max_hour >= cycle + span.last
-    and (start <= cycle or start + span.step <= cycle + span.first)
+// The run's own name for the time that's this long after the cycle.
+spec fn Edition.hour_in(self, run: RunTime, after_cycle: Int) -> Int {
+  Int(@cycle) + after_cycle - Int(run)
+}
+
+spec fn is_file_hour(config: Config, hour: Int) -> Bool {
+  config.file_hours is some(spans) and any span in spans {
+    span.first <= hour <= span.last and (hour - span.first) % span.step == 0
+  }
+}
+
+// A run can be used unless it's too old, or its files can't cover the edition's times.
+pub spec fn Edition.can_use(self, run: RunTime, config: Config) -> Bool {
+  Int(run) + @product.max_run_age_hours >= Int(@cycle) and match @product.coverage() {
+    // One from after the cycle has to begin at least a step before the span, since a file's
+    // rainfall is what fell during the step before it.
+    :hours(span) => @hour_in(run, span.last) <= max_hour
+      and (run <= @cycle or @hour_in(run, span.first) >= span.step)
+    :period(period) => (@hour_in(run, period.from) == 0
+        or is_file_hour(config, @hour_in(run, period.from)))
+      and is_file_hour(config, @hour_in(run, period.to))
+  }
 }
 
 // Whether these hours of the run stand for the edition's real times, with no gap and none left off.
-pub spec fn Edition.is_covered_by(self, run: RunTime, hours: [Hour]) -> Bool {
-  span = @product.hours
-  (hours.size - 1) * span.step == span.last - span.first
-    and every at, hour in hours { Int(run) + hour == Int(@cycle) + span.first + at * span.step }
+pub spec fn Edition.is_covered_by(self, run: RunTime, hours: [Hour], config: Config) -> Bool {
+  match @product.coverage() {
+    :hours(span) => (hours.size - 1) * span.step == span.last - span.first
+      and every at, hour in hours { hour == @hour_in(run, span.first + at * span.step) }
+    :period(period) => (every later in 0..hours.size {
+      every earlier in 0..later { hours[earlier] < hours[later] }
+    })
+      and every hour: Hour {
+        hours.has(hour)
+          == (is_file_hour(config, hour)
+            and @hour_in(run, period.from) < hour <= @hour_in(run, period.to))
+      }
+  }
 }
 
-// When the rain that a total has from this run began to fall: a step before the first file's time,
-// or else at the start of the run.
+// The hours after the cycle at which a total begins and ends. A file holds the step before its
+// hour.
+spec fn Edition.total_bounds(self) -> (Int, Int) {
+  match @product.coverage() {
+    :hours(span) => (span.first - span.step, span.last)
+    :period(period) => (period.from, period.to)
+  }
+}
+
+// When the rain that a total has from this run began to fall. A run has none from before its start.
 spec fn Edition.total_begins(self, run: RunTime) -> Int {
-  max(Int(run), Int(@cycle) + @product.hours.first - @product.hours.step)
+  max(Int(run), Int(@cycle) + @total_bounds().0)
 }
 
 // Under any configuration that's accepted, a total is of the same hours whichever run is used.
 claim every config: Config, edition: Edition, run: RunTime {
   if config.products.has(edition.product)
       and edition.product.over_hours is :sum
-      and edition.can_use(run) {
+      and edition.can_use(run, config) {
     edition.total_begins(run) == edition.total_begins(edition.cycle)
   }
 }
 
 // Returns the forecast hours that this edition needs from a run, or none if it can't use that run.
-pub fn Edition.hours_from(self, run: RunTime) -> List<Hour>? {
-  claim (result is not none) == @can_use(run)
-  claim if result is some(needed) { @is_covered_by(run, needed) }
+pub fn Edition.hours_from(self, run: RunTime, config: Config) -> List<Hour>? {
+  claim (result is not none) == @can_use(run, config)
+  claim if result is some(needed) { @is_covered_by(run, needed, config) }
   claim if result is not none { Int(run) + @product.max_run_age_hours >= Int(@cycle) }
-  claim if run == @cycle { result is not none }
+  claim if run == @cycle and (@product.hours is not none or config.products.has(@product)) {
+    result is not none
+  }
 
-  span = @product.hours
   age = Int(@cycle) - Int(run)
-  if age > @product.max_run_age_hours or span.last + age > max_hour { return none }
+  if age > @product.max_run_age_hours { return none }
+  match @product.coverage() {
+    :hours(span) => hours_of_span(span, age)
+    :period(period) => {
+      in_run = Period { from: try Hour.of(period.from + age), to: try Hour.of(period.to + age) }
+      if products.fits(config.file_hours, in_run) { hours_of_period(in_run, config) } else { none }
+    }
+  }
+}
+
+fn hours_of_span(span: Span, age: Int) -> List<Hour>? {
+  if span.last + age > max_hour { return none }
   if age < 0 and span.first + age < span.step { return none }
 
   var hours = List<Hour>()
@@ -58,13 +101,20 @@ pub fn Edition.hours_from(self, run: RunTime) -> List<Hour>? {
   hours
 }
 
+fn hours_of_period(period: Period, config: Config) -> List<Hour> {
+  var hours = List<Hour>()
+  for hour in period.from + 1..period.to + 1 {
+    if products.has_file(config.file_hours, hour) { hours.push(hour) }
+  }
+
+  hours
+}
+
 // Whether a run's file for this hour would hold rain that falls in the edition's total. One for
 // hour 0 holds none.
 pub spec fn Edition.is_in_total(self, run: RunTime, hour: Hour) -> Bool {
-  (time, cycle, span) = (Int(run) + hour, Int(@cycle), @product.hours)
-  @product.over_hours is :sum
-    and hour > 0
-    and cycle + span.first - span.step < time <= cycle + span.last
+  (begin, end) = @total_bounds()
+  @product.over_hours is :sum and hour > 0 and @hour_in(run, begin) < hour <= @hour_in(run, end)
 }
 
 // Returns the hours that a member mustn't have a file for, since a total of the `needed` hours
@@ -75,9 +125,14 @@ pub fn Edition.hours_between_steps(self, run: RunTime, needed: [Hour]) -> List<H
   }
 
   if @product.over_hours is not :sum { return [] }
-  (span, age) = (@product.hours, Int(@cycle) - Int(run))
+  (begin, end): (Int, Int) = match @product.coverage() {
+    :hours(span) => (span.first - span.step, span.last)
+    :period(period) => (period.from, period.to)
+  }
+
+  age = Int(@cycle) - Int(run)
   var between = List<Hour>()
-  for inside in max(span.first + age - span.step, 0) + 1..span.last + age + 1 {
+  for inside in max(begin + age, 0) + 1..end + age + 1 {
     if Hour.of(inside) is some(hour) and not needed.has(hour) { between.push(hour) }
   }
 

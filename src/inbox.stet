@@ -147,9 +147,11 @@ fn has_writer(folder: io.Folder, file: FileId) -> Bool {
 // Looks at the runs that the edition can use, as far back as the first with enough members, since
 // no older one could be chosen. A run that's dated after `now` is passed over.
 fn Inbox.search(edit self, edition: Edition, now: Moment) -> Survey {
+  spec config = old @config
+
   // Each run is asked for the product's field, at the hours that stand for the edition's times.
   claim before Inbox.line_up(_, _, run, hours, _, field, _) {
-    edition.is_covered_by(run, hours) and field == edition.product.field
+    edition.is_covered_by(run, hours, config) and field == edition.product.field
   }
 
   // Any other hour with rain for its total is looked out for, and no more than those.
@@ -161,7 +163,7 @@ fn Inbox.search(edit self, edition: Edition, now: Moment) -> Survey {
 
   claim if succeeds {
     every lineup in result.lineups {
-      is_fit(lineup, edition, now) and any Inbox.line_up returned made { made == lineup }
+      is_fit(lineup, edition, config, now) and any Inbox.line_up returned made { made == lineup }
     }
   }
 
@@ -174,7 +176,9 @@ fn Inbox.search(edit self, edition: Edition, now: Moment) -> Survey {
   claim if succeeds {
     any io.Folder.list_names(_, below) returned names {
       below == "" and every name in names {
-        if RunTime.parse(name) is some(run) and edition.can_use(run) and run.moment() <= now {
+        if RunTime.parse(name) is some(run)
+            and edition.can_use(run, config)
+            and run.moment() <= now {
           is_accounted_for(run, result.lineups, edition)
         }
       }
@@ -186,13 +190,13 @@ fn Inbox.search(edit self, edition: Edition, now: Moment) -> Survey {
   var survey = Survey {}
   for at, run in reverse oldest_first {
     invariant every done in oldest_first[at..] {
-      if edition.can_use(done) and done.moment() <= now {
+      if edition.can_use(done, config) and done.moment() <= now {
         any lineup in survey.lineups { lineup.run == done }
       }
     }
 
     if run.moment() > now { continue }
-    hours = edition.hours_from(run) else continue
+    hours = edition.hours_from(run, @config) else continue
     between = edition.hours_between_steps(run, hours)
     lineup = @line_up(folder, run, hours, between, edition.product.field, edit survey.gaps)
     has_enough = lineup.members.size >= edition.product.min_members
@@ -204,10 +208,10 @@ fn Inbox.search(edit self, edition: Edition, now: Moment) -> Survey {
 }
 
 // Whether the edition may be made from this lineup at this time, if it has enough members.
-pub spec fn is_fit(lineup: Lineup, edition: Edition, now: Moment) -> Bool {
-  edition.can_use(lineup.run)
+pub spec fn is_fit(lineup: Lineup, edition: Edition, config: Config, now: Moment) -> Bool {
+  edition.can_use(lineup.run, config)
     and lineup.run.moment() <= now
-    and edition.is_covered_by(lineup.run, lineup.hours)
+    and edition.is_covered_by(lineup.run, lineup.hours, config)
 }
 
 pub spec fn is_accounted_for(run: RunTime, lineups: [Lineup], edition: Edition) -> Bool {

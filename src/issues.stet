@@ -39,11 +39,22 @@ pub fn Issue.new(
 ) -> Issue {
   // The record gives the cycle's own times, whichever run was used.
   spec cycle_hour = Int(situation.edition.cycle)
-  spec span = situation.edition.product.hours
-  claim result.first_valid_at.seconds() == (cycle_hour + span.first) * 3600
-    and result.last_valid_at.seconds() == (cycle_hour + span.last) * 3600
+  claim if situation.edition.product.hours is some(span) {
+    result.first_valid_at.seconds() == (cycle_hour + span.first) * 3600
+      and result.last_valid_at.seconds() == (cycle_hour + span.last) * 3600
+  }
+
+  claim if situation.edition.product.period is some(period) {
+    result.first_valid_at.seconds() == (cycle_hour + period.from) * 3600
+      and result.last_valid_at.seconds() == (cycle_hour + period.to) * 3600
+  }
 
   Edition { product, cycle } = situation.edition
+  (first, last) = match product.coverage() {
+    :hours(span) => (span.first, span.last)
+    :period(period) => (period.from, period.to)
+  }
+
   too_thin = situation.lineups
     .filter(lineup => 0 < lineup.members.size < product.min_members)
     .map(lineup => ThinRun { run: lineup.run, members: lineup.members.size })
@@ -53,8 +64,8 @@ pub fn Issue.new(
     number,
     issued_at,
     deadline: situation.edition.deadline(),
-    first_valid_at: cycle.moment() + 1h * product.hours.first,
-    last_valid_at: cycle.moment() + 1h * product.hours.last,
+    first_valid_at: cycle.moment() + 1h * first,
+    last_valid_at: cycle.moment() + 1h * last,
     product,
     too_thin,
     outcome,

@@ -14,7 +14,7 @@ import server/scenarios {
   run_command, start_command, wait, write_file,
 }
 import ./model { File, Model, Told, model_config }
-import ./samples { config_text, file_path, file_text }
+import ./samples { config_text, file_path, file_text, period_config }
 
 const folders = "--config products.json --inbox in --out out"
 const today = "2027030100"
@@ -197,10 +197,10 @@ const small_config = """
   \}
   """
 
-fn deliver_rain(member: Int, hours: [Int], amount: Str) {
+fn deliver_rain(member: Int, hours: [Int], amount: Str, run: Str = today) {
   for hour in hours {
-    text = "run {today} member {member} hour {hour}\nfield rain\n{amount}\nend\n"
-    write_file(file_path(today, member, hour), text)
+    text = "run {run} member {member} hour {hour}\nfield rain\n{amount}\nend\n"
+    write_file(file_path(run, member, hour), text)
   }
 }
 
@@ -264,6 +264,63 @@ test "files between steps don't matter to a minimum or a maximum" with scenarios
     write_file("products.json", small_config.replace(`"sum"`, each(`"min"`, `"max"`)))
     expect not once().contains("warning")
     expect members(2) == [0, 1, 2] and values(2) == "3\n"
+  })
+}
+
+// It rains 1, 2 and 6 mm an hour in the three members, and each file holds what fell since the
+// last.
+fn deliver_steady_rain(run: Str) {
+  for member, rate in [1, 2, 6] {
+    deliver_rain(member, [3, 6, 9, 12], "{3 * rate}", run)
+    deliver_rain(member, [18, 24, 30, 36], "{6 * rate}", run)
+  }
+}
+
+test "a period is the same time in any run that fits, and the others are passed over"
+    with scenarios {
+  with_tool(() => {
+    write_file("products.json", period_config)
+    for run in ["2027022815", yesterday, "2027022800"] { deliver_steady_rain(run) }
+    _ = once()
+    expect values(1) == "36\n" and sources(1) == files_now(yesterday, [0, 1, 2], [24, 30])
+
+    deliver_steady_rain(today)
+    _ = once()
+    expect values(2) == "36\n" and sources(2) == files_now(today, [0, 1, 2], [9, 12, 18])
+
+    deliver_steady_rain("2027030106")
+    _ = once()
+    expect values(3) == "36\n" and sources(3) == files_now("2027030106", [0, 1, 2], [3, 6, 9, 12])
+
+    for number in 1..=3 {
+      issue = json.parse(record(number) else "")
+      expect issue.at("first_valid_at").text().starts_with("2027-03-01T06:00:00")
+      expect issue.at("last_valid_at").text().starts_with("2027-03-01T18:00:00")
+      expect issue.at("product").at("period").decode<Map<Text, Int>>()
+        == Map.of_pairs([("from", 6), ("to", 18)])
+      expect issue.at("too_thin").items().count() == 0
+    }
+  })
+}
+
+test "a file between steps keeps its member out of a period's sum, and not its maximum"
+    with scenarios {
+  (over_hours, used, value) = each(("sum", "[1, 2]", "48"), ("max", "[0, 1, 2]", "18"))
+  with_tool(() => {
+    write_file("products.json", period_config.replace("sum", over_hours))
+    deliver_steady_rain(today)
+    deliver_rain(0, [15], "3")
+    expect once().contains("m00/f015.txt is between steps") == (over_hours == "sum")
+    expect "{members(1)}" == used and values(1) == "{value}\n"
+  })
+}
+
+test "a product with hours ignores file_hours" with scenarios {
+  with_small_run(() => {
+    hours = `"hours": {"first": 12, "last": 18, "step": 6}`
+    write_file("products.json", period_config.replace(`"period": {"from": 6, "to": 18}`, hours))
+    _ = once()
+    expect values(1) == "6\n" and sources(1) == files_now(today, [0, 1, 2], [12, 18])
   })
 }
 

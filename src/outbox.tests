@@ -52,3 +52,21 @@ test "a damaged record isn't taken for a missing one" {
   io.save("out/rain/2027030100/001/issue.json", "")
   expect out().last_issue(edition()) fails e and "{e}".contains("is damaged")
 }
+
+test "a record from before there were periods still opens" {
+  saved = """
+    \{
+      "cycle": "2027030100", "number": 1, "issued_at": "1970-01-01T00:00:00.000Z",
+      "deadline": "2027-03-01T10:00:00.000Z",
+      "first_valid_at": "2027-03-01T06:00:00.000Z", "last_valid_at": "2027-03-01T18:00:00.000Z",
+      "product": \{
+        "name": "rain", "field": "rain", "over_hours": "sum", "over_members": "mean",
+        "cycles": [0, 12], "hours": \{"first": 6, "last": 18, "step": 6\}, "deadline": "10h",
+        "min_members": 2, "reissue_gain": 3, "max_run_age_hours": 24
+      \},
+      "too_thin": [], "outcome": \{"status": "unavailable"\}
+    \}
+    """
+  Fs.write_file("out/rain/2027030100/001/issue.json", saved)
+  expect out().last_issue(edition()) == issue(1, :unavailable)
+}

@@ -15,13 +15,26 @@ pub data Config {
   where products.all(product => product.min_members <= members),
     "has a product whose min_members is more than the members of a full run",
     not products.any(product => product.could_sum_earlier_hours()),
-    "has a sum whose first hour is less than its step, so older runs would add earlier hours"
+    "has a sum whose first hour is less than its step, so older runs would add earlier hours",
+    file_hours is not none or products.all(product => product.period is none),
+    "has a product with a period, but no file_hours",
+    products.all(product => product.period is not some(period) or fits(file_hours, period)),
+    "has a period that doesn't end at one of the file_hours, or begin at 0 or one of them"
 
 // The hours of a run that the model writes a file for.
 pub type FileHours = List<Span>
   where it.size > 0, "can't be empty",
     (every at in 1..it.size { it[at - 1].last < it[at].first }),
     "must have each span begin after the last one ends"
+
+pub fn has_file(file_hours: FileHours?, hour: Hour) -> Bool {
+  file_hours is some(spans) and spans.any(span => span.has(hour))
+}
+
+// Whether a run's files cover just this period, which is counted from the start of that run.
+pub fn fits(file_hours: FileHours?, period: Period) -> Bool {
+  (period.from == 0 or has_file(file_hours, period.from)) and has_file(file_hours, period.to)
+}
 
 pub type Products = List<Product> where has_distinct_names(it), "must have different names"
 
@@ -35,18 +48,26 @@ pub data Product {
   over_hours: OverHours,
   over_members: OverMembers,
   cycles: Cycles,
-  hours: Span,
+  hours: Span?,
+  period: Period?,
   deadline: Delay,
   min_members: Count,
   reissue_gain: Count,  // how many more members justify another issue
   max_run_age_hours: Hour = max_hour,
+} where (hours is none) != (period is none), "must have either hours or a period, and not both"
+
+pub type Coverage = hours(Span) | period(Period)
+
+pub fn Product.coverage(self) -> Coverage {
+  if @hours is some(span) { return :hours(span) }
+  :period(@period else panic("it has one or the other"))
 }
 
 // A summed file holds the step before its hour, which can reach back past the cycle only in an
 // older run. This isn't a rule of Product, since a saved issue has to be read whatever its settings
 // were.
 fn Product.could_sum_earlier_hours(self) -> Bool {
-  @over_hours is :sum and @hours.first < @hours.step and @max_run_age_hours > 0
+  @over_hours is :sum and @hours is some(span) and span.first < span.step and @max_run_age_hours > 0
 }
 
 // The hours of the day, in UTC, that a product is made for.
@@ -59,6 +80,11 @@ pub type Delay = time.NanoDuration
 // Evenly spaced hours, after a product's cycle or the start of a run.
 pub data Span { first: Hour, last: Hour, step: Step }
   where first <= last and (last - first) % step == 0, "must reach last from first in whole steps"
+
+fn Span.has(self, hour: Hour) -> Bool { @first <= hour <= @last and (hour - @first) % @step == 0 }
+
+// The time between two hours, whichever files it takes to cover it.
+pub data Period { from: Hour, to: Hour } where from < to, "must have from below to"
 
 pub type Step = Int where 1 <= it <= max_hour
 

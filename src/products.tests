@@ -1,7 +1,7 @@
-import ./samples { config_text, rain }
+import ./samples { config_text, period_config, rain }
 
-fn refusal(from: Str, to: Str) -> Text {
-  _ = json.decode_strict<Config>(config_text.replace(from, to)) catch e { return "{e}" }
+fn refusal(from: Str, to: Str, config: Str = config_text) -> Text {
+  _ = json.decode_strict<Config>(config.replace(from, to)) catch e { return "{e}" }
   "accepted"
 }
 
@@ -60,6 +60,33 @@ test "file_hours has spans, and each begins after the last one ends" {
     `[{"first": 18, "last": 36, "step": 6}, {"first": 3, "last": 12, "step": 3}]`,
   )
   expect file_hours_refusal(spans).contains("file_hours")
+}
+
+test "a period has to fit the cycle's own run" {
+  period = `{"from": 6, "to": 18}`
+  expect refusal(period, each(`{"from": 0, "to": 3}`, `{"from": 30, "to": 36}`), period_config)
+    == "accepted"
+  bad = each(
+    `{"from": 6, "to": 15}`,
+    `{"from": 15, "to": 18}`,
+    `{"from": 6, "to": 42}`,
+    `{"from": 6, "to": 6}`,
+    `{"from": 18, "to": 6}`,
+    `{"from": -6, "to": 18}`,
+    `{"from": 6.5, "to": 18}`,
+    `{"to": 18}`,
+    "12",
+  )
+  expect refusal(period, bad, period_config).contains("period")
+}
+
+test "a product has either hours or a period, and a period needs file_hours" {
+  (hours, period) =
+    (`"hours": {"first": 6, "last": 18, "step": 6},`, `"period": {"from": 6, "to": 18},`)
+  expect refusal(period, hours, period_config) == "accepted"
+  expect refusal(period, each("", "{hours} {period}"), period_config)
+    .contains("either hours or a period")
+  expect refusal(hours, period).contains("a period, but no file_hours")
 }
 
 test "each product's name is a folder of its own" {

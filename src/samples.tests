@@ -16,6 +16,20 @@ pub const config_text = """
   \}
   """
 
+// Three members on one grid point, and a total over a period that's already due.
+pub const period_config = """
+  \{
+    "members": 3,
+    "file_hours": [\{"first": 3, "last": 12, "step": 3\}, \{"first": 18, "last": 36, "step": 6\}],
+    "grid": \{"columns": 1, "rows": 1\},
+    "products": [\{
+      "name": "rain", "field": "rain", "over_hours": "sum", "over_members": "mean",
+      "cycles": [0, 12], "period": \{"from": 6, "to": 18\}, "deadline": "0s",
+      "min_members": 2, "reissue_gain": 1
+    \}]
+  \}
+  """
+
 pub fn config_for(members: Int) -> Config {
   text = config_text.replace(`"members": 6`, "\"members\": {members}")
   json.try_decode<Config>(text) else panic("the sample is valid")
