@@ -13,7 +13,7 @@ import server/scenarios {
   CommandResult, HostProcess, becomes_true, main_host, move_clock, read_file, remove_file,
   run_command, start_command, wait, write_file,
 }
-import ./model { File, Model, Told, model_config }
+import ./model { File, Model, Spacing, Told, model_config }
 import ./samples { config_text, file_path, file_text, period_config }
 
 const folders = "--config products.json --inbox in --out out"
@@ -823,7 +823,7 @@ table SampleRun | start: Int {
 }
 
 type SampleMember = Int where 0 <= it < 4
-type Slot = Int where 1 <= it <= 7  // A file's hour is six times this.
+type Slot = Int where 1 <= it <= 7  // This picks one of the model's file hours.
 type AnyHour = Int where 0 <= it <= 48
 type Hours = Int where 1 <= it <= 36
 
@@ -842,8 +842,8 @@ type Stop = terminate | kill | cut_power
 
 type Steps = List<Step> where it.size <= 12
 
-fn file_at(from: SampleRun, member: Int, slot: Int) -> File {
-  File { run: from.start, member, hour: 6 * slot }
+fn file_at(spacing: Spacing, from: SampleRun, member: Int, slot: Int) -> File {
+  File { run: from.start, member, hour: spacing.file_hours()[slot - 1] }
 }
 
 // A file that's sent again has other values.
@@ -878,19 +878,24 @@ fn stop(process: HostProcess, how: Stop) {
 }
 
 fn take_step(edit expected: Model, step: Step, process: HostProcess) {
+  spacing = expected.spacing
   match step {
     :send(from, one, other) => for member in min(one, other)..=max(one, other) {
-      for slot in [3, 7, 1, 5, 2, 6, 4] { send(edit expected, file_at(from, member, slot)) }
+      for slot in [3, 7, 1, 5, 2, 6, 4] {
+        send(edit expected, file_at(spacing, from, member, slot))
+      }
     }
-    :send_one(from, member, slot) => send(edit expected, file_at(from, member, slot))
-    :cut_short(from, member, slot) => cut_short(edit expected, file_at(from, member, slot))
-    :remove(from, member, slot) => remove(edit expected, file_at(from, member, slot))
+    :send_one(from, member, slot) => send(edit expected, file_at(spacing, from, member, slot))
+    :cut_short(from, member, slot) => cut_short(edit expected, file_at(spacing, from, member, slot))
+    :remove(from, member, slot) => remove(edit expected, file_at(spacing, from, member, slot))
     :send_extra(from, member, hour, is_whole) => {
       file = File { run: from.start, member, hour }
       if is_whole { send(edit expected, file) } else { cut_short(edit expected, file) }
     }
     :remove_extras(from) => for file in expected.present.keys() {
-      if file.run == from.start and file.hour % 6 != 0 { remove(edit expected, file) }
+      if file.run == from.start and not spacing.file_hours().has(file.hour) {
+        remove(edit expected, file)
+      }
     }
     :clear_away(from) => for file in expected.present.keys() {
       if file.run == from.start { remove(edit expected, file) }
@@ -941,10 +946,10 @@ fn expect_outbox(expected: Model) {
 }
 
 // Takes each step on both the watcher and the model, and compares all that's been published.
-fn compare_with_model(steps: [Step]) -> Model {
-  var expected = Model {}
+fn compare_with_model(spacing: Spacing, steps: [Step]) -> Model {
+  var expected = Model { spacing }
   with_tool(() => {
-    write_file("products.json", model_config)
+    write_file("products.json", spacing.config)
     var process = start_watcher(), is_down = false
     expected.issue_what_is_due()
     for step in steps {
@@ -966,7 +971,9 @@ fn compare_with_model(steps: [Step]) -> Model {
 test "the watcher agrees with a plain model, in any order of arrival" (steps: Steps)
     with scenarios {
   set_time_limit(120s)
-  _ = compare_with_model(steps + [:pass_time(1), :pass_time(2), :pass_time(10)])
+  for spacing in Spacing.all {
+    _ = compare_with_model(spacing, steps + [:pass_time(1), :pass_time(2), :pass_time(10)])
+  }
 }
 
 // Generated lists tend to be short, and a reissue takes several steps that build on each other.
@@ -989,13 +996,13 @@ test "and through a long, busy day" (seed: u16) with scenarios {
     })
   }
 
-  _ = compare_with_model(steps)
+  for spacing in Spacing.all { _ = compare_with_model(spacing, steps) }
 }
 
 test "and with one more file at any hour, in the cycle's own run or an older one" with scenarios {
   set_time_limit(120s)
   (from, hour) = (each(SampleRun.midnight, SampleRun.last_noon), each(0..=31))
-  _ = compare_with_model([
+  _ = compare_with_model(each(Spacing.all), [
     :send_extra(from, 0, hour, hour % 2 == 0),
     :send(from, 0, 1),
     :pass_time(1),
@@ -1005,7 +1012,7 @@ test "and with one more file at any hour, in the cycle's own run or an older one
 
 // The outcomes are written out, so that this checks the model as well.
 test "and on a day when every rule comes up" with scenarios {
-  expected = compare_with_model([
+  expected = compare_with_model(:even, [
     :send(:last_noon, 0, 3),
     :send(:noon, 0, 0),  // It's dated three hours from now.
     :send(:midnight, 2, 2),

@@ -21,10 +21,47 @@ pub const model_config = """
   \}
   """
 
-pub table Kind | field: Str | cycle: Int | first: Int | delay: Int | minimum: Int | gain: Int
-    | age: Int {
-  rain  | "rain" | 0 | 6  | 10 | 2 | 3 | 24
-  frost | "cold" | 6 | 12 | 14 | 1 | 2 | 6
+// These have periods. A run from 6 hours after the second one's cycle fits it, and one from 18
+// hours before doesn't.
+const uneven_config = """
+  \{
+    "members": 4,
+    "file_hours": [\{"first": 3, "last": 12, "step": 3\}, \{"first": 18, "last": 30, "step": 6\}],
+    "grid": \{"columns": 2, "rows": 1\},
+    "products": [\{
+      "name": "showers", "field": "rain", "over_hours": "sum", "over_members": "mean",
+      "cycles": [0, 12], "period": \{"from": 6, "to": 18\}, "deadline": "10h",
+      "min_members": 2, "reissue_gain": 1, "max_run_age_hours": 24
+    \}, \{
+      "name": "chill", "field": "cold", "over_hours": "min", "over_members": \{"percentile": 100\},
+      "cycles": [18, 6], "period": \{"from": 6, "to": 18\}, "deadline": "4h",
+      "min_members": 1, "reissue_gain": 2, "max_run_age_hours": 18
+    \}]
+  \}
+  """
+
+// How a model spaces its files.
+pub table Spacing | config: Str {
+  even            | model_config
+  uneven          | uneven_config
+}
+
+pub fn Spacing.file_hours(self) -> List<Int> {
+  match self {
+    :even => [6, 12, 18, 24, 30, 36, 42]
+    :uneven => [3, 6, 9, 12, 18, 24, 30]
+  }
+}
+
+pub type Field = rain | cold
+
+// `first` is the first of its hours, or where its period begins. They all end at hour 18.
+pub table Kind | spacing: Spacing | field: Field | cycle: Int | first: Int | delay: Int
+    | minimum: Int | gain: Int | age: Int {
+  rain    | :even   | :rain | 0 | 6  | 10 | 2 | 3 | 24
+  frost   | :even   | :cold | 6 | 12 | 14 | 1 | 2 | 6
+  showers | :uneven | :rain | 0 | 6  | 10 | 2 | 1 | 24
+  chill   | :uneven | :cold | 6 | 6  | 4  | 1 | 2 | 18
 }
 
 fn moment(hour: Int) -> Moment {
@@ -41,15 +78,15 @@ pub data File { run: Int, member: Int, hour: Int }
 pub fn File.path(self) -> Text { "{name(@run)}/m0{@member}/f{@hour.zero_pad(3)}.txt" }
 
 // Scattered multiples of 12, so that a mean of up to four is whole.
-fn File.value(self, kind: Kind, version: Int, point: Int) -> Int {
-  mixed = @run * 7 + @member * 13 + @hour * 5 + Int(kind) * 17 + version * 3 + point * 11
+fn File.value(self, field: Field, version: Int, point: Int) -> Int {
+  mixed = @run * 7 + @member * 13 + @hour * 5 + Int(field) * 17 + version * 3 + point * 11
   12 * ((mixed * mixed).floor_mod(101) - 20)
 }
 
 pub fn File.contents(self, version: Int) -> Text {
   var text = "run {name(@run)} member {@member} hour {@hour}\n"
-  for kind in Kind.all {
-    text.add("field {kind.field}\n{@value(kind, version, 0)} {@value(kind, version, 1)}\n")
+  for field in Field.all {
+    text.add("field {field.name}\n{@value(field, version, 0)} {@value(field, version, 1)}\n")
   }
 
   "{text}end\n"
@@ -68,6 +105,7 @@ pub data Told {
 data Choice { run: Int, members: List<Int>, hours: List<Int> }
 
 pub data Model {
+  spacing: Spacing,
   now: Int = 9,
   whole: Map<File, Int> = Map(),    // the version of each file that has fully arrived
   present: Set<File> = Set(),       // every file in the inbox, whole or not
@@ -79,6 +117,7 @@ pub data Model {
 
 pub fn Model.issue_what_is_due(edit self) {
   for kind in Kind.all {
+    if kind.spacing != @spacing { continue }
     for cycle in @now - 48..=@now {
       if cycle.floor_mod(12) == kind.cycle and @now < cycle + 12 + kind.delay {
         @update(kind, cycle)
@@ -122,13 +161,10 @@ fn Model.update(edit self, kind: Kind, cycle: Int) {
 fn Model.choose(self, kind: Kind, cycle: Int) -> (Choice?, List<Text>) {
   var too_thin = List<Text>()
   for run in reverse cycle - kind.age..@now + 1 {
-    var hours = List<Int>()
-    for valid in cycle + kind.first..=cycle + 18 by 6 { hours.push(valid - run) }
-    if hours[0] < 6 { continue }
-
+    hours = kind.hours_needed(cycle - run) else continue
     members = [0, 1, 2, 3].filter(member => {
       hours.all(hour => @whole.has(File { run, member, hour }))
-        and (kind is :frost or @files_of_rain(cycle, run, member) == hours.size)
+        and (kind.field is not :rain or @files_of_rain(kind, cycle, run, member) == hours.size)
     })
 
     if members.size >= kind.minimum { return (Choice { run, members, hours }, too_thin) }
@@ -138,11 +174,24 @@ fn Model.choose(self, kind: Kind, cycle: Int) -> (Choice?, List<Text>) {
   (none, too_thin)
 }
 
-// How many files have some of the rain that falls in the 18 hours after the cycle. A total has to
-// use them all.
-fn Model.files_of_rain(self, cycle: Int, run: Int, member: Int) -> Int {
+// This is none if a run of that age won't do.
+fn Kind.hours_needed(self, age: Int) -> List<Int>? {
+  (begin, end, file_hours) = (@first + age, 18 + age, @spacing.file_hours())
+  if @spacing is :even {
+    var hours = List<Int>()
+    for hour in begin..=end by 6 { hours.push(hour) }
+    return if begin < 6 { none } else { hours }
+  }
+
+  if not ((begin == 0 or file_hours.has(begin)) and file_hours.has(end)) { return none }
+  file_hours.filter(hour => begin < hour <= end)
+}
+
+// How many files have some of the rain that falls in a total's time. It has to use them all.
+fn Model.files_of_rain(self, kind: Kind, cycle: Int, run: Int, member: Int) -> Int {
+  begin = if kind.spacing is :even { cycle } else { cycle + kind.first }
   @present.count(file => {
-    file.run == run and file.member == member and cycle < run + file.hour <= cycle + 18
+    file.run == run and file.member == member and begin < run + file.hour <= cycle + 18
   })
 }
 
@@ -174,11 +223,11 @@ fn Model.sources(self, chosen: Choice) -> List<Text> {
 fn Model.value(self, kind: Kind, chosen: Choice, point: Int) -> Int {
   by_member = chosen.members.map(member => chosen.hours.map(hour => {
     file = File { run: chosen.run, member, hour }
-    file.value(kind, @whole[file], point)
+    file.value(kind.field, @whole[file], point)
   }))
 
-  match kind {
+  match kind.field {
     :rain => by_member.sum(values => values.sum()) / by_member.size
-    :frost => by_member.filter_map(values => values.min()).max() else panic("it has a member")
+    :cold => by_member.filter_map(values => values.min()).max() else panic("it has a member")
   }
 }
