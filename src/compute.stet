@@ -4,6 +4,7 @@ import ./forecasts { Amount }
 import ./inbox { Gap, Inbox }
 import ./lineups { Lineup, Member }
 import ./products { Product }
+import ./totals
 
 // The values of the members that have been read for a product. A Member has its files' digests, so
 // one with a corrected file is another key.
@@ -92,6 +93,10 @@ fn member_values(files: Inbox, product: Product, member: Member) -> List<Amount>
   }
 
   claim if succeeds { Inbox.read_field.calls.size == member.sources.size }
+
+  if files.config.running_totals.has(product.field) {
+    return files.read_changes(member, product.field).map(totals.sum_from)
+  }
 
   var combined = List<Amount>()
   for reading in files.read_field(member.sources[0], product.field) { combined.push(reading) }

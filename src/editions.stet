@@ -24,9 +24,10 @@ pub spec fn Edition.can_use(self, run: RunTime, config: Config) -> Bool {
     // rainfall is what fell during the step before it.
     :hours(span) => @hour_in(run, span.last) <= max_hour
       and (run <= @cycle or @hour_in(run, span.first) >= span.step)
-    :period(period) => (@hour_in(run, period.from) == 0
-        or is_file_hour(config, @hour_in(run, period.from)))
-      and is_file_hour(config, @hour_in(run, period.to))
+    :period(period) => {
+      (begin, end) = (@hour_in(run, period.from), @hour_in(run, period.to))
+      (begin == 0 or is_file_hour(config, begin)) and is_file_hour(config, end)
+    }
   }
 }
 
@@ -35,15 +36,30 @@ pub spec fn Edition.is_covered_by(self, run: RunTime, hours: [Hour], config: Con
   match @product.coverage() {
     :hours(span) => (hours.size - 1) * span.step == span.last - span.first
       and every at, hour in hours { hour == @hour_in(run, span.first + at * span.step) }
-    :period(period) => (every later in 0..hours.size {
-      every earlier in 0..later { hours[earlier] < hours[later] }
-    })
-      and every hour: Hour {
-        hours.has(hour)
-          == (is_file_hour(config, hour)
-            and @hour_in(run, period.from) < hour <= @hour_in(run, period.to))
+    :period(period) => {
+      (begin, end) = (@hour_in(run, period.from), @hour_in(run, period.to))
+      if config.running_totals.has(@product.field) {
+        are_ends(hours, begin, end)
+      } else {
+        are_file_hours(hours, begin, end, config)
       }
+    }
   }
+}
+
+spec fn are_ends(hours: [Hour], begin: Int, end: Int) -> Bool {
+  if begin == 0 { return hours.size == 1 and hours[0] == end }
+  hours.size == 2 and hours[0] == begin and hours[1] == end
+}
+
+// Whether they're the file hours after `begin` and up to `end`, each of them once.
+spec fn are_file_hours(hours: [Hour], begin: Int, end: Int, config: Config) -> Bool {
+  (every hour: Hour {
+    hours.has(hour) == (is_file_hour(config, hour) and begin < hour <= end)
+  })
+    and every later in 0..hours.size {
+      every earlier in 0..later { hours[earlier] < hours[later] }
+    }
 }
 
 // The hours after the cycle at which a total begins and ends. A file holds the step before its
@@ -84,7 +100,9 @@ pub fn Edition.hours_from(self, run: RunTime, config: Config) -> List<Hour>? {
     :hours(span) => hours_of_span(span, age)
     :period(period) => {
       in_run = Period { from: try Hour.of(period.from + age), to: try Hour.of(period.to + age) }
-      if products.fits(config.file_hours, in_run) { hours_of_period(in_run, config) } else { none }
+      if not products.fits(config.file_hours, in_run) { return none }
+      if config.running_totals.has(@product.field) { return ends_of(in_run) }
+      hours_of_period(in_run, config)
     }
   }
 }
@@ -110,21 +128,34 @@ fn hours_of_period(period: Period, config: Config) -> List<Hour> {
   hours
 }
 
-// Whether a run's file for this hour would hold rain that falls in the edition's total. One for
-// hour 0 holds none.
-pub spec fn Edition.is_in_total(self, run: RunTime, hour: Hour) -> Bool {
+// A running total is 0 at the run's start, so that needs no file.
+fn ends_of(period: Period) -> List<Hour> {
+  if period.from == 0 { [period.to] } else { [period.from, period.to] }
+}
+
+// Whether a run's file for this hour would hold rain that the edition's total can get from no
+// other. One for hour 0 holds none, and a running total carries its rain on to the next file.
+pub spec fn Edition.is_in_total(self, run: RunTime, hour: Hour, config: Config) -> Bool {
   (begin, end) = @total_bounds()
-  @product.over_hours is :sum and hour > 0 and @hour_in(run, begin) < hour <= @hour_in(run, end)
+  @product.over_hours is :sum
+    and not config.running_totals.has(@product.field)
+    and hour > 0
+    and @hour_in(run, begin) < hour <= @hour_in(run, end)
 }
 
 // Returns the hours that a member mustn't have a file for, since a total of the `needed` hours
 // would leave out its rain.
-pub fn Edition.hours_between_steps(self, run: RunTime, needed: [Hour]) -> List<Hour> {
+pub fn Edition.hours_between_steps(
+  self,
+  run: RunTime,
+  needed: [Hour],
+  config: Config,
+) -> List<Hour> {
   claim every hour: Hour {
-    result.has(hour) == (@is_in_total(run, hour) and not needed.has(hour))
+    result.has(hour) == (@is_in_total(run, hour, config) and not needed.has(hour))
   }
 
-  if @product.over_hours is not :sum { return [] }
+  if @product.over_hours is not :sum or config.running_totals.has(@product.field) { return [] }
   (begin, end): (Int, Int) = match @product.coverage() {
     :hours(span) => (span.first - span.step, span.last)
     :period(period) => (period.from, period.to)

@@ -6,7 +6,7 @@ import sha256
 import system { FileTime, FsError }
 import tasks
 import ./editions { Edition }
-import ./forecasts { Flaw, Forecast, Reading }
+import ./forecasts { Amount, Flaw, Forecast, Reading }
 import ./leases { Patience }
 import ./lineups { Lineup, Member, Source }
 import ./products { Config }
@@ -65,7 +65,7 @@ data Inspection { stamp: Stamp, verdict: Verdict, is_lasting: Bool }
 
 pub type Inbox {
   path: Path,
-  config: Config,
+  pub readonly config: Config,
   inspections: Map<FileId, Inspection> = Map(),
   in_use: Set<FileId> = Set(),
   doubted: Set<FileId> = Set(),
@@ -157,7 +157,7 @@ fn Inbox.search(edit self, edition: Edition, now: Moment) -> Survey {
   // Any other hour with rain for its total is looked out for, and no more than those.
   claim before Inbox.line_up(_, _, run, hours, between, _, _) {
     every hour: Hour {
-      between.has(hour) == (edition.is_in_total(run, hour) and not hours.has(hour))
+      between.has(hour) == (edition.is_in_total(run, hour, config) and not hours.has(hour))
     }
   }
 
@@ -197,7 +197,7 @@ fn Inbox.search(edit self, edition: Edition, now: Moment) -> Survey {
 
     if run.moment() > now { continue }
     hours = edition.hours_from(run, @config) else continue
-    between = edition.hours_between_steps(run, hours)
+    between = edition.hours_between_steps(run, hours, @config)
     lineup = @line_up(folder, run, hours, between, edition.product.field, edit survey.gaps)
     has_enough = lineup.members.size >= edition.product.min_members
     survey.lineups.push(lineup)
@@ -237,6 +237,22 @@ pub fn Inbox.read_field(self, source: Source, field: Str) -> List<Reading> {
   if sha256.sha256(contents) != source.sha256 { fail Gap { file, problem: :being_written } }
   values = Forecast.parse(contents, @config.grid).values(field) catch _ { none }
   values else panic("the survey read this field from the same bytes")
+}
+
+// Reads how much a running total changed at each point, over a period. The member has a file for
+// the period's end, after one for its beginning unless that's the run's start.
+pub fn Inbox.read_changes(self, member: Member, field: Str) -> List<Amount> {
+  var changes = List<Amount>()
+  match member.sources {
+    [end] => for total in @read_field(end, field) { changes.push(total) }
+    [begin, end] => {
+      earlier = @read_field(begin, field)
+      for point, total in @read_field(end, field) { changes.push(total - earlier[point]) }
+    }
+    else => panic("a period has two ends")
+  }
+
+  changes
 }
 
 // Has a file that couldn't be used inspected again, since a whole one may have replaced it. If this

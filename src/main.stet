@@ -1,5 +1,7 @@
 import cli
+import error
 import io
+import json
 import settings
 import sockets
 import system
@@ -47,10 +49,29 @@ Options is cli.Cli {
   command as "COMMAND"
 }
 
+// `json_file` names only the innermost key, such as `step`, so a refusal adds the keys above that.
+fn read_config(file: Path) -> Config {
+  settings.json_file<Config>(file) catch refusal {
+    keys = (refused_keys(file) catch _ { none }) else fail refusal
+    fail error.other("{refusal}, at {system.unquoted_line(keys)}")
+  }
+}
+
+// Finds where the first mistake is, as in file_hours[1].step. A pipe can't be read again.
+fn refused_keys(file: Path) -> Text? {
+  if io.stat(file)?.kind != :file { return none }
+  _ = json.decode_strict<Config>(io.read(file)) catch json.Error(e) {
+    if e.path.is_empty() { return none }
+    return e.logged_path()
+  }
+
+  none
+}
+
 fn run(options: Options) -> Bool {
   claim before Issuer.pass(_) { last OutboxLock.hold returned _ }
 
-  config = settings.json_file<Config>(options.config.path())
+  config = read_config(options.config.path())
   (inbox, out) = (options.inbox.path(), options.out.path())
   var products = Issuer.new(config, inbox, out), lock = OutboxLock.new(out)
 

@@ -14,7 +14,7 @@ import server/scenarios {
   run_command, start_command, wait, write_file,
 }
 import ./model { File, Model, Spacing, Told, model_config }
-import ./samples { config_text, file_path, file_text, period_config }
+import ./samples { config_text, file_path, file_text, period_config, totals_config }
 
 const folders = "--config products.json --inbox in --out out"
 const today = "2027030100"
@@ -321,6 +321,86 @@ test "a product with hours ignores file_hours" with scenarios {
     write_file("products.json", period_config.replace(`"period": {"from": 6, "to": 18}`, hours))
     _ = once()
     expect values(1) == "6\n" and sources(1) == files_now(today, [0, 1, 2], [12, 18])
+  })
+}
+
+// The totals at hours 6 and 18. Member 1's dips by just its tolerance.
+fn with_running_totals(scene: fn()) {
+  with_tool(() => {
+    write_file("products.json", totals_config())
+    for member, (begin, end) in [("4", "10"), ("5", "4.95"), ("1", "13")] {
+      deliver_rain(member, [6], begin)
+      deliver_rain(member, [18], end)
+    }
+
+    deliver_rain(0, [12], "damaged")
+    deliver_rain(0, [15], "8")
+    scene()
+  })
+}
+
+test "a running total's sum is the difference of two files, whatever is between them"
+    with scenarios {
+  with_running_totals(() => {
+    expect not once().contains("warning")
+    expect values(1) == "6\n" and sources(1) == files_now(today, [0, 1, 2], [6, 18])
+  })
+}
+
+test "from the run's start, it's the last file alone" with scenarios {
+  with_running_totals(() => {
+    write_file("products.json", totals_config().replace(`"from": 6`, `"from": 0`))
+    deliver_rain(0, [0], "3")
+    expect not once().contains("warning")
+    expect values(1) == "9.316667\n" and sources(1) == files_now(today, [0, 1, 2], [18])
+  })
+}
+
+test "in an older run, it needs a file for the cycle's own hour too" with scenarios {
+  with_tool(() => {
+    write_file("products.json", totals_config().replace(`"from": 6`, `"from": 0`))
+    for member in 0..3 { deliver_rain(member, [30], "30", yesterday) }
+    for member in 0..2 { deliver_rain(member, [12], "12", yesterday) }
+    _ = once()
+    expect values(1) == "18\n" and sources(1) == files_now(yesterday, [0, 1], [12, 30])
+  })
+}
+
+test "days 5 to 7 of a real model are accepted, and mistakes in them are refused by name"
+    with scenarios {
+  config = """
+    \{
+      "members": 3,
+      "file_hours": [\{"first": 3, "last": 144, "step": 3\}, \{"first": 150, "last": 360, "step": 6\}],
+      "running_totals": \{"rain": 0.05\},
+      "grid": \{"columns": 1, "rows": 1\},
+      "products": [\{
+        "name": "rain", "field": "rain", "over_hours": "sum", "over_members": "mean",
+        "cycles": [0, 12], "period": \{"from": 96, "to": 168\}, "deadline": "0s",
+        "min_members": 2, "reissue_gain": 1
+      \}]
+    \}
+    """
+  (command, from, to, key) = each(
+    ("once", "168", "147", "period"),
+    ("status", "150", "144", "file_hours"),
+    ("once", "sum", "max", "running_totals"),
+    ("watch", "96", "168", "period"),
+    ("watch", "96", "-3", "period"),
+    ("watch", `, "to": 168`, "", "period"),
+    ("watch", `"to"`, `"until"`, "period"),
+    ("watch", "360", "361", "file_hours"),
+    ("watch", `"step": 6`, `"step": 0`, "file_hours"),
+    ("watch", "0.05", "-0.05", "running_totals"),
+    ("watch", "0.05", `"a little"`, "running_totals"),
+  )
+  with_tool(() => {
+    write_file("products.json", config.replace(from, to))
+    result = run_command("{command} {folders}")
+    expect result.exit_code == 2 and result.stdout == "" and result.stderr.contains(key)
+
+    write_file("products.json", config)
+    expect once().contains("UNAVAILABLE")
   })
 }
 

@@ -4,10 +4,12 @@ import time
 import ./forecasts { Count, Grid, Name }
 import ./runs { Hour, max_hour }
 import ./statistics { OverHours, OverMembers }
+import ./totals { Tolerance }
 
 pub data Config {
   members: Count,  // in a full run, where they're numbered from 0
   file_hours: FileHours?,
+  running_totals: Map<Name, Tolerance> = Map(),  // by field
   max_file_bytes: Count = 500_000_000,
   grid: Grid,
   products: Products,
@@ -19,7 +21,9 @@ pub data Config {
     file_hours is not none or products.all(product => product.period is none),
     "has a product with a period, but no file_hours",
     products.all(product => product.period is not some(period) or fits(file_hours, period)),
-    "has a period that doesn't end at one of the file_hours, or begin at 0 or one of them"
+    "has a period that doesn't end at one of the file_hours, or begin at 0 or one of them",
+    products.all(product => product.is_sum_over_period() or not running_totals.has(product.field)),
+    "has a product of one of the running_totals that isn't a sum over a period"
 
 // The hours of a run that the model writes a file for.
 pub type FileHours = List<Span>
@@ -62,6 +66,8 @@ pub fn Product.coverage(self) -> Coverage {
   if @hours is some(span) { return :hours(span) }
   :period(@period else panic("it has one or the other"))
 }
+
+fn Product.is_sum_over_period(self) -> Bool { @over_hours is :sum and @period is not none }
 
 // A summed file holds the step before its hour, which can reach back past the cycle only in an
 // older run. This isn't a rule of Product, since a saved issue has to be read whatever its settings

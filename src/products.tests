@@ -1,4 +1,4 @@
-import ./samples { config_text, period_config, rain }
+import ./samples { config_text, period_config, rain, totals_config }
 
 fn refusal(from: Str, to: Str, config: Str = config_text) -> Text {
   _ = json.decode_strict<Config>(config.replace(from, to)) catch e { return "{e}" }
@@ -87,6 +87,22 @@ test "a product has either hours or a period, and a period needs file_hours" {
   expect refusal(period, each("", "{hours} {period}"), period_config)
     .contains("either hours or a period")
   expect refusal(hours, period).contains("a period, but no file_hours")
+}
+
+test "a tolerance is any number from 0 up" {
+  expect refusal("0.05", each("0", "0.0009765625", "1e30"), totals_config()) == "accepted"
+  bad = each("-0.01", `"0.05"`, `"NaN"`, `"Infinity"`, "null", "true", "[1]")
+  expect refusal("0.05", bad, totals_config()).contains("running_totals")
+}
+
+test "a running total's products are sums over a period" {
+  (from, to) = each(
+    (`"sum"`, `"min"`),
+    (`"sum"`, `"max"`),
+    (`"period": {"from": 6, "to": 18}`, `"hours": {"first": 12, "last": 18, "step": 6}`),
+  )
+  expect refusal(from, to, totals_config()).contains("running_totals")
+  expect refusal(from, to, totals_config().replace(`"rain": 0.05`, `"snow": 0.05`)) == "accepted"
 }
 
 test "each product's name is a folder of its own" {

@@ -30,6 +30,11 @@ pub const period_config = """
   \}
   """
 
+// The same, where the rain is a running total.
+pub fn totals_config() -> Text {
+  period_config.replace(`"grid"`, `"running_totals": {"rain": 0.05}, "grid"`)
+}
+
 pub fn config_for(members: Int) -> Config {
   text = config_text.replace(`"members": 6`, "\"members\": {members}")
   json.try_decode<Config>(text) else panic("the sample is valid")

@@ -1,0 +1,12 @@
+// Running totals, which hold all that has fallen since their run began.
+import ./forecasts { Amount }
+
+// How far a total may dip from packing.
+pub type Tolerance = F64 where 0 <= it < F64.infinity(), "must be a number from 0 up"
+
+// What fell at a point whose total changed by this much. A dip is no rain.
+pub fn sum_from(change: Amount) -> Amount {
+  claim result >= 0 and if change >= 0 { result == change } else { result == 0 }
+
+  max(change, 0)
+}
