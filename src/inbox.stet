@@ -11,6 +11,7 @@ import ./leases { Patience }
 import ./lineups { Lineup, Member, Source }
 import ./products { Config }
 import ./runs { FileId, Hour, RunTime, file_name, member_folder }
+import ./totals { Tolerance }
 
 // Why a file keeps its member out.
 pub type Problem =
@@ -22,6 +23,7 @@ pub type Problem =
   | misfiled(really: FileId)
   | lacks_field(Text)
   | between_steps
+  | total_falls(field: Text)
 
 // Whether it's just how a file looks on its way in.
 pub fn Problem.is_routine(self) -> Bool { self is :missing | :being_written | :flawed(:no_end) }
@@ -41,6 +43,7 @@ pub Gap is Shown {
       :misfiled(really) => "says that it's {really.path()}"
       :lacks_field(field) => "has no field {field}"
       :between_steps => "is between steps, so a total would leave it out"
+      :total_falls(field) => "is too low: the {field} total falls by more than its tolerance"
     }
 
     "{@file.path()} {problem}"
@@ -60,13 +63,19 @@ const disk_tick = 2s
 // A file can have any number of fields, so `fields` has only those that a product is made from.
 type Verdict = whole(Source, fields: List<Text>) | refused(Problem)
 
-// `is_lasting` means that the verdict holds for as long as the stamp does.
-data Inspection { stamp: Stamp, verdict: Verdict, is_lasting: Bool }
+// `is_lasting` means that the verdict holds for as long as the stamp does, and `is_settled` that
+// the stamp was too old to miss a change.
+data Inspection { stamp: Stamp, verdict: Verdict, is_lasting: Bool, is_settled: Bool }
+
+// A member's running total over a period. A Member has its files' digests, so one with a corrected
+// file is another key.
+data Total { member: Member, field: Text }
 
 pub type Inbox {
   path: Path,
   pub readonly config: Config,
   inspections: Map<FileId, Inspection> = Map(),
+  lowest_changes: Map<Total, Amount> = Map(),  // at any point of the grid
   in_use: Set<FileId> = Set(),
   doubted: Set<FileId> = Set(),
   distrusted: Map<FileId, Problem> = Map(),
@@ -198,7 +207,7 @@ fn Inbox.search(edit self, edition: Edition, now: Moment) -> Survey {
     if run.moment() > now { continue }
     hours = edition.hours_from(run, @config) else continue
     between = edition.hours_between_steps(run, hours, @config)
-    lineup = @line_up(folder, run, hours, between, edition.product.field, edit survey.gaps)
+    lineup = @count_members(folder, run, hours, between, edition.product.field, edit survey.gaps)
     has_enough = lineup.members.size >= edition.product.min_members
     survey.lineups.push(lineup)
     if has_enough { break }
@@ -274,6 +283,91 @@ pub fn Inbox.end_pass(edit self) {
   for file, _ in replace(edit @distrusted, Map()) { @in_use.swap_remove(file) }
   used = replace(edit @in_use, Set())
   @inspections.retain((file, _) => used.has(file))
+  @lowest_changes.retain((total, _) => total.member.sources.all(source => {
+    @inspections.get(source.id)?.verdict is some(:whole(latest, _)) and latest == source
+  }))
+
+  // The files of a total that falls aren't used, so no digest would show a correction that their
+  // stamps missed.
+  for total, lowest in @lowest_changes {
+    if not totals.falls(lowest, @config.running_totals[total.field]) { continue }
+    for source in total.member.sources {
+      if @inspections.get(source.id)?.is_settled == false { @inspections.swap_remove(source.id) }
+    }
+  }
+}
+
+// Lines up the members whose files have arrived, less any whose running total falls.
+fn Inbox.count_members(
+  edit self,
+  folder: io.Folder,
+  run: RunTime,
+  hours: [Hour],
+  between: [Hour],
+  field: Str,
+  edit gaps: List<Gap>,
+) -> Lineup {
+  // This repeats only if a file changes while it's in use, and at most twice for each file.
+  loop {
+    var found = List<Gap>()
+    var lineup = @line_up(folder, run, hours, between, field, edit found)
+    if @config.running_totals.get(field) is some(tolerance) {
+      @compare_totals(lineup.members, field) catch gap {
+        @doubt(gap)
+        continue
+      }
+
+      lineup = @without_falls(lineup, field, tolerance, edit found)
+    }
+
+    gaps.append(found)
+    return lineup
+  }
+}
+
+type Comparison = lowest(Amount) | failed(Gap)
+
+// Finds the lowest change in each member's total, unless it's known for the very same files. Fails
+// if one of them can't be read as it was, and keeps what it found for the others.
+fn Inbox.compare_totals(edit self, members: [Member], field: Str) {
+  unknown = members.filter(member => not @lowest_changes.has(Total { member, field }))
+  comparisons = cores.map(unknown, member => {
+    Comparison.lowest(@lowest_change(member, field)) catch gap { Comparison.failed(gap) }
+  })
+
+  var gaps = List<Gap>()
+  for at, comparison in comparisons {
+    match comparison {
+      :lowest(change) => @lowest_changes[Total { member: unknown[at], field }] = change
+      :failed(gap) => gaps.push(gap)
+    }
+  }
+
+  if gaps.first() is some(gap) { fail gap }
+}
+
+fn Inbox.lowest_change(self, member: Member, field: Str) -> Amount {
+  @read_changes(member, field).min() else panic("a grid has a point")
+}
+
+fn Inbox.without_falls(
+  self,
+  lineup: Lineup,
+  field: Str,
+  tolerance: Tolerance,
+  edit gaps: List<Gap>,
+) -> Lineup {
+  var kept = Lineup.new(lineup.run, copy lineup.hours)
+  for member in lineup.members {
+    if totals.falls(@lowest_changes[Total { member, field }], tolerance) {
+      later = member.sources.last() else panic("a period has an end")
+      gaps.push(Gap { file: later.id, problem: :total_falls(field) })
+    } else if not kept.admit(member) {
+      panic("it was in a lineup of the same run and hours")
+    }
+  }
+
+  kept
 }
 
 // A member that has all of its files, though they may not be whole.
@@ -516,13 +610,14 @@ fn inspect(
     }
   }
 
+  is_settled = stamp.changed.moment() + disk_tick < now
   is_lasting = match verdict {
     :whole(_, _) => true  // Its digest is checked again when it's used.
     :refused(:being_written | :unreadable(_)) => false
-    :refused(_) => stamp.changed.moment() + disk_tick < now
+    :refused(_) => is_settled
   }
 
-  Inspection { stamp, verdict, is_lasting }
+  Inspection { stamp, verdict, is_lasting, is_settled }
 }
 
 // A larger file is searched for holes before it's loaded.

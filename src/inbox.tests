@@ -1,7 +1,9 @@
+import json
 import sim
 import system { FakeDisk }
 import tasks
-import ./samples { config_for, file_path, file_text, rain, run_named, utc }
+import ./products { Product }
+import ./samples { config_for, file_path, file_text, rain, run_named, totals_config, utc }
 
 with Fs, Disk, FileInfo, FileControl = FakeDisk.new()
 
@@ -181,4 +183,71 @@ test "files are forgotten once they're no longer needed" {
   expect inbox.inspections.size == 3
   inbox.end_pass()
   expect inbox.inspections.is_empty()
+}
+
+// On two points, where rain and snow are both running totals.
+fn totals_inbox() -> Inbox {
+  text = totals_config().replace(`"columns": 1`, `"columns": 2`).replace("0.05", `0.05, "snow": 1`)
+  var config = json.try_decode<Config>(text) else panic("the sample is valid")
+  snow = Product { ..config.products[0], name: "snow", field: "snow" }
+  Inbox.new("in", Config { ..config, products: [config.products[0], snow] })
+}
+
+fn put_totals(hour: Int, rain_row: Str, snow_row: Str = "0 0") {
+  io.make_folders("in/{today}/m00")
+  text = "run {today} member 0 hour {hour}\nfield rain\n{rain_row}\nfield snow\n{snow_row}\nend\n"
+  io.open_to_write("in/{today}/m00/f{hour.zero_pad(3)}.txt").write_at(0, text)
+}
+
+// Makes a pass, and returns how many members count toward rain and toward snow.
+fn Inbox.count_totals(edit self) -> List<Size> {
+  var counts = List<Size>()
+  for product in copy @config.products {
+    survey = @survey(Edition { product, cycle: run_named(today) }, utc("2027-03-01T09:00"))
+    counts.push(survey.lineups[0].members.size)
+  }
+
+  @end_pass()
+  counts
+}
+
+test "a fall at any point counts, by its own field's tolerance" {
+  (rain_row, snow_row, counts) = each(
+    ("4.95 9", "4 4", (1, 1)),
+    ("4.94 9", "4 4", (0, 1)),
+    ("9 4.94", "4 4", (0, 1)),
+    ("5 5", "9 3.9", (1, 0)),
+  )
+  put_totals(6, "5 5", "5 5")
+  put_totals(18, rain_row, snow_row)
+  var inbox = totals_inbox()
+  expect inbox.count_totals() == [counts.0, counts.1]
+}
+
+test "a fall that's mended in the same tick of the disk's clock is noticed in the next pass" {
+  sim.set_max_delay(0ms)  // No time passes, so the files' stamps stay the same.
+  put_totals(6, "5 5")
+  put_totals(18, "4 9")
+  var inbox = totals_inbox()
+  expect inbox.count_totals() == [0, 1]
+
+  if each(true, false) { put_totals(6, "3 5") } else { put_totals(18, "6 9") }
+  expect inbox.count_totals() == [1, 1]
+}
+
+test "totals aren't read again while their files are unchanged, and old ones are forgotten" {
+  put_totals(6, "5 5")
+  put_totals(18, each("4 9", "6 9"))
+  _ = tasks.sleep(1m)
+  var inbox = totals_inbox()
+  counts = inbox.count_totals()
+  reads = Disk.read_at.calls.size
+  expect reads > 0
+  for _ in 0..3 { expect inbox.count_totals() == counts }
+  expect Disk.read_at.calls.size == reads
+
+  put_totals(18, "7 9")
+  expect inbox.count_totals() == [1, 1] and inbox.lowest_changes.size == 2
+  inbox.end_pass()
+  expect inbox.lowest_changes.is_empty()
 }

@@ -10,3 +10,10 @@ pub fn sum_from(change: Amount) -> Amount {
 
   max(change, 0)
 }
+
+// Whether a total that changed by this much has fallen by more than packing explains.
+pub fn falls(change: Amount, tolerance: Tolerance) -> Bool {
+  // Values are rounded to six places, which can take a dip up to the next millionth. A tolerance
+  // that's too large for an Amount is more than any dip.
+  Amount.from_float(tolerance, :up) is some(limit) and change < -limit
+}
