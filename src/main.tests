@@ -1196,3 +1196,19 @@ test "and on a day when every rule comes up" with scenarios {
     "rain/2027030212/001 unavailable",
   ]
 }
+
+test "and on a day of periods and running totals" with scenarios {
+  expected = compare_with_model(:uneven, [
+    :send(:last_noon, 0, 3),
+    :pass_time(1),
+    :send(:midnight, 0, 3),
+    :send(:midnight, 0, 3),  // Each file is corrected.
+    :send(:noon, 0, 3),
+    :pass_time(2),
+  ])
+
+  // Both begin at the start of the noon run, which is complete, but three snow totals dip below 0.
+  outcomes = ["chill", "drifts"][..].map(name => expected.issues["{name}/2027030106/003"].outcome)
+  expect outcomes
+    == ["available newer_run 2027030112 [0, 1, 2, 3]", "available newer_run 2027030112 [3]"]
+}

@@ -27,6 +27,7 @@ const uneven_config = """
   \{
     "members": 4,
     "file_hours": [\{"first": 3, "last": 12, "step": 3\}, \{"first": 18, "last": 30, "step": 6\}],
+    "running_totals": \{"snow": 48\},
     "grid": \{"columns": 2, "rows": 1\},
     "products": [\{
       "name": "showers", "field": "rain", "over_hours": "sum", "over_members": "mean",
@@ -36,6 +37,14 @@ const uneven_config = """
       "name": "chill", "field": "cold", "over_hours": "min", "over_members": \{"percentile": 100\},
       "cycles": [18, 6], "period": \{"from": 6, "to": 18\}, "deadline": "4h",
       "min_members": 1, "reissue_gain": 2, "max_run_age_hours": 18
+    \}, \{
+      "name": "snow", "field": "snow", "over_hours": "sum", "over_members": "mean",
+      "cycles": [0, 12], "period": \{"from": 0, "to": 18\}, "deadline": "10h",
+      "min_members": 2, "reissue_gain": 1, "max_run_age_hours": 24
+    \}, \{
+      "name": "drifts", "field": "snow", "over_hours": "sum", "over_members": "mean",
+      "cycles": [18, 6], "period": \{"from": 6, "to": 18\}, "deadline": "4h",
+      "min_members": 1, "reissue_gain": 1, "max_run_age_hours": 18
     \}]
   \}
   """
@@ -53,7 +62,10 @@ pub fn Spacing.file_hours(self) -> List<Int> {
   }
 }
 
-pub type Field = rain | cold
+// Snow is a running total.
+pub type Field = rain | cold | snow
+
+const snow_tolerance = 48
 
 // `first` is the first of its hours, or where its period begins. They all end at hour 18.
 pub table Kind | spacing: Spacing | field: Field | cycle: Int | first: Int | delay: Int
@@ -62,6 +74,8 @@ pub table Kind | spacing: Spacing | field: Field | cycle: Int | first: Int | del
   frost   | :even   | :cold | 6 | 12 | 14 | 1 | 2 | 6
   showers | :uneven | :rain | 0 | 6  | 10 | 2 | 1 | 24
   chill   | :uneven | :cold | 6 | 6  | 4  | 1 | 2 | 18
+  snow    | :uneven | :snow | 0 | 0  | 10 | 2 | 1 | 24
+  drifts  | :uneven | :snow | 6 | 6  | 4  | 1 | 1 | 18
 }
 
 fn moment(hour: Int) -> Moment {
@@ -80,6 +94,7 @@ pub fn File.path(self) -> Text { "{name(@run)}/m0{@member}/f{@hour.zero_pad(3)}.
 // Scattered multiples of 12, so that a mean of up to four is whole.
 fn File.value(self, field: Field, version: Int, point: Int) -> Int {
   mixed = @run * 7 + @member * 13 + @hour * 5 + Int(field) * 17 + version * 3 + point * 11
+  if field is :snow { return 12 * (@hour + (mixed * mixed).floor_mod(41) - 26) }  // It often dips.
   12 * ((mixed * mixed).floor_mod(101) - 20)
 }
 
@@ -165,6 +180,8 @@ fn Model.choose(self, kind: Kind, cycle: Int) -> (Choice?, List<Text>) {
     members = [0, 1, 2, 3].filter(member => {
       hours.all(hour => @whole.has(File { run, member, hour }))
         and (kind.field is not :rain or @files_of_rain(kind, cycle, run, member) == hours.size)
+        and (kind.field is not :snow
+          or [0, 1].all(point => @snowfall(run, member, hours, point) >= -snow_tolerance))
     })
 
     if members.size >= kind.minimum { return (Choice { run, members, hours }, too_thin) }
@@ -184,6 +201,7 @@ fn Kind.hours_needed(self, age: Int) -> List<Int>? {
   }
 
   if not ((begin == 0 or file_hours.has(begin)) and file_hours.has(end)) { return none }
+  if @field is :snow { return [begin, end].filter(hour => hour > 0) }
   file_hours.filter(hour => begin < hour <= end)
 }
 
@@ -193,6 +211,16 @@ fn Model.files_of_rain(self, kind: Kind, cycle: Int, run: Int, member: Int) -> I
   @present.count(file => {
     file.run == run and file.member == member and begin < run + file.hour <= cycle + 18
   })
+}
+
+// The total at the last hour, less the one at the first if there are two.
+fn Model.snowfall(self, run: Int, member: Int, hours: [Int], point: Int) -> Int {
+  totals = [0] + hours.map(hour => {
+    file = File { run, member, hour }
+    file.value(:snow, @whole[file], point)
+  })
+
+  totals[totals.size - 1] - totals[totals.size - 2]
 }
 
 fn Model.reason(self, kind: Kind, cycle: Int, chosen: Choice, used: (Int, Int)?) -> Text? {
@@ -229,5 +257,8 @@ fn Model.value(self, kind: Kind, chosen: Choice, point: Int) -> Int {
   match kind.field {
     :rain => by_member.sum(values => values.sum()) / by_member.size
     :cold => by_member.filter_map(values => values.min()).max() else panic("it has a member")
+    :snow => chosen.members.sum(
+      member => max(@snowfall(chosen.run, member, chosen.hours, point), 0)
+    ) / by_member.size
   }
 }
