@@ -42,11 +42,11 @@ def latest(name="rain"):
 class Scene:
     """A new folder, and the leases that are held in it."""
 
-    def __init__(self, members, products):
+    def __init__(self, members, products, **settings):
         os.chdir(tempfile.mkdtemp(dir=top))
         os.mkdir("in")
         config = {"members": members, "grid": {"columns": 1, "rows": 1}, "products": products}
-        Path("products.json").write_text(json.dumps(config))
+        Path("products.json").write_text(json.dumps(config | settings))
         self.leases, self.processes = {}, []
 
     def __enter__(self):
@@ -125,6 +125,31 @@ def a_held_file_is_logged_once_and_tried_again():
         assert Path("log").read_text().count("m02/f018.txt can't be read") == 1
 
 
+# The earlier files are found whole, and then held. So the leases are only met when a corrected total
+# is compared with them.
+def the_start_of_a_running_total_is_held():
+    totals = product("rain", 1) | {"period": {"from": 12, "to": 18}}
+    del totals["hours"]
+    file_hours = [{"first": 6, "last": 18, "step": 6}]
+    with Scene(3, [totals], file_hours=file_hours, running_totals={"rain": 0}) as scene:
+        for member in range(3):
+            deliver(member, 5, hours=[12])
+            deliver(member, 4, hours=[18])
+        time.sleep(2.1)  # Until then, files that fall are checked again in each pass.
+        scene.start("watch")
+        scene.wait_until(latest)
+        assert latest()["status"] == "unavailable"
+
+        scene.hold(path_of(0, 12))
+        scene.hold(path_of(1, 12), delay=0.7)
+        for member in range(3):
+            deliver(member, 7, hours=[18])
+        scene.wait_until(lambda: latest().get("members") == [1, 2])
+        assert Path("out/rain/latest/values.txt").read_text() == "2\n"
+        log = Path("log").read_text()
+        assert log.count("can't be read") == 1 and "m00/f012.txt can't be read" in log
+
+
 # A forecaster's file server can hold an issue's record, which is read to decide on a reissue.
 def records_are_held():
     names = [f"rain{n}" for n in range(12)]
@@ -199,6 +224,7 @@ def any_files_are_held(seed, is_watching):
 top = os.getcwd()
 five_of_ten_are_held()
 a_held_file_is_logged_once_and_tried_again()
+the_start_of_a_running_total_is_held()
 records_are_held()
 for seed in range(6):
     any_files_are_held(seed, is_watching=seed % 2 == 1)
