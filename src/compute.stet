@@ -30,16 +30,52 @@ pub fn product_values(
 
   claim before member_values(_, _, member) { lineup.members.has(member) }
 
+  // A sum that's made from running totals is never negative.
+  claim if files.config.running_totals.has(product.field) and has_no_negative(old progress) {
+    has_no_negative(progress)
+      and if succeeds {
+        every value in result { value >= 0 }
+      }
+  }
+
   read_members(files, product, lineup.members, edit progress)
-  by_member = lineup.members.map(member => progress.swap_remove(member) else panic("it was read"))
+  spec is_bounded = files.config.running_totals.has(product.field) and has_no_negative(old progress)
+  var by_member = List<List<Amount>>()
+  for member in lineup.members {
+    invariant if is_bounded {
+      has_no_negative(progress) and every sums in by_member {
+        every sum in sums { sum >= 0 }
+      }
+    }
+
+    by_member.push(progress.swap_remove(member) else panic("it was read"))
+  }
+
   var values = List<Amount>(), at_point = List<Amount>()
   for point in 0..by_member[0].size {
+    invariant if is_bounded {
+      every value in values { value >= 0 }
+    }
+
     at_point.clear()
-    for member in by_member { at_point.push(member[point]) }
+    for member in by_member {
+      invariant if is_bounded {
+        every value in at_point { value >= 0 }
+      }
+
+      at_point.push(member[point])
+    }
+
     values.push(product.over_members.of(at_point))
   }
 
   values
+}
+
+pub spec fn has_no_negative(progress: Progress) -> Bool {
+  every _, values in progress {
+    every value in values { value >= 0 }
+  }
 }
 
 spec fn was_read(member: Member, product: Product, earlier: Progress) -> Bool {
@@ -58,6 +94,9 @@ fn read_members(files: Inbox, product: Product, members: [Member], edit progress
   }
 
   claim before member_values(_, _, member) { members.has(member) }
+  claim if files.config.running_totals.has(product.field) and has_no_negative(old progress) {
+    has_no_negative(progress)
+  }
 
   progress.retain((member, _) => members.has(member))
   unread = members.filter(member => not progress.has(member))
@@ -70,11 +109,20 @@ fn read_members(files: Inbox, product: Product, members: [Member], edit progress
     if made[at] is :done(_) { member_values(_, product, unread[at]) returned _ }
   }
 
+  spec is_bounded = files.config.running_totals.has(product.field) and has_no_negative(old progress)
+  prove every attempt in made {
+    if is_bounded and attempt is :done(values) {
+      every value in values { value >= 0 }
+    }
+  }
+
   var gaps = List<Gap>()
   for at, attempt in take attempts {
     invariant if gaps.is_empty() {
       every done in 0..at { made[done] is :done(_) }
     }
+
+    invariant if is_bounded { has_no_negative(progress) }
 
     match take attempt {
       :done(values) => progress[unread[at]] = values
@@ -93,6 +141,13 @@ fn member_values(files: Inbox, product: Product, member: Member) -> List<Amount>
   }
 
   claim if succeeds { Inbox.read_field.calls.size == member.sources.size }
+
+  claim if succeeds and files.config.running_totals.has(product.field) {
+    (every sum in result { sum >= 0 })
+      and last Inbox.read_changes(_, member, product.field) returned changes
+      and result.size == changes.size
+      and every point, change in changes { result[point] == max(change, 0) }
+  }
 
   if files.config.running_totals.has(product.field) {
     return files.read_changes(member, product.field).map(totals.sum_from)

@@ -107,6 +107,51 @@ pub fn Edition.hours_from(self, run: RunTime, config: Config) -> List<Hour>? {
   }
 }
 
+// Whether a run's file holds the rain of the hour that ends at `rainy`, in a field that isn't a
+// running total. It has all that fell since the file before it.
+spec fn holds_rain(file: Int, rainy: Int, config: Config) -> Bool {
+  0 < rainy <= file and every other in rainy..file { not is_file_hour(config, other) }
+}
+
+// Whichever run it's from, a total has each hour of its period's rain once, and no other. `rainy`
+// is the end of any hour, counted from the cycle.
+pub proof fn has_just_its_rain(edition: Edition, run: RunTime, config: Config, rainy: Int) {
+  spec in_run = edition.hour_in(run, rainy)
+  claim if edition.product.period is some(period)
+      and edition.hours_from(run, config) is some(hours) {
+    if config.running_totals.has(edition.product.field) {
+      // Each file has all the rain up to its hour, and the first of two is taken from the second.
+      Int(0 < in_run <= hours[hours.size - 1]) - Int(hours.size == 2 and 0 < in_run <= hours[0])
+        == Int(period.from < rainy <= period.to)
+    } else {
+      (any hour in hours { holds_rain(hour, in_run, config) }) == (period.from < rainy <= period.to)
+        and every later in 0..hours.size {
+          every earlier in 0..later {
+            not (holds_rain(hours[earlier], in_run, config)
+              and holds_rain(hours[later], in_run, config))
+          }
+        }
+    }
+  }
+
+  if edition.product.period is some(period)
+      and edition.can_use(run, config)
+      and period.from < rainy <= period.to {
+    some_file_holds(in_run, edition.hour_in(run, period.to), config)
+  }
+}
+
+proof fn some_file_holds(rainy: Int, end: Int, config: Config) {
+  require 0 < rainy <= end, is_file_hour(config, end)
+  claim any file in rainy..end + 1 {
+    is_file_hour(config, file) and holds_rain(file, rainy, config)
+  }
+
+  decreases end - rainy
+
+  if not is_file_hour(config, rainy) { some_file_holds(rainy + 1, end, config) }
+}
+
 fn hours_of_span(span: Span, age: Int) -> List<Hour>? {
   if span.last + age > max_hour { return none }
   if age < 0 and span.first + age < span.step { return none }
@@ -120,8 +165,12 @@ fn hours_of_span(span: Span, age: Int) -> List<Hour>? {
 }
 
 fn hours_of_period(period: Period, config: Config) -> List<Hour> {
+  claim are_file_hours(result, period.from, period.to, config)
+
   var hours = List<Hour>()
   for hour in period.from + 1..period.to + 1 {
+    invariant are_file_hours(hours, period.from, hour - 1, config)
+
     if products.has_file(config.file_hours, hour) { hours.push(hour) }
   }
 

@@ -172,7 +172,8 @@ fn Inbox.search(edit self, edition: Edition, now: Moment) -> Survey {
 
   claim if succeeds {
     every lineup in result.lineups {
-      is_fit(lineup, edition, config, now) and any Inbox.line_up returned made { made == lineup }
+      is_fit(lineup, edition, config, now)
+        and any Inbox.count_members returned made { made == lineup }
     }
   }
 
@@ -251,6 +252,22 @@ pub fn Inbox.read_field(self, source: Source, field: Str) -> List<Reading> {
 // Reads how much a running total changed at each point, over a period. The member has a file for
 // the period's end, after one for its beginning unless that's the run's start.
 pub fn Inbox.read_changes(self, member: Member, field: Str) -> List<Amount> {
+  claim if succeeds {
+    last Inbox.read_field(_, end, name) returned later
+      and member.sources.last() == end
+      and name == field
+      and result.size == later.size
+      and if member.sources.size == 1 {
+        every point, total in later { result[point] == total }
+      } else {
+        any Inbox.read_field(_, begin, _) returned earlier {
+          begin == member.sources[0] and every point, total in later {
+            earlier.get(point) is some(start) and result[point] == total - start
+          }
+        }
+      }
+  }
+
   var changes = List<Amount>()
   match member.sources {
     [end] => for total in @read_field(end, field) { changes.push(total) }
@@ -307,6 +324,18 @@ fn Inbox.count_members(
   field: Str,
   edit gaps: List<Gap>,
 ) -> Lineup {
+  claim if fails { Inbox.line_up failed _ }
+  claim if succeeds { result.run == run and result.hours == hours }
+  claim if succeeds {
+    last Inbox.line_up returned arrived
+      and if @config.running_totals.get(field) is some(tolerance) {
+        last Inbox.compare_totals(_, arrived.members, field) returned _
+          and @lacks_just_falls(result, arrived, field, tolerance)
+      } else {
+        result == arrived
+      }
+  }
+
   // This repeats only if a file changes while it's in use, and at most twice for each file.
   loop {
     var found = List<Gap>()
@@ -325,18 +354,61 @@ fn Inbox.count_members(
   }
 }
 
+spec fn Inbox.lacks_just_falls(
+  self,
+  kept: Lineup,
+  arrived: Lineup,
+  field: Str,
+  tolerance: Tolerance,
+) -> Bool {
+  (every member in kept.members { arrived.members.has(member) })
+    and every member in arrived.members {
+      @lowest_changes.get(Total { member, field }) is some(lowest)
+        and kept.members.has(member) == not totals.falls(lowest, tolerance)
+    }
+}
+
 type Comparison = lowest(Amount) | failed(Gap)
 
 // Finds the lowest change in each member's total, unless it's known for the very same files. Fails
 // if one of them can't be read as it was, and keeps what it found for the others.
 fn Inbox.compare_totals(edit self, members: [Member], field: Str) {
+  claim before Inbox.lowest_change(_, member, _) {
+    not (old self).lowest_changes.has(Total { member, field })
+  }
+
+  claim if succeeds {
+    every member in members { @lowest_changes.has(Total { member, field }) }
+  }
+
+  claim every total: Total {
+    if @lowest_changes.get(total) is some(lowest) {
+      (old self).lowest_changes.get(total) == lowest or was_compared(total, lowest)
+    }
+  }
+
   unknown = members.filter(member => not @lowest_changes.has(Total { member, field }))
   comparisons = cores.map(unknown, member => {
     Comparison.lowest(@lowest_change(member, field)) catch gap { Comparison.failed(gap) }
   })
 
+  prove every at in 0..unknown.size {
+    if comparisons[at] is :lowest(change) {
+      was_compared(Total { member: unknown[at], field }, change)
+    }
+  }
+
   var gaps = List<Gap>()
   for at, comparison in comparisons {
+    invariant if gaps.is_empty() {
+      every member in unknown[..at] { @lowest_changes.has(Total { member, field }) }
+    }
+
+    invariant every total: Total {
+      @lowest_changes.get(total) == (old self).lowest_changes.get(total)
+        or (@lowest_changes.get(total) is some(lowest) and was_compared(total, lowest))
+    }
+
     match comparison {
       :lowest(change) => @lowest_changes[Total { member: unknown[at], field }] = change
       :failed(gap) => gaps.push(gap)
@@ -346,7 +418,19 @@ fn Inbox.compare_totals(edit self, members: [Member], field: Str) {
   if gaps.first() is some(gap) { fail gap }
 }
 
+spec fn was_compared(total: Total, lowest: Amount) -> Bool {
+  any Inbox.lowest_change(_, member, field) returned found {
+    member == total.member and field == total.field and found == lowest
+  }
+}
+
 fn Inbox.lowest_change(self, member: Member, field: Str) -> Amount {
+  claim if succeeds {
+    last Inbox.read_changes(_, member, field) returned changes
+      and changes.has(result)
+      and every change in changes { result <= change }
+  }
+
   @read_changes(member, field).min() else panic("a grid has a point")
 }
 
@@ -357,6 +441,9 @@ fn Inbox.without_falls(
   tolerance: Tolerance,
   edit gaps: List<Gap>,
 ) -> Lineup {
+  claim result.run == lineup.run and result.hours == lineup.hours
+  claim @lacks_just_falls(result, lineup, field, tolerance)
+
   var kept = Lineup.new(lineup.run, copy lineup.hours)
   for member in lineup.members {
     if totals.falls(@lowest_changes[Total { member, field }], tolerance) {

@@ -124,6 +124,13 @@ fn Issuer.update(edit self, edition: Edition) {
     }
   }
 
+  // None is negative if they're from running totals.
+  claim before forecasts.format_rows(values, _) {
+    if (old self).incoming.config.running_totals.has(edition.product.field) {
+      every value in values { value >= 0 }
+    }
+  }
+
   // Each of those was read for this product, in this try or an earlier one.
   claim before Outbox.publish(_, _, _) {
     if last Situation.decide(_) returned :issue(chosen, _) {
@@ -152,6 +159,10 @@ fn Issuer.update(edit self, edition: Edition) {
   loop {
     invariant every member: Member {
       if progress.has(member) { compute.member_values(_, edition.product, member) returned _ }
+    }
+
+    invariant if @incoming.config.running_totals.has(edition.product.field) {
+      compute.has_no_negative(progress)
     }
 
     // The clock is read first, so that a file that came before the deadline is never missed.

@@ -22,6 +22,7 @@ pub fn OverHours.combine(self, so_far: Amount, next: Reading) -> Amount {
 // `values` has one value for each member.
 pub fn OverMembers.of(self, values: [Amount]) -> Amount {
   require values.size > 0
+  claim if every value in values { value >= 0 } { result >= 0 }
 
   match self {
     :mean => mean(values)
