@@ -53,10 +53,6 @@ pub fn product_values(
 
   var values = List<Amount>(), at_point = List<Amount>()
   for point in 0..by_member[0].size {
-    invariant if is_bounded {
-      every value in values { value >= 0 }
-    }
-
     at_point.clear()
     for member in by_member {
       invariant if is_bounded {

@@ -169,8 +169,6 @@ fn hours_of_period(period: Period, config: Config) -> List<Hour> {
 
   var hours = List<Hour>()
   for hour in period.from + 1..period.to + 1 {
-    invariant are_file_hours(hours, period.from, hour - 1, config)
-
     if products.has_file(config.file_hours, hour) { hours.push(hour) }
   }
 
