@@ -57,6 +57,8 @@
 - A percentile is a member's own value (the nearest rank). A member exactly at a chance's limit is
   neither above nor below it.
 - A damaged file or a failure is logged once while it lasts. Unfinished files aren't logged.
+- A refused configuration names the keys that lead to its mistake, as in `file_hours[1].step`. If it came
+  through a pipe, only the last of them may be named.
 - A record's `too_thin` lists the newer runs that had some members, but not enough.
 - An issue stands even if its sources are removed or its product's settings change. The configuration
   is read only at the start.

@@ -18,7 +18,7 @@ The demo's deadlines have already passed. So rainfall is first marked unavailabl
 
 ## When a product is issued
 
-A product is made for each of its daily *cycles*, and covers a fixed span of hours after that cycle. A run from 12 hours earlier supplies hours 18 to 84 in place of 6 to 72.
+A product is made for each of its daily *cycles*, and covers a fixed span of hours after that cycle. A run from 12 hours earlier supplies hours 18 to 84 in place of 6 to 72. A product may cover a *period* instead, such as hours 96 to 168, with whichever files the run has for that time.
 
 - **Before the deadline,** it's issued as soon as the cycle's own run has enough members. A later run that covers the whole span will do too.
 - **At the deadline,** if it's not out yet, the newest run with enough members is used, or else it's marked unavailable.
@@ -28,6 +28,11 @@ A product is made for each of its daily *cycles*, and covers a fixed span of hou
 
 demo/products.json is an example. `members` is the size of a full run, numbered from 0, and `grid` is the shape of every field. `max_file_bytes` is optional, and 500000000 if it's left out. A larger file is never loaded: it keeps its member out, is logged as "too large", and is named by `status`. Checking a file, sound or damaged, takes about its own size in memory, and at most twice that. Each core checks one at a time, so set the limit to suit the machine.
 
+Two more keys are optional:
+
+- `file_hours` lists the hours that the model writes files for, as spans that each begin after the last one ends: `[{"first": 3, "last": 144, "step": 3}, {"first": 150, "last": 360, "step": 6}]`. A `period` needs it, and products with `hours` ignore it.
+- `running_totals` names the fields that hold totals since the run began, each with a tolerance of 0 or more: `{"rain": 0.05}`. Every product of such a field has to be a sum over a `period`.
+
 Each product has:
 
 | Key | Meaning |
@@ -35,6 +40,7 @@ Each product has:
 | `name`, `field` | Its folder, and the field that it's made from |
 | `cycles` | Hours of the day, in UTC |
 | `hours` | `first`, `last` and `step`, counted from the cycle. `step` is the time between files. A sum begins one step before `first`, so a `first` below `step` is refused unless `max_run_age_hours` is 0 |
+| `period` | In place of `hours`: `from` and `to`, in whole hours after the cycle. The cycle's own run has to fit it |
 | `deadline` | The time after the cycle, such as `"5h30m"` |
 | `min_members`, `reissue_gain` | How many members are enough, and how many more justify a reissue |
 | `max_run_age_hours` | Optional: how long before the cycle a run may have started. Do set it: otherwise up to a year of runs is searched, and listed by `status`, whenever none has enough members |
@@ -43,7 +49,7 @@ Each product has:
 
 ## The files
 
-Member 3's hour 24, in the run of 2027-01-08 at 00 UTC, is `INBOX/2027010800/m03/f024.txt`. It's text, so GRIB or NetCDF has to be converted on its way in. It has any number of fields, each with a line for every row of the grid. A field that's summed holds what fell since the previous file, not since the run began.
+Member 3's hour 24, in the run of 2027-01-08 at 00 UTC, is `INBOX/2027010800/m03/f024.txt`. It's text, so GRIB or NetCDF has to be converted on its way in. It has any number of fields, each with a line for every row of the grid. A field that's summed holds what fell since the previous file, unless it's in `running_totals`.
 
     run 2027010800 member 3 hour 24
     field rain
@@ -56,21 +62,27 @@ Member 3's hour 24, in the run of 2027-01-08 at 00 UTC, is `INBOX/2027010800/m03
 
 A file has fully arrived when it ends with `end`, its first line matches its path, all its values are there and are numbers, and nobody has it open for writing. Linux tells that last part only on a local disk, to the file's owner or root. Senders can write in place or rename.
 
-**Files between steps.** A sum's period begins one step before the first hour that it needs from a run, and ends at the last. A member that has any other file inside that period, whole or not, doesn't count toward the sum, which would leave that rain out. So if files come every 3 hours, `step` has to be 3. Such a file is logged as "between steps", and `status` names it. A file exactly at the period's beginning doesn't matter, and minimums and maximums ignore them all. A file that hasn't come yet can't be known of: if hours 6 and 12 arrive before 3 and 9, a total that's too small can still be issued, and it isn't withdrawn.
+**Periods.** In a run from 12 hours earlier, a period from 96 to 168 is hours 108 to 180. A run fits if the period begins at its start or at one of its file hours, and ends at one of its file hours. One that doesn't is passed over, since nothing is interpolated or shortened. A member needs every file hour after the beginning, up to and including the end. The issue's record has the period under `product`, and its two ends as `first_valid_at` and `last_valid_at`.
+
+**Running totals.** A member's sum is its value at the period's end, less its value at the beginning. At the run's start that's 0, and needs no file. No other file matters, whether it's missing, damaged or extra. Where the total dips by the tolerance or less, the sum is 0. If it falls by more at any point of the grid, the member doesn't count toward that product until either file is corrected. The later file is logged with the words "total falls", and `status` names it. **A total that restarts between the two files can go unnoticed:** unless it ends more than the tolerance below where it began, at some point, the sum is issued and is too small. A watcher compares a pair of files once, and again when one changes. That takes a few copies of the grid on each core.
+
+**Files between steps.** These matter to any sum that isn't from running totals. With `hours`, a sum's period begins one step before the first hour that it needs from a run, and ends at the last. A member that has any other file inside that period, whole or not, doesn't count toward the sum, which would leave that rain out. So if files come every 3 hours, `step` has to be 3, or `file_hours` has to say so. Such a file is logged as "between steps", and `status` names it. A file exactly at the period's beginning doesn't matter, nor does one for hour 0, and minimums and maximums ignore them all. A file that hasn't come yet can't be known of: if hours 6 and 12 arrive before 3 and 9, a total that's too small can still be issued, and it isn't withdrawn.
 
 **Held files.** A file that another program holds a write lease on, as a file server may, is asked for. It counts if it's let go within a second. Otherwise it's logged as one that can't be read, keeps its member out, and is tried again in each pass. However many are held, waiting for them delays a deadline's answer by less than 10 s, and usually by just over one. A read is never given up, however slow it is. So one that hangs, as on a dead network disk, still holds up every product until the disk answers. Nor can the program start while its configuration or OUT/.lock is held, which Linux allows for 45 s by default.
 
 Each issue is a folder, `OUT/PRODUCT/CYCLE/001` and so on, which appears whole and never changes. Its issue.json has `outcome.status`, `available` or `unavailable`. An available one also gives its reason, run and members, and each source's path, size and SHA-256, and has its grid in values.txt. `OUT/PRODUCT/latest` links to the newest issue. Resolve that link once if you read both files.
 
-On four cores, three-day rainfall from 51 members on a global half-degree grid (612 files, 800 MB) takes about 1.5 s and 130 MB.
+On four cores, three-day rainfall from 51 members on a global half-degree grid (612 files, 800 MB) takes about 1.5 s and 130 MB. From running totals it takes 0.4 s.
 
 ## What's proved
 
 | What's proved | Where the proof stops |
 |-|-|
 | **Cycles.** A pass takes up every open cycle of every product, and no other. Unless a failure stops that, it gets a decision, and what's decided is published. | That the watcher makes a pass when a file arrives or a deadline comes is only tested. |
-| **Runs.** The search misses no run in the inbox's listing that the product can use, unless a newer one has enough members. It takes none that's too old or dated in the future. Each run is asked for the hours that stand for the product's real times, with no gap, and a total covers the same hours whichever run it's from. | An inbox that can't be read is taken to have no runs. |
-| **Members.** They're all of one run, and each counts once. One counts only if each of its files was found whole, within `max_file_bytes` and with the product's field, and Linux reported no writer after it was read. For a total, a listing of its folder also had no file for any other hour in the period. It's left out only if one of those doesn't hold, or a file or its folder couldn't be found or read, or a file changed while in use. | Telling a whole file from a partial or damaged one is only tested. So is noticing that a file has changed since it was found whole, and that the folder is listed after the needed files are found. |
+| **Runs.** The search misses no run in the inbox's listing that the product can use, unless a newer one has enough members. It takes none that's too old, is dated in the future or doesn't fit the product's period. Each run is asked for the hours that stand for the product's real times, with no gap, and a total covers the same hours whichever run it's from. | An inbox that can't be read is taken to have no runs. |
+| **Periods.** The files that a run is asked for hold each hour of the period's rain once, and no other. With running totals, that goes for the later file less the earlier. | That takes the model to write just the files that `file_hours` says, and its totals never to restart. |
+| **Running totals.** A member's sum at each point is the later value less the earlier, or 0 if that's negative, and no value that's computed from such sums is negative. A member whose files have arrived is left out just when the lowest of those differences is judged a fall. That's worked out from its own two files, or remembered by their digests. | Judging a difference against the tolerance is only tested. So are logging a fall, noticing a correction, and that unchanged files aren't read again. |
+| **Members.** They're all of one run, and each counts once. One counts only if each of its files was found whole, within `max_file_bytes` and with the product's field, and Linux reported no writer after it was read. For a total that isn't a running one, a listing of its folder also had no file for any other hour in the period. It's left out only if one of those doesn't hold, a file or its folder couldn't be found or read, a file changed while in use, or its running total falls. | Telling a whole file from a partial or damaged one is only tested. So is noticing that a file has changed since it was found whole, and that the folder is listed after the needed files are found. |
 | **Large and held files.** Checking a file never asks to load more than `max_file_bytes`. Forecast files are opened by just two small functions. | That those don't wait for a lease, how long a pass waits, and how much memory a file takes are only tested. |
 | **The decision.** It's given the cycle's last issue, what the search has just found, and a time that was read before that search. It chooses the newest run with enough members, follows the three rules above, and gives the true reason. | It's about what the search saw. A file that comes during a search may wait for the next pass. Working out a cycle's deadline is only tested. |
 | **Reissues.** An issue never has too few members, repeats the last one, goes back to an older run or withdraws a product. The last issue is read from the folder with the highest number, and if that file is as it was saved, it reads back as the issue that was published. | That the disk keeps it through a crash is only tested. No pass begins without checking the lock, but that the lock keeps other copies out is only tested. |
@@ -82,9 +94,9 @@ The proofs don't rule out a panic or running out of memory.
 
 ## What's tested
 
-- The watcher is compared with a plain model of the spec (src/model.tests), on two products over several cycles. Files arrive in any order, also between steps, and are cut short, corrected and removed. The watcher is signaled, killed and loses power. After each step, every issue's reason, times, thin runs, members, sources and values have to match, and so does `latest`.
+- The watcher is compared with a plain model of the spec (src/model.tests), on six products over several cycles. They have hours, periods over unevenly spaced files, and running totals that dip and fall. Files arrive in any order, also between steps, and are cut short, corrected and removed. The watcher is signaled, killed and loses power. After each step, every issue's reason, times, thin runs, members, sources and values have to match, and so does `latest`.
 - Kills, power cuts and disk errors are simulated throughout a first issue and a reissue. A signal, a resent or corrected file and a deadline are tried at each file operation of a pass. Several copies are run at once, also after the lock's file or the whole outbox is removed.
-- The scripts in test/ try the real kernel, and a full-size ensemble with two sparse files of a terabyte. They also try a file of 200 million empty lines, and files at the default size limit. Hundreds of real leases are held over many products and runs, some for good and some briefly.
+- The scripts in test/ try the real kernel, and a full-size ensemble with two sparse files of a terabyte. They make days 5 to 7 at full size, from both kinds of field. They also try a file of 200 million empty lines, and files at the default size limit. Hundreds of real leases are held over many products and runs, some for good and some briefly.
 - Files that are flooded with lines, words, values or fields are checked under a limit on memory.
 
 Network disks haven't been tried.
