@@ -1,14 +1,17 @@
 # Notes
 
 ## Open questions
-- **Should a member that lacks the file at a period's beginning count toward a sum?** It does, unless the
-  field is a running total, since only later files are needed. That trusts `file_hours`: if the model
-  really skipped that hour, its next file holds rain from before the period.
+- **Should a point have a value if marks leave it some members, but fewer than `min_members`?** It's
+  `nan`, by rule 3. Otherwise one member's value could pass for a whole ensemble's, with nothing in the
+  issue to show it.
+- **Should a member that's marked at every point count toward `min_members`?** It does, like any other
+  with marks. So a run can be chosen though its issue is all `nan`, and filling in a `nan` is no reason
+  for a reissue.
 
 ## Rules that must always hold
 1. A product never mixes runs.
 2. A member counts only if every hour that the product needs has fully arrived, and it counts once.
-3. No product is made from fewer members than its minimum.
+3. No product is made from fewer members than its minimum, and nor is its value at any point.
 4. At the deadline I get the newest run with enough members, or am plainly told that the product is
    unavailable.
 5. A product covers the same hours of real time, whichever run it's made from.
@@ -21,6 +24,8 @@
 10. No single file's size or contents can keep the other members, or other products, from being issued.
 11. A total over a period has all of that period's rain once, and no other, whichever run it's from.
 12. A sum made from running totals is never negative.
+13. A mark never goes into a product as if it were a real value.
+14. A product whose files have no marks has the same values as it would without `missing_value`.
 
 ## Other rules
 - A thin new run with enough members replaces a fuller, older one, so a reissue can have fewer members.
@@ -37,12 +42,15 @@
 - A fall is only looked for in the product's own field, and once both of its files are whole. It keeps
   the member out of just the products that use that pair. A later file is logged once for each field
   that falls, however many products it affects.
-- A tolerance with more than six decimal places is rounded up to six. `running_totals` may name a field
-  that no product uses.
+- A tolerance with more than six decimal places is rounded up to six.
+- `missing_value` is rounded to six decimal places just as a file's values are. `null` is refused.
+- Only a value in a file can be a mark. A sum or a mean that comes to `missing_value` is a real value, and
+  so is a running total's 0 at its run's start.
+- Marks aren't logged, or shown by `status` or in issue.json.
 - Like a damaged file, one that's too large is only named once its member has all the files that are
   needed. It's too large even if it's unfinished.
-- One bad value in any field spoils the whole file. That includes NaN and anything beyond ±10⁹, which
-  is how missing data is usually marked.
+- One bad value in any field spoils the whole file. That includes NaN and anything beyond ±10⁹, such
+  as 9.999e20.
 - A file that can't be read keeps its member out, and is tried again in the next pass. It's logged,
   but doesn't change the exit code. One that was found whole goes on counting if it's opened for
   writing, until it changes.
