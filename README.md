@@ -31,7 +31,7 @@ demo/products.json is an example. `members` is the size of a full run, numbered 
 Two more keys are optional:
 
 - `file_hours` lists the hours that the model writes files for, as spans that each begin after the last one ends: `[{"first": 3, "last": 144, "step": 3}, {"first": 150, "last": 360, "step": 6}]`. A `period` needs it, and products with `hours` ignore it.
-- `running_totals` names the fields that hold totals since the run began, each with a tolerance of 0 or more: `{"rain": 0.05}`. Every product of such a field has to be a sum over a `period`.
+- `running_totals` names the fields that hold totals since the run began, each with a tolerance of 0 or more: `{"rain": 0.05}`. Every product of such a field has to be a sum over a `period`. A field that no product uses is refused, since it may be misspelled.
 
 Each product has:
 

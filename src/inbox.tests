@@ -187,10 +187,12 @@ test "files are forgotten once they're no longer needed" {
 
 // On two points, where rain and snow are both running totals.
 fn totals_inbox() -> Inbox {
-  text = totals_config().replace(`"columns": 1`, `"columns": 2`).replace("0.05", `0.05, "snow": 1`)
+  text = totals_config().replace(`"columns": 1`, `"columns": 2`)
   var config = json.try_decode<Config>(text) else panic("the sample is valid")
   snow = Product { ..config.products[0], name: "snow", field: "snow" }
-  Inbox.new("in", Config { ..config, products: [config.products[0], snow] })
+  config.products = [config.products[0], snow]
+  config.running_totals["snow"] = 1
+  Inbox.new("in", config)
 }
 
 fn put_totals(hour: Int, rain_row: Str, snow_row: Str = "0 0") {

@@ -458,6 +458,7 @@ test "days 5 to 7 of a real model are accepted, and mistakes in them are refused
     ("once", "168", "147", "period"),
     ("status", "150", "144", "file_hours"),
     ("once", "sum", "max", "running_totals"),
+    ("once", `"rain": 0.05`, `"Rain": 0.05`, "running_totals"),
     ("watch", "96", "168", "period"),
     ("watch", "96", "-3", "period"),
     ("watch", `, "to": 168`, "", "period"),

@@ -23,7 +23,9 @@ pub data Config {
     products.all(product => product.period is not some(period) or fits(file_hours, period)),
     "has a period that doesn't end at one of the file_hours, or begin at 0 or one of them",
     products.all(product => product.is_sum_over_period() or not running_totals.has(product.field)),
-    "has a product of one of the running_totals that isn't a sum over a period"
+    "has a product of one of the running_totals that isn't a sum over a period",
+    running_totals.all((field, _) => products.any(product => product.field == field)),
+    "has a field in running_totals that no product uses"
 
 // The hours of a run that the model writes a file for.
 pub type FileHours = List<Span>

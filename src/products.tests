@@ -95,14 +95,32 @@ test "a tolerance is any number from 0 up" {
   expect refusal("0.05", bad, totals_config()).contains("running_totals")
 }
 
+const snow_total = """
+  "running_totals": \{"snow": 0.05\},
+  "products": [\{
+    "name": "snow", "field": "snow", "over_hours": "sum", "over_members": "mean", "cycles": [0],
+    "period": \{"from": 0, "to": 18\}, "deadline": "0s", "min_members": 2, "reissue_gain": 1
+  \},
+  """
+
 test "a running total's products are sums over a period" {
   (from, to) = each(
-    (`"sum"`, `"min"`),
-    (`"sum"`, `"max"`),
+    (`"rain", "over_hours": "sum"`, `"rain", "over_hours": "min"`),
+    (`"rain", "over_hours": "sum"`, `"rain", "over_hours": "max"`),
     (`"period": {"from": 6, "to": 18}`, `"hours": {"first": 12, "last": 18, "step": 6}`),
   )
   expect refusal(from, to, totals_config()).contains("running_totals")
-  expect refusal(from, to, totals_config().replace(`"rain": 0.05`, `"snow": 0.05`)) == "accepted"
+  expect refusal(from, to, period_config.replace(`"products": [`, snow_total)) == "accepted"
+}
+
+test "each of the running_totals has to be some product's field" {
+  expect refusal(`"rain": 0.05`, "", totals_config()) == "accepted"
+  (from, to) = each(
+    (`"rain": 0.05`, `"Rain": 0.05`),
+    (`"rain": 0.05`, `"rain": 0.05, "snow": 0.05`),
+    (`"field": "rain"`, `"field": "snow"`),
+  )
+  expect refusal(from, to, totals_config()).contains("running_totals that no product uses")
 }
 
 test "each product's name is a folder of its own" {
