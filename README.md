@@ -62,7 +62,7 @@ Member 3's hour 24, in the run of 2027-01-08 at 00 UTC, is `INBOX/2027010800/m03
 
 A file has fully arrived when it ends with `end`, its first line matches its path, all its values are there and are numbers, and nobody has it open for writing. Linux tells that last part only on a local disk, to the file's owner or root. Senders can write in place or rename.
 
-**Periods.** In a run from 12 hours earlier, a period from 96 to 168 is hours 108 to 180. A run fits if the period begins at its start or at one of its file hours, and ends at one of its file hours. One that doesn't is passed over, since nothing is interpolated or shortened. A member needs every file hour after the beginning, up to and including the end. The issue's record has the period under `product`, and its two ends as `first_valid_at` and `last_valid_at`.
+**Periods.** In a run from 12 hours earlier, a period from 96 to 168 is hours 108 to 180. A run fits if the period begins at its start or at one of its file hours, and ends at one of its file hours. One that doesn't is passed over, since nothing is interpolated or shortened. A member needs every file hour after the beginning, up to and including the end. **`file_hours` is trusted:** a sum that isn't from running totals doesn't need the file at its period's beginning. If the model skipped that hour, its next file holds rain from before the period, and the sum is issued and is too large. The issue's record has the period under `product`, and its two ends as `first_valid_at` and `last_valid_at`.
 
 **Running totals.** A member's sum is its value at the period's end, less its value at the beginning. At the run's start that's 0, and needs no file. No other file matters, whether it's missing, damaged or extra. Where the total dips by the tolerance or less, the sum is 0. If it falls by more at any point of the grid, the member doesn't count toward that product until either file is corrected. The later file is logged with the words "total falls", and `status` names it. **A total that restarts between the two files can go unnoticed:** unless it ends more than the tolerance below where it began, at some point, the sum is issued and is too small. A watcher compares a pair of files once, and again when one changes. That takes a few copies of the grid on each core.
 
