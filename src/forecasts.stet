@@ -11,7 +11,7 @@ import ./runs { FileId, Hour, RunTime }
 // Values are exact, so that 0.1 mm and then 0.2 mm don't add up to more than 0.3 mm.
 pub type Amount = Decimal(6)
 
-// One value in a file. The range shuts out the usual marks for missing data, such as 9.999e20.
+// One value in a file. The range shuts out fill values such as 9.999e20.
 pub type Reading = Amount where -1_000_000_000 <= it <= 1_000_000_000
 
 // The name of a field or a product.
@@ -173,8 +173,10 @@ fn Forecast.each_value(self, heading: Size, use: fn(Reading)) {
 }
 
 // A Reading has at most 15 digits, so going by way of a float loses none of them.
-fn parse_reading(word: Str) -> Reading? {
-  millionths = try ((try word.to_float()) * 1e6).round().to_int()
+fn parse_reading(word: Str) -> Reading? { nearest_reading(try word.to_float()) }
+
+pub fn nearest_reading(number: F64) -> Reading? {
+  millionths = try (number * 1e6).round().to_int()
   Reading.of(Amount.units(millionths))
 }
 

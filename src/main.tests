@@ -14,7 +14,9 @@ import server/scenarios {
   run_command, start_command, wait, write_file,
 }
 import ./model { File, Model, Spacing, Told, model_config }
-import ./samples { config_text, file_path, file_text, period_config, totals_config }
+import ./samples {
+  config_text, file_path, file_text, period_config, totals_config, with_missing_value,
+}
 
 const folders = "--config products.json --inbox in --out out"
 const today = "2027030100"
@@ -474,6 +476,29 @@ test "days 5 to 7 of a real model are accepted, and mistakes in them are refused
     expect result.exit_code == 2 and result.stdout == "" and result.stderr.contains(key)
 
     write_file("products.json", config)
+    expect once().contains("UNAVAILABLE")
+  })
+}
+
+test "a missing_value that isn't a number within a billion is refused by name" with scenarios {
+  command = each("once", "status", "watch")
+  value = each(
+    `"none"`,
+    `"-9999"`,
+    `"NaN"`,
+    "-1000000001",
+    "1000000000.5",
+    "1e999",
+    "null",
+    "true",
+    "[-9999]",
+  )
+  with_tool(() => {
+    write_file("products.json", with_missing_value(totals_config(), value))
+    result = run_command("{command} {folders}")
+    expect result.exit_code == 2 and result.stdout == "" and result.stderr.contains("missing_value")
+
+    write_file("products.json", with_missing_value(totals_config()))
     expect once().contains("UNAVAILABLE")
   })
 }

@@ -1,13 +1,14 @@
 // What the operator asks for, as it's written in the configuration file.
 import json { Json }
 import time
-import ./forecasts { Count, Grid, Name }
+import ./forecasts { Count, Grid, Name, Reading }
 import ./runs { Hour, max_hour }
 import ./statistics { OverHours, OverMembers }
 import ./totals { Tolerance }
 
 pub data Config {
-  members: Count,  // in a full run, where they're numbered from 0
+  members: Count,                 // in a full run, where they're numbered from 0
+  missing_value: MissingValue??,  // The second ? is for a null, so that it can be refused.
   file_hours: FileHours?,
   running_totals: Map<Name, Tolerance> = Map(),  // by field
   max_file_bytes: Count = 500_000_000,
@@ -25,7 +26,16 @@ pub data Config {
     products.all(product => product.is_sum_over_period() or not running_totals.has(product.field)),
     "has a product of one of the running_totals that isn't a sum over a period",
     running_totals.all((field, _) => products.any(product => product.field == field)),
-    "has a field in running_totals that no product uses"
+    "has a field in running_totals that no product uses",
+    missing_value is not some(none), "has a missing_value that isn't a number"
+
+pub type MissingValue = F64 where -1e9 <= it <= 1e9, "must be a number from -1e9 to 1e9"
+
+// What a file has where it has no value. It's rounded just as a file's numbers are.
+pub fn Config.mark(self) -> Reading? {
+  some(some(number)) = @missing_value else return none
+  forecasts.nearest_reading(number) else panic("it's within a reading's range")
+}
 
 // The hours of a run that the model writes a file for.
 pub type FileHours = List<Span>

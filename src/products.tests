@@ -1,4 +1,4 @@
-import ./samples { config_text, period_config, rain, totals_config }
+import ./samples { config_text, period_config, rain, totals_config, with_missing_value }
 
 fn refusal(from: Str, to: Str, config: Str = config_text) -> Text {
   _ = json.decode_strict<Config>(config.replace(from, to)) catch e { return "{e}" }
@@ -41,6 +41,22 @@ test "max_file_bytes is a whole number of at least 1, and may be left out" {
   value = each("0", "-1", "1.5", `"1GB"`, `"49"`, "null", "true", "[1]")
   expect refusal(`"grid"`, "\"max_file_bytes\": {value}, \"grid\"").contains("max_file_bytes")
 }
+
+fn mark_of(missing_value: Str) -> Reading? {
+  json.decode_strict<Config>(with_missing_value(config_text, missing_value)).mark()
+}
+
+test mark_of {
+  "-9999"         => -9999
+  "-9.999e3"      => -9999
+  "-9999.0000004" => -9999
+  "-999.9000244"  => -999.900024
+  "0"             => 0
+  "1e9"           => 1_000_000_000
+  "-1000000000"   => -1_000_000_000
+}
+
+expect json.decode_strict<Config>(config_text).mark() is none
 
 fn file_hours_refusal(spans: Str) -> Text { refusal(`"grid"`, "\"file_hours\": {spans}, \"grid\"") }
 

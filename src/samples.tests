@@ -35,6 +35,10 @@ pub fn totals_config() -> Text {
   period_config.replace(`"grid"`, `"running_totals": {"rain": 0.05}, "grid"`)
 }
 
+pub fn with_missing_value(config: Str, value: Str = "-9999") -> Text {
+  config.replace(`"grid"`, "\"missing_value\": {value}, \"grid\"")
+}
+
 pub fn config_for(members: Int) -> Config {
   text = config_text.replace(`"members": 6`, "\"members\": {members}")
   json.try_decode<Config>(text) else panic("the sample is valid")
