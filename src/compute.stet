@@ -2,22 +2,24 @@
 import cores
 import ./forecasts { Amount }
 import ./inbox { Gap, Inbox }
+import ./layers { Layer }
 import ./lineups { Lineup, Member }
 import ./products { Product }
 import ./totals
 
 // The values of the members that have been read for a product. A Member has its files' digests, so
 // one with a corrected file is another key.
-pub type Progress = Map<Member, List<Amount>>
+pub type Progress = Map<Member, Layer>
 
-// Returns a value for each grid point. Fails with a Gap if a file has changed since the survey, and
-// leaves the other members in `progress`. So another try is shorter, and less likely to fail.
+// Returns each grid point's value, if it has one. Fails with a Gap if a file has changed since the
+// survey, and leaves the other members in `progress`. So another try is shorter, and less likely to
+// fail.
 pub fn product_values(
   files: Inbox,
   product: Product,
   lineup: Lineup,
   edit progress: Progress,
-) -> List<Amount> {
+) -> List<Amount?> {
   require lineup.members.size > 0
   claim never uses files except [member_values]
   claim if succeeds {
@@ -34,51 +36,46 @@ pub fn product_values(
   claim if files.config.running_totals.has(product.field) and has_no_negative(old progress) {
     has_no_negative(progress)
       and if succeeds {
-        every value in result { value >= 0 }
+        every value in result { not is_negative(value) }
       }
   }
 
   read_members(files, product, lineup.members, edit progress)
   spec is_bounded = files.config.running_totals.has(product.field) and has_no_negative(old progress)
-  var by_member = List<List<Amount>>()
+  var by_member = List<Layer>()
   for member in lineup.members {
     invariant if is_bounded {
-      has_no_negative(progress) and every sums in by_member {
-        every sum in sums { sum >= 0 }
-      }
+      has_no_negative(progress) and every sums in by_member { is_nowhere_negative(sums) }
     }
 
     by_member.push(progress.swap_remove(member) else panic("it was read"))
   }
 
-  var values = List<Amount>(), at_point = List<Amount>()
-  for point in 0..by_member[0].size {
-    at_point.clear()
-    for member in by_member {
-      invariant if is_bounded {
-        every value in at_point { value >= 0 }
-      }
+  List.filled_by(by_member[0].size(), point => value_at(point, product, by_member))
+}
 
-      at_point.push(member[point])
-    }
+// The members that remain at a point have to be enough by themselves.
+fn value_at(point: Size, product: Product, by_member: [Layer]) -> Amount? {
+  remaining = by_member.filter_map(layer => layer.at(point))
+  if remaining.size < product.min_members { return none }
+  product.over_members.of(remaining)
+}
 
-    values.push(product.over_members.of(at_point))
-  }
+pub spec fn is_negative(value: Amount?) -> Bool { value is some(amount) and amount < 0 }
 
-  values
+spec fn is_nowhere_negative(layer: Layer) -> Bool {
+  every point in 0..layer.size() { not is_negative(layer.at(point)) }
 }
 
 pub spec fn has_no_negative(progress: Progress) -> Bool {
-  every _, values in progress {
-    every value in values { value >= 0 }
-  }
+  every _, layer in progress { is_nowhere_negative(layer) }
 }
 
 spec fn was_read(member: Member, product: Product, earlier: Progress) -> Bool {
   earlier.has(member) or member_values(_, product, member) returned _
 }
 
-type Attempt = done(List<Amount>) | failed(Gap)
+type Attempt = done(Layer) | failed(Gap)
 
 fn read_members(files: Inbox, product: Product, members: [Member], edit progress: Progress) {
   claim if succeeds {
@@ -107,9 +104,7 @@ fn read_members(files: Inbox, product: Product, members: [Member], edit progress
 
   spec is_bounded = files.config.running_totals.has(product.field) and has_no_negative(old progress)
   prove every attempt in made {
-    if is_bounded and attempt is :done(values) {
-      every value in values { value >= 0 }
-    }
+    if is_bounded and attempt is :done(values) { is_nowhere_negative(values) }
   }
 
   var gaps = List<Gap>()
@@ -129,7 +124,8 @@ fn read_members(files: Inbox, product: Product, members: [Member], edit progress
   if gaps.first() is some(gap) { fail gap }
 }
 
-fn member_values(files: Inbox, product: Product, member: Member) -> List<Amount> {
+// A member has no value at a point that any of its files marks.
+fn member_values(files: Inbox, product: Product, member: Member) -> Layer {
   // Each of the member's files is read once, and no other.
   claim never uses files except [Inbox.read_field]
   claim before Inbox.read_field(_, source, field) {
@@ -139,17 +135,24 @@ fn member_values(files: Inbox, product: Product, member: Member) -> List<Amount>
   claim if succeeds { Inbox.read_field.calls.size == member.sources.size }
 
   claim if succeeds and files.config.running_totals.has(product.field) {
-    (every sum in result { sum >= 0 })
+    is_nowhere_negative(result)
       and last Inbox.read_changes(_, member, product.field) returned changes
-      and result.size == changes.size
-      and every point, change in changes { result[point] == max(change, 0) }
+      and result.size() == changes.size
+      and every point, found in changes {
+        if found is some(change) {
+          result.at(point) == max(change, 0)
+        } else {
+          result.at(point) is none
+        }
+      }
   }
 
   if files.config.running_totals.has(product.field) {
-    return files.read_changes(member, product.field).map(totals.sum_from)
+    changes = files.read_changes(member, product.field)
+    return Layer.of(changes.map(change => change.map(totals.sum_from)))
   }
 
-  var combined = List<Amount>()
+  var combined = List<Amount?>()
   for reading in files.read_field(member.sources[0], product.field) { combined.push(reading) }
   for source in member.sources[1..] {
     for point, reading in files.read_field(source, product.field) {
@@ -157,5 +160,5 @@ fn member_values(files: Inbox, product: Product, member: Member) -> List<Amount>
     }
   }
 
-  combined
+  Layer.of(combined)
 }

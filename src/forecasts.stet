@@ -180,11 +180,15 @@ pub fn nearest_reading(number: F64) -> Reading? {
   Reading.of(Amount.units(millionths))
 }
 
-// Writes values as a field's rows are written.
-pub fn format_rows(values: [Amount], grid: Grid) -> Text {
+// Writes values as a field's rows are written, with nan for a point that has none.
+pub fn format_rows(values: [Amount?], grid: Grid) -> Text {
   var text = ""
   for at, value in values {
-    text.add(value.text().without_trailing_zeros())
+    match value {
+      some(amount) => text.add(amount.text().without_trailing_zeros())
+      none => text.add("nan")
+    }
+
     text.push(if (at + 1) % grid.columns == 0 { '\n' } else { ' ' })
   }
 

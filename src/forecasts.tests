@@ -78,6 +78,7 @@ test "values read back exactly" (a: Reading, b: Reading, c: Reading, d: Reading)
 }
 
 expect format_rows([100, 0, -0.5, 0.000001], grid) == "100 0\n-0.5 0.000001\n"
+expect format_rows([none, 1, 0, none], grid) == "nan 1\n0 nan\n"
 
 // Checks a file as the inbox does.
 fn is_sound(contents: [u8]) -> Bool {

@@ -75,7 +75,7 @@ pub type Inbox {
   path: Path,
   pub readonly config: Config,
   inspections: Map<FileId, Inspection> = Map(),
-  lowest_changes: Map<Total, Amount> = Map(),  // at any point of the grid
+  lowest_changes: Map<Total, Amount?> = Map(),  // at any point that has no mark
   in_use: Set<FileId> = Set(),
   doubted: Set<FileId> = Set(),
   distrusted: Map<FileId, Problem> = Map(),
@@ -230,12 +230,17 @@ pub spec fn is_accounted_for(run: RunTime, lineups: [Lineup], edition: Edition) 
   }
 }
 
-// Reads a field that a survey found. It fails unless the file still has the very same contents.
-pub fn Inbox.read_field(self, source: Source, field: Str) -> List<Reading> {
+// Reads a field that a survey found, with none in place of each mark. It fails unless the file
+// still has the very same contents.
+pub fn Inbox.read_field(self, source: Source, field: Str) -> List<Reading?> {
   claim if succeeds {
     last io.File.read_all returned contents
       and sha256.sha256(contents) == source.sha256
-      and Forecast.parse(contents, @config.grid).values(field) == result
+      and Forecast.parse(contents, @config.grid).values(field) is some(numbers)
+      and result.size == numbers.size
+      and every point, number in numbers {
+        if number == @config.mark() { result[point] is none } else { result[point] == number }
+      }
   }
 
   file = source.id
@@ -246,12 +251,15 @@ pub fn Inbox.read_field(self, source: Source, field: Str) -> List<Reading> {
   contents = found else fail Gap { file, problem: :being_written }
   if sha256.sha256(contents) != source.sha256 { fail Gap { file, problem: :being_written } }
   values = Forecast.parse(contents, @config.grid).values(field) catch _ { none }
-  values else panic("the survey read this field from the same bytes")
+  readings = values else panic("the survey read this field from the same bytes")
+  mark = @config.mark()
+  readings.map(reading => if reading == mark { none } else { some(reading) })
 }
 
 // Reads how much a running total changed at each point, over a period. The member has a file for
-// the period's end, after one for its beginning unless that's the run's start.
-pub fn Inbox.read_changes(self, member: Member, field: Str) -> List<Amount> {
+// the period's end, after one for its beginning unless that's the run's start. A point has no
+// change if either file has a mark there.
+pub fn Inbox.read_changes(self, member: Member, field: Str) -> List<Amount?> {
   claim if succeeds {
     last Inbox.read_field(_, end, name) returned later
       and member.sources.last() == end
@@ -262,18 +270,23 @@ pub fn Inbox.read_changes(self, member: Member, field: Str) -> List<Amount> {
       } else {
         any Inbox.read_field(_, begin, _) returned earlier {
           begin == member.sources[0] and every point, total in later {
-            earlier.get(point) is some(start) and result[point] == total - start
+            point < earlier.size and match (earlier[point], total) {
+              (some(start), some(finish)) => result[point] == finish - start
+              else => result[point] is none
+            }
           }
         }
       }
   }
 
-  var changes = List<Amount>()
+  var changes = List<Amount?>()
   match member.sources {
     [end] => for total in @read_field(end, field) { changes.push(total) }
     [begin, end] => {
       earlier = @read_field(begin, field)
-      for point, total in @read_field(end, field) { changes.push(total - earlier[point]) }
+      for point, total in @read_field(end, field) {
+        changes.push(totals.change_between(earlier[point], total))
+      }
     }
     else => panic("a period has two ends")
   }
@@ -368,7 +381,7 @@ spec fn Inbox.lacks_just_falls(
     }
 }
 
-type Comparison = lowest(Amount) | failed(Gap)
+type Comparison = lowest(Amount?) | failed(Gap)
 
 // Finds the lowest change in each member's total, unless it's known for the very same files. Fails
 // if one of them can't be read as it was, and keeps what it found for the others.
@@ -383,7 +396,7 @@ fn Inbox.compare_totals(edit self, members: [Member], field: Str) {
 
   claim every total: Total {
     if @lowest_changes.get(total) is some(lowest) {
-      (old self).lowest_changes.get(total) == lowest or was_compared(total, lowest)
+      (old self).lowest_changes.get(total) == some(lowest) or was_compared(total, lowest)
     }
   }
 
@@ -418,20 +431,23 @@ fn Inbox.compare_totals(edit self, members: [Member], field: Str) {
   if gaps.first() is some(gap) { fail gap }
 }
 
-spec fn was_compared(total: Total, lowest: Amount) -> Bool {
+spec fn was_compared(total: Total, lowest: Amount?) -> Bool {
   any Inbox.lowest_change(_, member, field) returned found {
     member == total.member and field == total.field and found == lowest
   }
 }
 
-fn Inbox.lowest_change(self, member: Member, field: Str) -> Amount {
+// This is none if every point has a mark.
+fn Inbox.lowest_change(self, member: Member, field: Str) -> Amount? {
   claim if succeeds {
     last Inbox.read_changes(_, member, field) returned changes
-      and changes.has(result)
-      and every change in changes { result <= change }
+      and (result is none or changes.has(result))
+      and every found in changes {
+        if found is some(change) { result is some(lowest) and lowest <= change }
+      }
   }
 
-  @read_changes(member, field).min() else panic("a grid has a point")
+  @read_changes(member, field).filter_map(change => change).min()
 }
 
 fn Inbox.without_falls(

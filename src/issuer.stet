@@ -127,7 +127,7 @@ fn Issuer.update(edit self, edition: Edition) {
   // None is negative if they're from running totals.
   claim before forecasts.format_rows(values, _) {
     if (old self).incoming.config.running_totals.has(edition.product.field) {
-      every value in values { value >= 0 }
+      every value in values { not compute.is_negative(value) }
     }
   }
 

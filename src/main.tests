@@ -480,6 +480,109 @@ test "days 5 to 7 of a real model are accepted, and mistakes in them are refused
   })
 }
 
+// Three members on three grid points, and a total of hours 6 and 12 that's already due.
+const marks_config = """
+  \{
+    "members": 3, "missing_value": -9999,
+    "file_hours": [\{"first": 6, "last": 12, "step": 6\}],
+    "grid": \{"columns": 3, "rows": 1\},
+    "products": [\{
+      "name": "rain", "field": "rain", "over_hours": "sum", "over_members": "mean",
+      "cycles": [0, 12], "hours": \{"first": 6, "last": 12, "step": 6\}, "deadline": "0s",
+      "min_members": 2, "reissue_gain": 1
+    \}]
+  \}
+  """
+
+fn marked_totals_config(from: Int = 6) -> Text {
+  marks_config
+    .replace(`"grid"`, `"running_totals": {"rain": 0}, "grid"`)
+    .replace(
+      `"hours": {"first": 6, "last": 12, "step": 6}`,
+      "\"period\": \{\"from\": {from}, \"to\": 12\}",
+    )
+}
+
+// `rows` has each member's row at hours 6 and 12.
+fn with_rows(config: Str, rows: [(Str, Str)], scene: fn()) {
+  with_tool(() => {
+    write_file("products.json", config)
+    for member, (earlier, later) in rows {
+      deliver_rain(member, [6], earlier)
+      deliver_rain(member, [12], later)
+    }
+
+    scene()
+  })
+}
+
+// Makes a pass, which has to issue these values from all three members, with no warning.
+fn expect_full_issue(row: Str, hours: [Int] = [6, 12]) {
+  expect not once().contains("warning")
+  expect members(1) == [0, 1, 2] and sources(1) == files_now(today, [0, 1, 2], hours)
+  expect values(1) == "{row}\n"
+}
+
+test "a member is left out at just the points that it marks" with scenarios {
+  (from, to, row) = each(
+    (`"mean"`, `"mean"`, "6 3 nan"),
+    (`"mean"`, `{"chance_above": 3}`, "0.666667 0.5 nan"),
+    (`"sum", "over_members": "mean"`, `"max", "over_members": {"percentile": 100}`, "6 2 nan"),
+    (
+      `"sum", "over_members": "mean"`,
+      `"min", "over_members": {"chance_below": 2}`,
+      "0.333333 0.5 nan",
+    ),
+    (`"missing_value": -9999,`, "", "6 -3329 -19998"),
+  )
+  rows = [("1 1 -9999", "1 1 -9999"), ("2 2 -9999", "2 2 -9999"), ("6 6 -9999", "6 -9999.0 -9999")]
+  with_rows(marks_config.replace(from, to), rows, () => expect_full_issue(row))
+}
+
+test "a point that's left with fewer than min_members has no value" with scenarios {
+  (minimum, row) = each((1, "4 5 7"), (2, "4 5 nan"), (3, "4 nan nan"))
+  config = marks_config.replace(`"min_members": 2`, "\"min_members\": {minimum}")
+  rows = [("1 -9999 -9999", "1 1 1"), ("2 2 2", "1 1 -9999"), ("6 6 6", "1 1 1")]
+  with_rows(config, rows, () => expect_full_issue(row))
+}
+
+test "a mark is matched to six places, and a sum that comes to it is a real value" with scenarios {
+  row = ("-9999.0000004 -9999.000001 -9000", "0 0 -999")
+  with_rows(marks_config, [row, row, row], () => expect_full_issue("nan -9999.000001 -9999"))
+}
+
+test "a mark at either end of a running total is neither rain nor a fall" with scenarios {
+  rows = [("1 1 -9999", "3 3 3"), ("2 2 2", "6 -9999 6"), ("0 0 0", "12 12 12")]
+  with_rows(marked_totals_config(), rows, () => expect_full_issue("6 7 8"))
+}
+
+test "nor is a total that's marked at every point" with scenarios {
+  rows = [("1 1 1", "-9999 -9999 -9999"), ("2 2 2", "6 6 6"), ("0 0 0", "12 12 12")]
+  with_rows(marked_totals_config(), rows, () => expect_full_issue("8 8 8"))
+}
+
+test "a mark doesn't hide a fall at another point" with scenarios {
+  rows = [("1 1 1", "-9999 0 3"), ("2 2 2", "6 6 6"), ("0 0 0", "12 12 12")]
+  with_rows(marked_totals_config(), rows, () => {
+    expect once().count("total falls") == 1
+    expect members(1) == [1, 2] and values(1) == "8 8 8\n"
+  })
+}
+
+test "a total's 0 at the run's start is never a mark" with scenarios {
+  rows = [("0 0 0", "3 0 0"), ("0 0 0", "6 6 0"), ("0 0 0", "12 12 12")]
+  config = marked_totals_config(from: 0).replace("-9999", "0")
+  with_rows(config, rows, () => expect_full_issue("7 9 nan", [12]))
+}
+
+test "nan still spoils an arriving file" with scenarios {
+  rows = [("1 1 nan", "1 1 1"), ("2 2 2", "2 2 2"), ("6 6 6", "6 6 6")]
+  with_rows(marks_config, rows, () => {
+    expect once().contains("m00/f006.txt has a bad value")
+    expect members(1) == [1, 2] and values(1) == "8 8 8\n"
+  })
+}
+
 test "a missing_value that isn't a number within a billion is refused by name" with scenarios {
   command = each("once", "status", "watch")
   value = each(

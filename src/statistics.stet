@@ -11,7 +11,9 @@ pub type OverMembers = mean | percentile(Percent) | chance_above(Amount) | chanc
 pub OverHours is Json
 pub OverMembers is Json
 
-pub fn OverHours.combine(self, so_far: Amount, next: Reading) -> Amount {
+// If any hour has no value, nor do the hours together.
+pub fn OverHours.combine(self, earlier: Amount?, reading: Reading?) -> Amount? {
+  (so_far, next) = (try earlier, try reading)
   match self {
     :sum => so_far + next
     :min => min(so_far, next)
