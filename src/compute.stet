@@ -56,7 +56,12 @@ pub fn product_values(
 
 // The members that remain at a point have to be enough by themselves.
 fn value_at(point: Size, product: Product, by_member: [Layer]) -> Amount? {
-  remaining = by_member.filter_map(layer => layer.at(point))
+  var remaining = List<Amount>()
+  remaining.reserve(by_member.size)
+  for layer in by_member {
+    if layer.at(point) is some(value) { remaining.push(value) }
+  }
+
   if remaining.size < product.min_members { return none }
   product.over_members.of(remaining)
 }

@@ -280,6 +280,7 @@ pub fn Inbox.read_changes(self, member: Member, field: Str) -> List<Amount?> {
   }
 
   var changes = List<Amount?>()
+  changes.reserve(@config.grid.columns * @config.grid.rows)
   match member.sources {
     [end] => for total in @read_field(end, field) { changes.push(total) }
     [begin, end] => {

@@ -2,7 +2,7 @@
 import bitset { BitSet }
 import ./forecasts { Amount }
 
-// Every member's layer is held at once, and a list of optionals would take twice the memory.
+// Every member's layer is held at once, and lists of optionals would take more memory.
 pub type Layer { values: List<Amount>, missing: BitSet }
 
 pub fn Layer.of(points: [Amount?]) -> Layer {
