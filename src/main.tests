@@ -1341,3 +1341,13 @@ test "and on a day of periods and running totals" with scenarios {
   expect outcomes
     == ["available newer_run 2027030112 [0, 1, 2, 3]", "available newer_run 2027030112 [3]"]
 }
+
+test "and as members come one by one, so that a mark can leave a point too few" with scenarios {
+  var steps: List<Step> = [:pass_time(3)]
+  for from in [SampleRun.last_noon, SampleRun.midnight, SampleRun.noon] {
+    for member in 0..4 { steps.push(:send(from, member, member)) }
+  }
+
+  expected = compare_with_model(:uneven, steps)
+  expect expected.issues.any((_, issue) => issue.values?.contains("nan") == true)
+}

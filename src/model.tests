@@ -28,6 +28,7 @@ const uneven_config = """
     "members": 4,
     "file_hours": [\{"first": 3, "last": 12, "step": 3\}, \{"first": 18, "last": 30, "step": 6\}],
     "running_totals": \{"snow": 48\},
+    "missing_value": -9996,
     "grid": \{"columns": 2, "rows": 1\},
     "products": [\{
       "name": "showers", "field": "rain", "over_hours": "sum", "over_members": "mean",
@@ -67,6 +68,9 @@ pub type Field = rain | cold | snow
 
 const snow_tolerance = 48
 
+// This is a mark in the uneven configuration, and a real value in the other.
+const mark = -9996
+
 // `first` is the first of its hours, or where its period begins. They all end at hour 18.
 pub table Kind | spacing: Spacing | field: Field | cycle: Int | first: Int | delay: Int
     | minimum: Int | gain: Int | age: Int {
@@ -94,6 +98,7 @@ pub fn File.path(self) -> Text { "{name(@run)}/m0{@member}/f{@hour.zero_pad(3)}.
 // Scattered multiples of 12, so that a mean of up to four is whole.
 fn File.value(self, field: Field, version: Int, point: Int) -> Int {
   mixed = @run * 7 + @member * 13 + @hour * 5 + Int(field) * 17 + version * 3 + point * 11
+  if mixed.floor_mod(19) == 0 { return mark }
   if field is :snow { return 12 * (@hour + (mixed * mixed).floor_mod(41) - 26) }  // It often dips.
   12 * ((mixed * mixed).floor_mod(101) - 20)
 }
@@ -180,8 +185,10 @@ fn Model.choose(self, kind: Kind, cycle: Int) -> (Choice?, List<Text>) {
     members = [0, 1, 2, 3].filter(member => {
       hours.all(hour => @whole.has(File { run, member, hour }))
         and (kind.field is not :rain or @files_of_rain(kind, cycle, run, member) == hours.size)
-        and (kind.field is not :snow
-          or [0, 1].all(point => @snowfall(run, member, hours, point) >= -snow_tolerance))
+        and (kind.field is not :snow or [0, 1].all(point => {
+          @is_marked(:snow, run, member, hours, point)
+            or @snowfall(run, member, hours, point) >= -snow_tolerance
+        }))
     })
 
     if members.size >= kind.minimum { return (Choice { run, members, hours }, too_thin) }
@@ -210,6 +217,13 @@ fn Model.files_of_rain(self, kind: Kind, cycle: Int, run: Int, member: Int) -> I
   begin = if kind.spacing is :even { cycle } else { cycle + kind.first }
   @present.count(file => {
     file.run == run and file.member == member and begin < run + file.hour <= cycle + 18
+  })
+}
+
+fn Model.is_marked(self, field: Field, run: Int, member: Int, hours: [Int], point: Int) -> Bool {
+  @spacing is :uneven and hours.any(hour => {
+    file = File { run, member, hour }
+    file.value(field, @whole[file], point) == mark
   })
 }
 
@@ -248,7 +262,16 @@ fn Model.sources(self, chosen: Choice) -> List<Text> {
   listed
 }
 
-fn Model.value(self, kind: Kind, chosen: Choice, point: Int) -> Int {
+fn Model.value(self, kind: Kind, chosen: Choice, point: Int) -> Text {
+  remaining = chosen.members.filter(member => {
+    not @is_marked(kind.field, chosen.run, member, chosen.hours, point)
+  })
+
+  if remaining.size < kind.minimum { return "nan" }
+  "{@statistic(kind, Choice { ..chosen, members: remaining }, point)}"
+}
+
+fn Model.statistic(self, kind: Kind, chosen: Choice, point: Int) -> Int {
   by_member = chosen.members.map(member => chosen.hours.map(hour => {
     file = File { run: chosen.run, member, hour }
     file.value(kind.field, @whole[file], point)
