@@ -153,8 +153,9 @@ fn member_values(files: Inbox, product: Product, member: Member) -> Layer {
   }
 
   if files.config.running_totals.has(product.field) {
-    changes = files.read_changes(member, product.field)
-    return Layer.of(changes.map(change => change.map(totals.sum_from)))
+    var sums = files.read_changes(member, product.field)
+    for edit sum in sums { sum = sum.map(totals.sum_from) }
+    return Layer.of(sums)
   }
 
   var combined = List<Amount?>()

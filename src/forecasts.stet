@@ -153,6 +153,7 @@ pub fn Forecast.check_values(self) {
 // Returns a field's values row by row, or none if the file doesn't have that field.
 pub fn Forecast.values(self, field: Str) -> List<Reading>? {
   var values = List<Reading>()
+  values.reserve(@grid.columns * @grid.rows)
   @each_value(try @heading_of(field), value => values.push(value))
   values
 }
