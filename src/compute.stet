@@ -1,6 +1,6 @@
 // Computes a product's values from a lineup's files.
 import cores
-import ./forecasts { Amount }
+import ./forecasts { Amount, Reading }
 import ./inbox { Gap, Inbox }
 import ./layers { Layer }
 import ./lineups { Lineup, Member }
@@ -56,6 +56,12 @@ pub fn product_values(
 
 // The members that remain at a point have to be enough by themselves.
 fn value_at(point: Size, product: Product, by_member: [Layer]) -> Amount? {
+  claim (result is none)
+    == (by_member.count(layer => layer.at(point) is not none) < product.min_members)
+  claim if result is some(value) {
+    value == product.over_members.of(by_member.filter_map(layer => layer.at(point)))
+  }
+
   var remaining = List<Amount>()
   remaining.reserve(by_member.size)
   for layer in by_member {
@@ -129,7 +135,6 @@ fn read_members(files: Inbox, product: Product, members: [Member], edit progress
   if gaps.first() is some(gap) { fail gap }
 }
 
-// A member has no value at a point that any of its files marks.
 fn member_values(files: Inbox, product: Product, member: Member) -> Layer {
   // Each of the member's files is read once, and no other.
   claim never uses files except [Inbox.read_field]
@@ -138,6 +143,12 @@ fn member_values(files: Inbox, product: Product, member: Member) -> Layer {
   }
 
   claim if succeeds { Inbox.read_field.calls.size == member.sources.size }
+
+  // It has a value at just the points where all of those files do. For a running total, that's
+  // claimed by read_changes.
+  claim if succeeds and not files.config.running_totals.has(product.field) {
+    every point in 0..result.size() { (result.at(point) is none) == was_marked(point) }
+  }
 
   claim if succeeds and files.config.running_totals.has(product.field) {
     is_nowhere_negative(result)
@@ -161,10 +172,25 @@ fn member_values(files: Inbox, product: Product, member: Member) -> Layer {
   var combined = List<Amount?>()
   for reading in files.read_field(member.sources[0], product.field) { combined.push(reading) }
   for source in member.sources[1..] {
-    for point, reading in files.read_field(source, product.field) {
-      combined[point] = product.over_hours.combine(combined[point], reading)
-    }
+    invariant every point in 0..combined.size { (combined[point] is none) == was_marked(point) }
+
+    add_hour(edit combined, files.read_field(source, product.field), product)
   }
 
   Layer.of(combined)
+}
+
+spec fn was_marked(point: Int) -> Bool {
+  any Inbox.read_field returned readings { 0 <= point < readings.size and readings[point] is none }
+}
+
+fn add_hour(edit combined: List<Amount?>, readings: [Reading?], product: Product) {
+  claim combined.size == (old combined).size and every point, value in combined {
+    (value is none)
+      == ((old combined)[point] is none or (point < readings.size and readings[point] is none))
+  }
+
+  for point, reading in readings {
+    combined[point] = product.over_hours.combine(combined[point], reading)
+  }
 }
