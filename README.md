@@ -28,8 +28,9 @@ A product is made for each of its daily *cycles*, and covers a fixed span of hou
 
 demo/products.json is an example. `members` is the size of a full run, numbered from 0, and `grid` is the shape of every field. `max_file_bytes` is optional, and 500000000 if it's left out. A larger file is never loaded: it keeps its member out, is logged as "too large", and is named by `status`. Checking a file, sound or damaged, takes about its own size in memory, and at most twice that. Each core checks one at a time, so set the limit to suit the machine.
 
-Two more keys are optional:
+Three more keys are optional:
 
+- `missing_value` is the number that the model writes where it has no value, such as `-9999`. It has to be within ±10⁹.
 - `file_hours` lists the hours that the model writes files for, as spans that each begin after the last one ends: `[{"first": 3, "last": 144, "step": 3}, {"first": 150, "last": 360, "step": 6}]`. A `period` needs it, and products with `hours` ignore it.
 - `running_totals` names the fields that hold totals since the run began, each with a tolerance of 0 or more: `{"rain": 0.05}`. Every product of such a field has to be a sum over a `period`. A field that no product uses is refused, since it may be misspelled.
 
@@ -58,9 +59,11 @@ Member 3's hour 24, in the run of 2027-01-08 at 00 UTC, is `INBOX/2027010800/m03
     0 0 0 7
     end
 
-**Senders: don't mark missing data with 9999 or -9999.** They're real values, and go into the product. Write `nan`, which keeps the member out, or don't send the file.
+**Senders: mark a missing point only with the configuration's `missing_value`.** Any other number is a real value and goes into the product, as 9999 and -9999 do if that key isn't set. `nan`, or a number beyond ±10⁹, spoils the file and keeps the whole member out.
 
 A file has fully arrived when it ends with `end`, its first line matches its path, all its values are there and are numbers, and nobody has it open for writing. Linux tells that last part only on a local disk, to the file's owner or root. Senders can write in place or rename.
+
+**Missing points.** A value in any field that equals `missing_value`, to six decimal places, is a *mark*. A member is left out at a point if it has a mark there, in the product's field and in any file that the product needs. It still counts, is used at the other points, and is listed with its files. The mean, percentile or chance at a point is taken over the members that remain. Where fewer than `min_members` do, values.txt has `nan`. A mark in a running total is never a fall.
 
 **Periods.** In a run from 12 hours earlier, a period from 96 to 168 is hours 108 to 180. A run fits if the period begins at its start or at one of its file hours, and ends at one of its file hours. One that doesn't is passed over, since nothing is interpolated or shortened. A member needs every file hour after the beginning, up to and including the end. **`file_hours` is trusted:** a sum that isn't from running totals doesn't need the file at its period's beginning. If the model skipped that hour, its next file holds rain from before the period, and the sum is issued and is too large. The issue's record has the period under `product`, and its two ends as `first_valid_at` and `last_valid_at`.
 
@@ -72,7 +75,7 @@ A file has fully arrived when it ends with `end`, its first line matches its pat
 
 Each issue is a folder, `OUT/PRODUCT/CYCLE/001` and so on, which appears whole and never changes. Its issue.json has `outcome.status`, `available` or `unavailable`. An available one also gives its reason, run and members, and each source's path, size and SHA-256, and has its grid in values.txt. `OUT/PRODUCT/latest` links to the newest issue. Resolve that link once if you read both files.
 
-On four cores, three-day rainfall from 51 members on a global half-degree grid (612 files, 800 MB) takes about 1.5 s and 130 MB. From running totals it takes 0.4 s.
+On four cores, three-day rainfall from 51 members on a global half-degree grid (612 files, 800 MB) takes about 1.5 s and 140 MB. From running totals it takes 0.4 s.
 
 ## What's proved
 
@@ -81,7 +84,8 @@ On four cores, three-day rainfall from 51 members on a global half-degree grid (
 | **Cycles.** A pass takes up every open cycle of every product, and no other. Unless a failure stops that, it gets a decision, and what's decided is published. | That the watcher makes a pass when a file arrives or a deadline comes is only tested. |
 | **Runs.** The search misses no run in the inbox's listing that the product can use, unless a newer one has enough members. It takes none that's too old, is dated in the future or doesn't fit the product's period. Each run is asked for the hours that stand for the product's real times, with no gap, and a total covers the same hours whichever run it's from. | An inbox that can't be read is taken to have no runs. |
 | **Periods.** The files that a run is asked for hold each hour of the period's rain once, and no other. With running totals, that goes for the later file less the earlier. | That takes the model to write just the files that `file_hours` says, and its totals never to restart. |
-| **Running totals.** A member's sum at each point is the later value less the earlier, or 0 if that's negative, and no value that's computed from such sums is negative. A member whose files have arrived is left out just when the lowest of those differences is judged a fall. That's worked out from its own two files, or remembered by their digests. | Judging a difference against the tolerance is only tested. So are logging a fall, noticing a correction, and that unchanged files aren't read again. |
+| **Running totals.** A member's sum at each point that has no mark is the later value less the earlier, or 0 if that's negative, and no value that's computed from such sums is negative. A member whose files have arrived is left out just when the lowest of those differences is judged a fall. That's worked out from its own two files, or remembered by their digests. | Judging a difference against the tolerance is only tested. So are logging a fall, noticing a correction, and that unchanged files aren't read again. |
+| **Marks.** A field is read with no value at each mark, and with its other numbers as they are. A member has no value at just the points that one of its files marks, and those points play no part in finding a fall. A point's statistic is taken over just the members that have a value there, and it has none just when they're fewer than `min_members`. | Rounding `missing_value` to a mark is only tested. So are handing each member's values on to that statistic, and writing `nan`. |
 | **Members.** They're all of one run, and each counts once. One counts only if each of its files was found whole, within `max_file_bytes` and with the product's field, and Linux reported no writer after it was read. For a total that isn't a running one, a listing of its folder also had no file for any other hour in the period. It's left out only if one of those doesn't hold, a file or its folder couldn't be found or read, a file changed while in use, or its running total falls. | Telling a whole file from a partial or damaged one is only tested. So is noticing that a file has changed since it was found whole, and that the folder is listed after the needed files are found. |
 | **Large and held files.** Checking a file never asks to load more than `max_file_bytes`. Forecast files are opened by just two small functions. | That those don't wait for a lease, how long a pass waits, and how much memory a file takes are only tested. |
 | **The decision.** It's given the cycle's last issue, what the search has just found, and a time that was read before that search. It chooses the newest run with enough members, follows the three rules above, and gives the true reason. | It's about what the search saw. A file that comes during a search may wait for the next pass. Working out a cycle's deadline is only tested. |
@@ -94,9 +98,9 @@ The proofs don't rule out a panic or running out of memory.
 
 ## What's tested
 
-- The watcher is compared with a plain model of the spec (src/model.tests), on six products over several cycles. They have hours, periods over unevenly spaced files, and running totals that dip and fall. Files arrive in any order, also between steps, and are cut short, corrected and removed. The watcher is signaled, killed and loses power. After each step, every issue's reason, times, thin runs, members, sources and values have to match, and so does `latest`.
+- The watcher is compared with a plain model of the spec (src/model.tests), on six products over several cycles. They have hours, periods over unevenly spaced files, marks, and running totals that dip and fall. Files arrive in any order, also between steps, and are cut short, corrected and removed. The watcher is signaled, killed and loses power. After each step, every issue's reason, times, thin runs, members, sources and values have to match, and so does `latest`.
 - Kills, power cuts and disk errors are simulated throughout a first issue and a reissue. A signal, a resent or corrected file and a deadline are tried at each file operation of a pass. Several copies are run at once, also after the lock's file or the whole outbox is removed.
-- The scripts in test/ try the real kernel, and a full-size ensemble with two sparse files of a terabyte. They make days 5 to 7 at full size, from both kinds of field. They also try a file of 200 million empty lines, and files at the default size limit. Hundreds of real leases are held over many products and runs, some for good and some briefly.
+- The scripts in test/ try the real kernel, and a full-size ensemble with two sparse files of a terabyte. They make days 5 to 7 at full size, from both kinds of field, and products whose points have anything from no marks to nothing else. They also try a file of 200 million empty lines, and files at the default size limit. Hundreds of real leases are held over many products and runs, some for good and some briefly.
 - Files that are flooded with lines, words, values or fields are checked under a limit on memory.
 
 Network disks haven't been tried.
