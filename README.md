@@ -81,20 +81,20 @@ On four cores, three-day rainfall from 51 members on a global half-degree grid (
 
 | What's proved | Where the proof stops |
 |-|-|
-| **Cycles.** A pass takes up every open cycle of every product, and no other. Unless a failure stops that, it gets a decision, and what's decided is published. | That the watcher makes a pass when a file arrives or a deadline comes is only tested. |
-| **Runs.** The search misses no run in the inbox's listing that the product can use, unless a newer one has enough members. It takes none that's too old, is dated in the future or doesn't fit the product's period. Each run is asked for the hours that stand for the product's real times, with no gap, and a total covers the same hours whichever run it's from. | An inbox that can't be read is taken to have no runs. |
-| **Periods.** The files that a run is asked for hold each hour of the period's rain once, and no other. With running totals, that goes for the later file less the earlier. | That takes the model to write just the files that `file_hours` says, and its totals never to restart. |
-| **Running totals.** A member's sum at each point that has no mark is the later value less the earlier, or 0 if that's negative, and no value that's computed from such sums is negative. A member whose files have arrived is left out just when the lowest of those differences is judged a fall. That's worked out from its own two files, or remembered by their digests. | Judging a difference against the tolerance is only tested. So are logging a fall, noticing a correction, and that unchanged files aren't read again. |
-| **Marks.** A field is read with no value at each mark, and with its other numbers as they are. A member has no value at just the points that one of its files marks, and those points play no part in finding a fall. A point's statistic is taken over just the members that have a value there, and it has none just when they're fewer than `min_members`. | Rounding `missing_value` to a mark is only tested. So are handing each member's values on to that statistic, and writing `nan`. |
-| **Members.** They're all of one run, and each counts once. One counts only if each of its files was found whole, within `max_file_bytes` and with the product's field, and Linux reported no writer after it was read. For a total that isn't a running one, a listing of its folder also had no file for any other hour in the period. It's left out only if one of those doesn't hold, a file or its folder couldn't be found or read, a file changed while in use, or its running total falls. | Telling a whole file from a partial or damaged one is only tested. So is noticing that a file has changed since it was found whole, and that the folder is listed after the needed files are found. |
-| **Large and held files.** Checking a file never asks to load more than `max_file_bytes`. Forecast files are opened by just two small functions. | That those don't wait for a lease, how long a pass waits, and how much memory a file takes are only tested. |
-| **The decision.** It's given the cycle's last issue, what the search has just found, and a time that was read before that search. It chooses the newest run with enough members, follows the three rules above, and gives the true reason. | It's about what the search saw. A file that comes during a search may wait for the next pass. Working out a cycle's deadline is only tested. |
-| **Reissues.** An issue never has too few members, repeats the last one, goes back to an older run or withdraws a product. The last issue is read from the folder with the highest number, and if that file is as it was saved, it reads back as the issue that was published. | That the disk keeps it through a crash is only tested. No pass begins without checking the lock, but that the lock keeps other copies out is only tested. |
-| **Sources.** A record lists every file of the chosen members and no other, with the size and SHA-256 of the bytes that were checked. Each of those files is read again to compute the values that are published. | That a file still has its SHA-256 is checked each time it's used. How a path is spelled is only tested. So is dropping what was read from a file that's then replaced. |
-| **Saving.** An issue's files are saved in a draft and synced, and then renamed to a name that's free. `latest` only moves to an issue whose record can be read. `status` changes no file. | That `latest` leads to the newest issue, and to a whole one after a power cut, is only tested. |
-| **Arithmetic.** The mean of some values is within half a millionth, and their percentile is the nearest rank. | Reading and writing numbers, combining hours and grid points, using the statistic that the product names, and chances are only tested. |
+| **Cycles.** Each time the program looks at the inbox, it takes up every open cycle of every product, and no other. Unless something fails, it decides on each, and publishes what it decided. | That the watcher looks when a file arrives or a deadline comes is only tested. |
+| **Runs.** No usable run is missed, unless a newer one has enough members. None is used that's too old, is dated in the future or doesn't fit the product's period. Whichever run is used, its files are the ones for the product's real times. | An inbox that can't be read is taken to have no runs. |
+| **Totals.** A total over a `period` has each hour of that period's rain once, and no other. A total over `hours` covers the same hours whichever run it's from. | Both trust the configuration. For a `period`, the model has to write just the files in `file_hours`, and never restart a running total. For `hours`, each file has to hold just `step` hours of rain. **A sum of one file is too large if an older run's files are further apart by then** (REVIEWS.md), so use a `period` for that. |
+| **Running totals.** A member's sum at a point is the later value less the earlier, or 0 if that's negative. No product of such sums is negative. A member is left out for a fall just when its lowest difference is judged to be one. | Judging that difference against the tolerance is only tested. So is logging the fall. |
+| **Marks.** A member has no value at just the points that one of its files marks, and those points never make a fall. Other numbers are kept as they are. A point's statistic is over the members that have a value there, and there's none just when they're fewer than `min_members`. | That the mark is the configuration's `missing_value` is only tested. So is writing `nan`. |
+| **Members.** They're all of one run, and each counts once. One counts only if each file that's needed was found whole and within `max_file_bytes`, and Linux then reported no writer. For a sum that isn't from running totals, no file was seen between its steps. A member is left out only for one of those reasons, for a fall, or for a file that's missing, can't be read, lacks the field or changed while in use. | Telling whether a file is whole, and has the field, is only tested. So are noticing that it has changed since, and that files between steps are looked for after the needed ones. |
+| **Large files.** Checking a file never loads more than `max_file_bytes` of it. | How much memory that takes is only tested. So is all that's said above of held files. |
+| **The decision.** It chooses the newest run with enough members, follows the three rules under "When a product is issued", and gives the true reason. A product is only marked unavailable by a look that began once its deadline had come. | A file that comes while the program is looking may wait for its next look. Working out a cycle's deadline is only tested. |
+| **Reissues.** An issue never has too few members. Within a cycle, it never repeats the last issue, goes back to an older run or withdraws the product. That holds after a restart too, if the last issue.json is as it was saved. | A member counts here even if all of its points are marks, so an issue can be all `nan`. The lock is checked before each look, but that it keeps other copies out is only tested. |
+| **Sources.** issue.json lists each file that's needed from the chosen members, and no other, with the size and SHA-256 of what was checked. Those files are the ones that are read to compute the values. | That a file still has its SHA-256 is checked each time it's used. How a path is spelled is only tested. So is dropping what was read from a file that's then replaced. |
+| **Saving.** An issue is saved and synced as a draft, and then renamed to a name that's free. `latest` only moves after an issue.json has been read. `status` changes no file. | Where `latest` then leads is only tested. So is what a crash or a power cut leaves on the disk. |
+| **Arithmetic.** The mean of some values is within half a millionth, and their percentile is the nearest rank. | Chances are only tested. |
 
-The proofs don't rule out a panic or running out of memory.
+The steps that join these into values.txt are only tested: reading and writing numbers, combining a member's hours, handing each point's values to the statistic that the product names, and putting the answer at the right point. The proofs don't rule out a panic or running out of memory.
 
 ## What's tested
 
