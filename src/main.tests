@@ -326,6 +326,73 @@ test "a product with hours ignores file_hours" with scenarios {
   })
 }
 
+// One cycle a day, of a model that writes every 3 hours up to hour 144, and then every 6.
+fn real_model_config(first: Int, last: Int, step: Int) -> Text {
+  """
+    \{
+      "members": 2,
+      "file_hours": [\{"first": 3, "last": 144, "step": 3\}, \{"first": 150, "last": 360, "step": 6\}],
+      "grid": \{"columns": 1, "rows": 1\},
+      "products": [\{
+        "name": "rain", "field": "rain", "over_hours": "sum", "over_members": "mean",
+        "cycles": [0], "hours": \{"first": {first}, "last": {last}, "step": {step}\},
+        "deadline": "0s", "min_members": 2, "reissue_gain": 1, "max_run_age_hours": 12
+      \}]
+    \}
+    """
+}
+
+// It rains 1 mm an hour. Without `hours`, the run is complete.
+fn deliver_real_model(run: Str, hours: List<Int>? = none) {
+  for hour in 3..=360 by 3 {
+    if (hour > 144 and hour % 6 != 0) or hours?.has(hour) == false { continue }
+    for member in 0..2 {
+      deliver_rain(member, [hour], if hour > 144 { "6" } else { "3" }, run)
+    }
+  }
+}
+
+test "a sum of 3 hours isn't made from an older run's file of 6" with scenarios {
+  with_tool(() => {
+    write_file("products.json", real_model_config(144, 144, 3))
+    deliver_real_model(yesterday)
+    expect once().contains("{today}: issue 1: UNAVAILABLE")
+
+    deliver_real_model(today)
+    _ = once()
+    expect values(2) == "3\n"
+  })
+}
+
+test "a sum in steps of 6 isn't made from every other file of a later run" with scenarios {
+  with_tool(() => {
+    write_file("products.json", real_model_config(150, 162, 6))
+    deliver_real_model(today)
+    _ = once()
+    expect values(1) == "18\n"
+
+    move_clock(4h)
+    deliver_real_model("2027030112", [138, 144, 150])
+    expect once() == ""
+    deliver_real_model("2027030112")
+    expect once() == "" and record(2) is none
+  })
+}
+
+test "a sum whose hours don't suit the cycle's own files is refused, but not a minimum or a maximum"
+    with scenarios {
+  (command, over_hours) = (each("once", "status"), each("min", "max"))
+  config = real_model_config(6, 12, 6)
+  with_tool(() => {
+    write_file("products.json", config)
+    result = run_command("{command} {folders}")
+    expect result.exit_code == 2 and result.stdout == "" and result.stderr.contains("whose hours")
+
+    write_file("products.json", config.replace("sum", over_hours))
+    expect once().contains("UNAVAILABLE")
+  })
+}
+
 // The totals at hours 6 and 18. Member 1's dips by just its tolerance.
 fn with_running_totals(scene: fn()) {
   with_tool(() => {
