@@ -113,6 +113,14 @@ spec fn holds_rain(file: Int, rainy: Int, config: Config) -> Bool {
   0 < rainy <= file and every other in rainy..file { not is_file_hour(config, other) }
 }
 
+spec fn has_no_overlap(files: [Hour], rainy: Int, config: Config) -> Bool {
+  every later in 0..files.size {
+    every earlier in 0..later {
+      not (holds_rain(files[earlier], rainy, config) and holds_rain(files[later], rainy, config))
+    }
+  }
+}
+
 // Whichever run it's from, a total has each hour of its period's rain once, and no other. `rainy`
 // is the end of any hour, counted from the cycle.
 pub proof fn has_just_its_rain(edition: Edition, run: RunTime, config: Config, rainy: Int) {
@@ -125,12 +133,7 @@ pub proof fn has_just_its_rain(edition: Edition, run: RunTime, config: Config, r
         == Int(period.from < rainy <= period.to)
     } else {
       (any hour in hours { holds_rain(hour, in_run, config) }) == (period.from < rainy <= period.to)
-        and every later in 0..hours.size {
-          every earlier in 0..later {
-            not (holds_rain(hours[earlier], in_run, config)
-              and holds_rain(hours[later], in_run, config))
-          }
-        }
+        and has_no_overlap(hours, in_run, config)
     }
   }
 
@@ -138,6 +141,24 @@ pub proof fn has_just_its_rain(edition: Edition, run: RunTime, config: Config, r
       and edition.can_use(run, config)
       and period.from < rainy <= period.to {
     some_file_holds(in_run, edition.hour_in(run, period.to), config)
+  }
+}
+
+// So does a total over `hours`, if there are `file_hours` to go by.
+pub proof fn hours_have_just_their_rain(
+  edition: Edition,
+  run: RunTime,
+  config: Config,
+  rainy: Int,
+) {
+  require config.products.has(edition.product), config.file_hours is not none
+  require edition.product.over_hours is :sum
+
+  spec in_run = edition.hour_in(run, rainy)
+  claim if edition.product.hours is some(span) and edition.hours_from(run, config) is some(hours) {
+    (any hour in hours { holds_rain(hour, in_run, config) })
+        == (max(span.first - span.step, 0) < rainy <= span.last)
+      and has_no_overlap(hours, in_run, config)
   }
 }
 

@@ -37,6 +37,41 @@ test hours_of {
   6, 18, -9 => none  // It starts during the period.
 }
 
+// The end of each hour whose rain is in these files, or none if the model never writes one of them.
+fn rain_in(files: [Int], written: [Int]) -> List<Int>? {
+  var rainy = List<Int>()
+  for file in files.filter(hour => hour > 0) {
+    if not written.has(file) { return none }
+    previous = written.filter(hour => hour < file).max() else 0
+    for hour in previous + 1..=file { rainy.push(hour) }
+  }
+
+  rainy
+}
+
+test "a sum with hours uses a run just when the files that it needs have just its rain" {
+  (spans, written) = each(
+    (`{"first": 3, "last": 12, "step": 3}`, [3, 6, 9, 12, 18, 24, 30, 36][..]),
+    (`{"first": 0, "last": 12, "step": 6}`, [0, 6, 12, 18, 24, 30, 36][..]),
+    (`{"first": 2, "last": 14, "step": 6}`, [2, 8, 14, 18, 24, 30, 36][..]),
+  )
+  (step, count) = (each(1, 3, 4, 6, 12), each(1, 2, 3))
+  text = period_config.replace(`{"first": 3, "last": 12, "step": 3}`, spans)
+  config = json.decode_strict<Config>(text)
+  for first in 0..=36 {
+    span = Span { first, last: first + (count - 1) * step, step }
+    product = Product { ..config.products[0], hours: span, period: none }
+    wanted = List.filled_by(count * step, at => span.last - at).filter(hour => hour > 0).sorted()
+    for age in -18..=(if first < step { 0 } else { 18 }) {
+      files = List.filled_by(count, at => first + age + at * step)
+      is_right =
+        (age >= 0 or files[0] >= step) and rain_in(files, written) == wanted.map(hour => hour + age)
+      found = Edition { product, cycle: RunTime(0) }.hours_from(RunTime(-age), config)
+      expect (span, age, found is not none) == (span, age, is_right)
+    }
+  }
+}
+
 fn open_cycles(deadline: Duration, now: Str) -> Text {
   product = Product { ..rain(), deadline: time.NanoDuration.of(deadline) }
   open_at(product, utc(now)).map(edition => "{edition.cycle}").join(" ")
