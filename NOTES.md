@@ -22,7 +22,8 @@
 9. A total is never issued from a member that's known to have rain in its period that the total leaves
    out.
 10. No single file's size or contents can keep the other members, or other products, from being issued.
-11. A total over a period has all of that period's rain once, and no other, whichever run it's from.
+11. A total has all of its period's rain once, and no other, whichever run it's from and in whatever
+    order its files arrive, so long as `file_hours` is right.
 12. A sum made from running totals is never negative.
 13. A mark never goes into a product as if it were a real value.
 14. A product whose files have no marks has the same values as it would without `missing_value`.
@@ -33,7 +34,7 @@
 - A cycle that closed while the watcher was down gets no issue. One that's still open is issued late.
 - A run that's dated in the future is ignored until its time comes.
 - For a product with `hours`, a run from after the cycle has to start at least one step before the first.
-- A run that doesn't fit a period isn't listed by `status` or in `too_thin`.
+- A run that doesn't fit a period, or a sum's `hours`, isn't listed by `status` or in `too_thin`.
 - Other names in the inbox are ignored, and symbolic links inside it aren't followed.
 - A file between steps is known by its name alone, so an empty file or a link named f009.txt is one, and
   f9.txt isn't. Each is logged and named by `status`, even while its member lacks other files.

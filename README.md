@@ -31,7 +31,7 @@ demo/products.json is an example. `members` is the size of a full run, numbered 
 Three more keys are optional:
 
 - `missing_value` is the number that the model writes where it has no value, such as `-9999`. It has to be within ±10⁹.
-- `file_hours` lists the hours that the model writes files for, as spans that each begin after the last one ends: `[{"first": 3, "last": 144, "step": 3}, {"first": 150, "last": 360, "step": 6}]`. A `period` needs it, and products with `hours` ignore it.
+- `file_hours` lists the hours that the model writes files for, as spans that each begin after the last one ends: `[{"first": 3, "last": 144, "step": 3}, {"first": 150, "last": 360, "step": 6}]`. A `period` needs it, and a sum with `hours` is checked against it. A minimum or maximum with `hours` ignores it.
 - `running_totals` names the fields that hold totals since the run began, each with a tolerance of 0 or more: `{"rain": 0.05}`. Every product of such a field has to be a sum over a `period`. A field that no product uses is refused, since it may be misspelled.
 
 Each product has:
@@ -40,7 +40,7 @@ Each product has:
 |-|-|
 | `name`, `field` | Its folder, and the field that it's made from |
 | `cycles` | Hours of the day, in UTC |
-| `hours` | `first`, `last` and `step`, counted from the cycle. `step` is the time between files. A sum begins one step before `first`, so a `first` below `step` is refused unless `max_run_age_hours` is 0 |
+| `hours` | `first`, `last` and `step`, counted from the cycle. `step` is the time between files. A sum begins one step before `first`, so a `first` below `step` is refused unless `max_run_age_hours` is 0. So is a sum that would pass over the cycle's own run |
 | `period` | In place of `hours`: `from` and `to`, in whole hours after the cycle. The cycle's own run has to fit it |
 | `deadline` | The time after the cycle, such as `"5h30m"` |
 | `min_members`, `reissue_gain` | How many members are enough, and how many more justify a reissue |
@@ -67,9 +67,11 @@ A file has fully arrived when it ends with `end`, its first line matches its pat
 
 **Periods.** In a run from 12 hours earlier, a period from 96 to 168 is hours 108 to 180. A run fits if the period begins at its start or at one of its file hours, and ends at one of its file hours. One that doesn't is passed over, since nothing is interpolated or shortened. A member needs every file hour after the beginning, up to and including the end. **`file_hours` is trusted:** a sum that isn't from running totals doesn't need the file at its period's beginning. If the model skipped that hour, its next file holds rain from before the period, and the sum is issued and is too large. The issue's record has the period under `product`, and its two ends as `first_valid_at` and `last_valid_at`.
 
+**Sums with `hours`.** The period of one begins a step before the first hour that it needs from a run, or else at the run's start, and ends at the last. Given `file_hours`, a run is passed over unless it fits that period, and its file hours in it are just the ones that the sum needs, apart from hour 0. Without `file_hours`, **`step` is trusted:** a run whose files are further apart gives a sum that's too large.
+
 **Running totals.** A member's sum is its value at the period's end, less its value at the beginning. At the run's start that's 0, and needs no file. No other file matters, whether it's missing, damaged or extra. Where the total dips by the tolerance or less, the sum is 0. If it falls by more at any point of the grid, the member doesn't count toward that product until either file is corrected. The later file is logged with the words "total falls", and `status` names it. **A total that restarts between the two files can go unnoticed:** unless it ends more than the tolerance below where it began, at some point, the sum is issued and is too small. A watcher compares a pair of files once, and again when one changes. That takes a few copies of the grid on each core.
 
-**Files between steps.** These matter to any sum that isn't from running totals. With `hours`, a sum's period begins one step before the first hour that it needs from a run, and ends at the last. A member that has any other file inside that period, whole or not, doesn't count toward the sum, which would leave that rain out. So if files come every 3 hours, `step` has to be 3, or `file_hours` has to say so. Such a file is logged as "between steps", and `status` names it. A file exactly at the period's beginning doesn't matter, nor does one for hour 0, and minimums and maximums ignore them all. A file that hasn't come yet can't be known of: if hours 6 and 12 arrive before 3 and 9, a total that's too small can still be issued, and it isn't withdrawn.
+**Files between steps.** These matter to any sum that isn't from running totals. A member that has any other file inside the sum's period, whole or not, doesn't count toward the sum, which would leave that rain out. So if files come every 3 hours, `step` and `file_hours` have to say so. Such a file is logged as "between steps", and `status` names it. A file exactly at the period's beginning doesn't matter, nor does one for hour 0, and minimums and maximums ignore them all. A file that hasn't come yet is only known of from `file_hours`. Without that, if hours 6 and 12 arrive before 3 and 9, a total that's too small can still be issued, and it isn't withdrawn.
 
 **Held files.** A file that another program holds a write lease on, as a file server may, is asked for. It counts if it's let go within a second. Otherwise it's logged as one that can't be read, keeps its member out, and is tried again in each pass. However many are held, waiting for them delays a deadline's answer by less than 10 s, and usually by just over one. A read is never given up, however slow it is. So one that hangs, as on a dead network disk, still holds up every product until the disk answers. Nor can the program start while its configuration or OUT/.lock is held, which Linux allows for 45 s by default.
 
@@ -83,7 +85,7 @@ On four cores, three-day rainfall from 51 members on a global half-degree grid (
 |-|-|
 | **Cycles.** Each time the program looks at the inbox, it takes up every open cycle of every product, and no other. Unless something fails, it decides on each, and publishes what it decided. | That the watcher looks when a file arrives or a deadline comes is only tested. |
 | **Runs.** No usable run is missed, unless a newer one has enough members. None is used that's too old, is dated in the future or doesn't fit the product's period. Whichever run is used, its files are the ones for the product's real times. | An inbox that can't be read is taken to have no runs. |
-| **Totals.** A total over a `period` has each hour of that period's rain once, and no other. A total over `hours` covers the same hours whichever run it's from. | Both trust the configuration. For a `period`, the model has to write just the files in `file_hours`, and never restart a running total. For `hours`, each file has to hold just `step` hours of rain. **A sum of one file is too large if an older run's files are further apart by then** (REVIEWS.md), so use a `period` for that. |
+| **Totals.** A total over a `period` has each hour of that period's rain once, and no other. So has a total over `hours`, given `file_hours`. Without that, it covers the same hours whichever run it's from. | These trust the configuration. The model has to write just the files in `file_hours`, and never restart a running total. Without `file_hours`, each file has to hold just `step` hours of rain. |
 | **Running totals.** A member's sum at a point is the later value less the earlier, or 0 if that's negative. No product of such sums is negative. A member is left out for a fall just when its lowest difference is judged to be one. | Judging that difference against the tolerance is only tested. So is logging the fall. |
 | **Marks.** A member has no value at just the points that one of its files marks, and those points never make a fall. Other numbers are kept as they are. A point's statistic is over the members that have a value there, and there's none just when they're fewer than `min_members`. | That the mark is the configuration's `missing_value` is only tested. So is writing `nan`. |
 | **Members.** They're all of one run, and each counts once. One counts only if each file that's needed was found whole and within `max_file_bytes`, and Linux then reported no writer. For a sum that isn't from running totals, no file was seen between its steps. A member is left out only for one of those reasons, for a fall, or for a file that's missing, can't be read, lacks the field or changed while in use. | Telling whether a file is whole, and has the field, is only tested. So are noticing that it has changed since, and that files between steps are looked for after the needed ones. |
@@ -98,7 +100,7 @@ The steps that join these into values.txt are only tested: reading and writing n
 
 ## What's tested
 
-- The watcher is compared with a plain model of the spec (src/model.tests), on six products over several cycles. They have hours, periods over unevenly spaced files, marks, and running totals that dip and fall. Files arrive in any order, also between steps, and are cut short, corrected and removed. The watcher is signaled, killed and loses power. After each step, every issue's reason, times, thin runs, members, sources and values have to match, and so does `latest`.
+- The watcher is compared with a plain model of the spec (src/model.tests), on seven products over several cycles. They have hours, periods over unevenly spaced files, marks, and running totals that dip and fall. Files arrive in any order, also between steps, and are cut short, corrected and removed. The watcher is signaled, killed and loses power. After each step, every issue's reason, times, thin runs, members, sources and values have to match, and so does `latest`.
 - Kills, power cuts and disk errors are simulated throughout a first issue and a reissue. A signal, a resent or corrected file and a deadline are tried at each file operation of a pass. Several copies are run at once, also after the lock's file or the whole outbox is removed.
 - The scripts in test/ try the real kernel, and a full-size ensemble with two sparse files of a terabyte. They make days 5 to 7 at full size, from both kinds of field, and products whose points have anything from no marks to nothing else. They also try a file of 200 million empty lines, and files at the default size limit. Hundreds of real leases are held over many products and runs, some for good and some briefly.
 - Files that are flooded with lines, words, values or fields are checked under a limit on memory.

@@ -24,6 +24,12 @@ pub spec fn Edition.can_use(self, run: RunTime, config: Config) -> Bool {
     // rainfall is what fell during the step before it.
     :hours(span) => @hour_in(run, span.last) <= max_hour
       and (run <= @cycle or @hour_in(run, span.first) >= span.step)
+      and if @product.over_hours is :sum and config.file_hours is not none {
+        (begin, end) = (max(@hour_in(run, span.first - span.step), 0), @hour_in(run, span.last))
+        (begin == 0 or is_file_hour(config, begin)) and every hour in begin + 1..end + 1 {
+          is_file_hour(config, hour) == ((hour - @hour_in(run, span.first)) % span.step == 0)
+        }
+      }
     :period(period) => {
       (begin, end) = (@hour_in(run, period.from), @hour_in(run, period.to))
       (begin == 0 or is_file_hour(config, begin)) and is_file_hour(config, end)
@@ -56,10 +62,13 @@ spec fn are_ends(hours: [Hour], begin: Int, end: Int) -> Bool {
 spec fn are_file_hours(hours: [Hour], begin: Int, end: Int, config: Config) -> Bool {
   (every hour: Hour {
     hours.has(hour) == (is_file_hour(config, hour) and begin < hour <= end)
-  })
-    and every later in 0..hours.size {
-      every earlier in 0..later { hours[earlier] < hours[later] }
-    }
+  }) and is_rising(hours)
+}
+
+spec fn is_rising(hours: [Hour]) -> Bool {
+  every later in 0..hours.size {
+    every earlier in 0..later { hours[earlier] < hours[later] }
+  }
 }
 
 // The hours after the cycle at which a total begins and ends. A file holds the step before its
@@ -90,14 +99,21 @@ pub fn Edition.hours_from(self, run: RunTime, config: Config) -> List<Hour>? {
   claim (result is not none) == @can_use(run, config)
   claim if result is some(needed) { @is_covered_by(run, needed, config) }
   claim if result is not none { Int(run) + @product.max_run_age_hours >= Int(@cycle) }
-  claim if run == @cycle and (@product.hours is not none or config.products.has(@product)) {
-    result is not none
+  claim if run == @cycle and config.products.has(@product) { result is not none }
+  claim if run == @cycle and @product.hours is not none and result is none {
+    @product.over_hours is :sum and config.file_hours is not none
   }
 
   age = Int(@cycle) - Int(run)
   if age > @product.max_run_age_hours { return none }
   match @product.coverage() {
-    :hours(span) => hours_of_span(span, age)
+    :hours(span) => {
+      if age < 0 and span.first + age < span.step { return none }
+      last = try Hour.of(span.last + age)
+      in_run = Span { first: span.first + age, last, step: span.step }
+      if not @product.can_take(in_run, config.file_hours) { return none }
+      hours_of_span(in_run)
+    }
     :period(period) => {
       in_run = Period { from: try Hour.of(period.from + age), to: try Hour.of(period.to + age) }
       if not products.fits(config.file_hours, in_run) { return none }
@@ -160,6 +176,20 @@ pub proof fn hours_have_just_their_rain(
         == (max(span.first - span.step, 0) < rainy <= span.last)
       and has_no_overlap(hours, in_run, config)
   }
+
+  if edition.product.hours is some(span) and edition.hours_from(run, config) is some(hours) {
+    (begin, end) =
+      (max(edition.hour_in(run, span.first - span.step), 0), edition.hour_in(run, span.last))
+    prove every hour: Hour {
+      if hour > 0 {
+        hours.has(hour) == (is_file_hour(config, hour) and begin < hour <= end)
+      }
+    }
+
+    prove is_rising(hours)
+    prove (begin < in_run) == (max(span.first - span.step, 0) < rainy)
+    if begin < in_run <= end { some_file_holds(in_run, end, config) }
+  }
 }
 
 proof fn some_file_holds(rainy: Int, end: Int, config: Config) {
@@ -173,13 +203,22 @@ proof fn some_file_holds(rainy: Int, end: Int, config: Config) {
   if not is_file_hour(config, rainy) { some_file_holds(rainy + 1, end, config) }
 }
 
-fn hours_of_span(span: Span, age: Int) -> List<Hour>? {
-  if span.last + age > max_hour { return none }
-  if age < 0 and span.first + age < span.step { return none }
+fn hours_of_span(span: Span) -> List<Hour> {
+  claim (result.size - 1) * span.step == span.last - span.first
+  claim every at, hour in result { hour == span.first + at * span.step }
+  claim every hour: Hour {
+    result.has(hour) == (span.first <= hour <= span.last and (hour - span.first) % span.step == 0)
+  }
+
+  claim is_rising(result)
 
   var hours = List<Hour>()
   for steps in 0..(span.last - span.first) / span.step + 1 {
-    hours.push(span.first + age + steps * span.step)
+    hours.push(span.first + steps * span.step)
+  }
+
+  prove every hour in span.first..span.last + 1 {
+    if (hour - span.first) % span.step == 0 { hours[(hour - span.first) / span.step] == hour }
   }
 
   hours

@@ -57,7 +57,7 @@ test "a sum with hours uses a run just when the files that it needs have just it
   )
   (step, count) = (each(1, 3, 4, 6, 12), each(1, 2, 3))
   text = period_config.replace(`{"first": 3, "last": 12, "step": 3}`, spans)
-  config = json.decode_strict<Config>(text)
+  config = json.decode_strict<Config>(text.replace(`"from": 6`, `"from": 0`))
   for first in 0..=36 {
     span = Span { first, last: first + (count - 1) * step, step }
     product = Product { ..config.products[0], hours: span, period: none }

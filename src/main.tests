@@ -317,12 +317,13 @@ test "a file between steps keeps its member out of a period's sum, and not its m
   })
 }
 
-test "a product with hours ignores file_hours" with scenarios {
+test "a minimum or a maximum with hours ignores file_hours" with scenarios {
+  config = period_config.replace("sum", each("min", "max"))
   with_small_run(() => {
     hours = `"hours": {"first": 12, "last": 18, "step": 6}`
-    write_file("products.json", period_config.replace(`"period": {"from": 6, "to": 18}`, hours))
+    write_file("products.json", config.replace(`"period": {"from": 6, "to": 18}`, hours))
     _ = once()
-    expect values(1) == "6\n" and sources(1) == files_now(today, [0, 1, 2], [12, 18])
+    expect values(1) == "3\n" and sources(1) == files_now(today, [0, 1, 2], [12, 18])
   })
 }
 

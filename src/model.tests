@@ -21,8 +21,8 @@ pub const model_config = """
   \}
   """
 
-// These have periods. A run from 6 hours after the second one's cycle fits it, and one from 18
-// hours before doesn't.
+// All but the last have periods. A run from 6 hours after the second one's cycle fits it, and one
+// from 18 hours before doesn't. Neither will do for the last.
 const uneven_config = """
   \{
     "members": 4,
@@ -45,6 +45,10 @@ const uneven_config = """
     \}, \{
       "name": "drifts", "field": "snow", "over_hours": "sum", "over_members": "mean",
       "cycles": [18, 6], "period": \{"from": 6, "to": 18\}, "deadline": "4h",
+      "min_members": 1, "reissue_gain": 1, "max_run_age_hours": 18
+    \}, \{
+      "name": "burst", "field": "rain", "over_hours": "sum", "over_members": "mean",
+      "cycles": [18, 6], "hours": \{"first": 18, "last": 18, "step": 6\}, "deadline": "4h",
       "min_members": 1, "reissue_gain": 1, "max_run_age_hours": 18
     \}]
   \}
@@ -80,7 +84,10 @@ pub table Kind | spacing: Spacing | field: Field | cycle: Int | first: Int | del
   chill   | :uneven | :cold | 6 | 6  | 4  | 1 | 2 | 18
   snow    | :uneven | :snow | 0 | 0  | 10 | 2 | 1 | 24
   drifts  | :uneven | :snow | 6 | 6  | 4  | 1 | 1 | 18
+  burst   | :uneven | :rain | 6 | 18 | 4  | 1 | 1 | 18
 }
+
+fn Kind.has_hours(self) -> Bool { self is :rain | :frost | :burst }
 
 fn moment(hour: Int) -> Moment {
   (time.parse("2027-03-01T00:00:00Z") else panic("that's a time")) + 1h * hour
@@ -201,20 +208,26 @@ fn Model.choose(self, kind: Kind, cycle: Int) -> (Choice?, List<Text>) {
 // This is none if a run of that age won't do.
 fn Kind.hours_needed(self, age: Int) -> List<Int>? {
   (begin, end, file_hours) = (@first + age, 18 + age, @spacing.file_hours())
-  if @spacing is :even {
+  if @has_hours() {
     var hours = List<Int>()
     for hour in begin..=end by 6 { hours.push(hour) }
+    if @spacing is :uneven and files_of_period(file_hours, begin - 6, end) != hours { return none }
     return if begin < 6 { none } else { hours }
   }
 
+  files = try files_of_period(file_hours, begin, end)
+  if @field is :snow { [begin, end].filter(hour => hour > 0) } else { files }
+}
+
+// This is none unless the run fits the period.
+fn files_of_period(file_hours: [Int], begin: Int, end: Int) -> List<Int>? {
   if not ((begin == 0 or file_hours.has(begin)) and file_hours.has(end)) { return none }
-  if @field is :snow { return [begin, end].filter(hour => hour > 0) }
   file_hours.filter(hour => begin < hour <= end)
 }
 
 // How many files have some of the rain that falls in a total's time. It has to use them all.
 fn Model.files_of_rain(self, kind: Kind, cycle: Int, run: Int, member: Int) -> Int {
-  begin = if kind.spacing is :even { cycle } else { cycle + kind.first }
+  begin = cycle + kind.first - if kind.has_hours() { 6 } else { 0 }
   @present.count(file => {
     file.run == run and file.member == member and begin < run + file.hour <= cycle + 18
   })

@@ -27,7 +27,9 @@ pub data Config {
     "has a product of one of the running_totals that isn't a sum over a period",
     running_totals.all((field, _) => products.any(product => product.field == field)),
     "has a field in running_totals that no product uses",
-    missing_value is not some(none), "has a missing_value that isn't a number"
+    missing_value is not some(none), "has a missing_value that isn't a number",
+    products.all(product => product.hours is not some(span) or product.can_take(span, file_hours)),
+    "has a sum whose hours don't match the file_hours, from a step before its first to its last"
 
 pub type MissingValue = F64 where -1e9 <= it <= 1e9, "must be a number from -1e9 to 1e9"
 
@@ -77,6 +79,18 @@ pub type Coverage = hours(Span) | period(Period)
 pub fn Product.coverage(self) -> Coverage {
   if @hours is some(span) { return :hours(span) }
   :period(@period else panic("it has one or the other"))
+}
+
+// Whether the product can be made from these hours of a run. A sum needs a file where it begins,
+// unless that's the run's start, and from there on at just these hours.
+pub fn Product.can_take(self, span: Span, file_hours: FileHours?) -> Bool {
+  if @over_hours is not :sum or file_hours is none { return true }
+  begin = max(span.first - span.step, 0)
+  for hour in begin + 1..span.last + 1 {
+    if has_file(file_hours, hour) != span.has(hour) { return false }
+  }
+
+  begin == 0 or has_file(file_hours, begin)
 }
 
 fn Product.is_sum_over_period(self) -> Bool { @over_hours is :sum and @period is not none }

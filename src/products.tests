@@ -58,7 +58,10 @@ test mark_of {
 
 expect json.decode_strict<Config>(config_text).mark() is none
 
-fn file_hours_refusal(spans: Str) -> Text { refusal(`"grid"`, "\"file_hours\": {spans}, \"grid\"") }
+// The product is a maximum, which any files will do for.
+fn file_hours_refusal(spans: Str) -> Text {
+  refusal(`"grid"`, "\"file_hours\": {spans}, \"grid\"", config_text.replace("sum", "max"))
+}
 
 test "file_hours has spans, and each begins after the last one ends" {
   early = `{"first": 0, "last": 12, "step": 3}`
@@ -99,10 +102,31 @@ test "a period has to fit the cycle's own run" {
 test "a product has either hours or a period, and a period needs file_hours" {
   (hours, period) =
     (`"hours": {"first": 6, "last": 18, "step": 6},`, `"period": {"from": 6, "to": 18},`)
-  expect refusal(period, hours, period_config) == "accepted"
+  expect refusal(period, hours.replace(`"first": 6`, `"first": 18`), period_config) == "accepted"
   expect refusal(period, each("", "{hours} {period}"), period_config)
     .contains("either hours or a period")
   expect refusal(hours, period).contains("a period, but no file_hours")
+}
+
+// There's a file every 3 hours up to hour 12, and then every 6 up to hour 36.
+fn accepts_sum(first: Int, last: Int, step: Int) -> Bool {
+  hours = "\"hours\": \{\"first\": {first}, \"last\": {last}, \"step\": {step}\}"
+  answer =
+    refusal(`"period": {"from": 6, "to": 18}`, hours + `, "max_run_age_hours": 0`, period_config)
+  expect answer == "accepted" or answer.contains("whose hours")
+  answer == "accepted"
+}
+
+test accepts_sum {
+  3, 12, 3  => true
+  18, 36, 6 => true
+  0, 12, 3  => true  // Hour 0 is overlooked.
+  0, 0, 3   => true
+  3, 3, 6   => true   // It begins at the run's start.
+  6, 12, 6  => false  // It would leave out hours 3 and 9.
+  18, 18, 3 => false  // There's no hour 15 to begin at.
+  12, 18, 3 => false
+  18, 42, 6 => false
 }
 
 test "a tolerance is any number from 0 up" {
@@ -123,7 +147,7 @@ test "a running total's products are sums over a period" {
   (from, to) = each(
     (`"rain", "over_hours": "sum"`, `"rain", "over_hours": "min"`),
     (`"rain", "over_hours": "sum"`, `"rain", "over_hours": "max"`),
-    (`"period": {"from": 6, "to": 18}`, `"hours": {"first": 12, "last": 18, "step": 6}`),
+    (`"period": {"from": 6, "to": 18}`, `"hours": {"first": 18, "last": 24, "step": 6}`),
   )
   expect refusal(from, to, totals_config()).contains("running_totals")
   expect refusal(from, to, period_config.replace(`"products": [`, snow_total)) == "accepted"
