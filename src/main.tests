@@ -629,6 +629,32 @@ test "nor is a total that's marked at every point" with scenarios {
   with_rows(marked_totals_config(), rows, () => expect_full_issue("8 8 8"))
 }
 
+const only_marks = "{today}/m01/f012.txt has only marks"
+
+test "a member with a file of only marks doesn't count until it's corrected, so a good issue stands"
+    with scenarios {
+  config = marks_config
+    .replace(`"columns": 3`, `"columns": 2`)
+    .replace(`"last": 12, "step": 6}]`, `"last": 24, "step": 6}]`)
+  with_rows(config, [], () => {
+    for member in 0..2 { deliver_rain(member, [18, 24], "1 2", yesterday) }
+    process = start_watcher()
+    expect values(1) == "2 4\n"
+
+    deliver_rain(0, [6, 12], "2 3")
+    deliver_rain(1, [6], "4 5")
+    deliver_rain(1, [12], "-9999 -9999")
+    wait(2m)
+    expect values(2) is none
+    expect process.stderr().count("warning") == 1 and process.stderr().contains(only_marks)
+    expect run_command("status {folders}").stdout.contains(only_marks)
+
+    deliver_rain(1, [12], "4 5")
+    expect becomes_true(1s, () => values(2) == "6 8\n")
+    expect not run_command("status {folders}").stdout.contains("only marks")
+  })
+}
+
 test "a mark doesn't hide a fall at another point" with scenarios {
   rows = [("1 1 1", "-9999 0 3"), ("2 2 2", "6 6 6"), ("0 0 0", "12 12 12")]
   with_rows(marked_totals_config(), rows, () => {
