@@ -13,7 +13,7 @@ import server/scenarios {
   CommandResult, HostProcess, becomes_true, main_host, move_clock, read_file, remove_file,
   run_command, start_command, wait, write_file,
 }
-import ./model { File, Model, Spacing, Told, model_config }
+import ./model { Field, File, Model, Spacing, Told, Version, model_config }
 import ./samples {
   config_text, file_path, file_text, period_config, totals_config, with_missing_value,
 }
@@ -1206,6 +1206,7 @@ type Hours = Int where 1 <= it <= 36
 type Step =
   | send(SampleRun, SampleMember, SampleMember)
   | send_one(SampleRun, SampleMember, Slot)
+  | send_blank(SampleRun, SampleMember, Slot, Field)
   | cut_short(SampleRun, SampleMember, Slot)
   | remove(SampleRun, SampleMember, Slot)
   | send_extra(SampleRun, SampleMember, AnyHour, is_whole: Bool)
@@ -1223,8 +1224,8 @@ fn file_at(spacing: Spacing, from: SampleRun, member: Int, slot: Int) -> File {
 }
 
 // A file that's sent again has other values.
-fn send(edit expected: Model, file: File) {
-  version = (expected.whole.get(file) else 0) + 1
+fn send(edit expected: Model, file: File, blank: Field? = none) {
+  version = Version { number: (expected.whole.get(file)?.number else 0) + 1, blank }
   expected.whole[file] = version
   expected.present.add(file)
   write_file("in/{file.path()}", file.contents(version))
@@ -1233,7 +1234,7 @@ fn send(edit expected: Model, file: File) {
 fn cut_short(edit expected: Model, file: File) {
   expected.whole.swap_remove(file)
   expected.present.add(file)
-  write_file("in/{file.path()}", file.contents(0).trim_suffix("d\n"))
+  write_file("in/{file.path()}", file.contents(Version { number: 0 }).trim_suffix("d\n"))
 }
 
 fn remove(edit expected: Model, file: File) {
@@ -1262,6 +1263,8 @@ fn take_step(edit expected: Model, step: Step, process: HostProcess) {
       }
     }
     :send_one(from, member, slot) => send(edit expected, file_at(spacing, from, member, slot))
+    :send_blank(from, member, slot, field) =>
+      send(edit expected, file_at(spacing, from, member, slot), field)
     :cut_short(from, member, slot) => cut_short(edit expected, file_at(spacing, from, member, slot))
     :remove(from, member, slot) => remove(edit expected, file_at(spacing, from, member, slot))
     :send_extra(from, member, hour, is_whole) => {
@@ -1358,7 +1361,7 @@ test "and through a long, busy day" (seed: u16) with scenarios {
   var rng = random.new(seed), steps = List<Step>()
   for _ in 0..40 {
     (from, member, slot) = (SampleRun.all[rng.below(4)], rng.below(4), 1 + rng.below(7))
-    steps.push(match rng.below(19) {
+    steps.push(match rng.below(21) {
       0..=4 => :send(from, member, member)
       5 => :send(from, member, rng.below(4))
       6 => :send_one(from, member, slot)
@@ -1368,6 +1371,7 @@ test "and through a long, busy day" (seed: u16) with scenarios {
       10..=12 => :pass_time(1 + rng.below(4))
       13 | 14 => :send_extra(from, member, rng.below(49), rng.below(2) == 0)
       15 => :remove_extras(from)
+      16 | 17 => :send_blank(from, member, slot, Field.all[rng.below(3)])
       else => :stop(Stop.all[rng.below(3)])
     })
   }
@@ -1384,6 +1388,18 @@ test "and with one more file at any hour, in the cycle's own run or an older one
     :pass_time(1),
     :remove_extras(from),
   ])
+}
+
+test "and with only marks in any field of any file, until that's corrected" with scenarios {
+  set_time_limit(120s)
+  (from, slot, field) =
+    (each(SampleRun.midnight, SampleRun.last_noon), each(1..=7), each(Field.all))
+  var steps: List<Step> = [:pass_time(1), :send(from, 0, 0), :send_blank(from, 1, slot, field)]
+  for other in 1..=7 {
+    if other != slot { steps.push(:send_one(from, 1, other)) }
+  }
+
+  _ = compare_with_model(each(Spacing.all), steps + [:send_one(from, 1, slot)])
 }
 
 // The outcomes are written out, so that this checks the model as well.

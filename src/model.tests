@@ -102,15 +102,18 @@ pub data File { run: Int, member: Int, hour: Int }
 
 pub fn File.path(self) -> Text { "{name(@run)}/m0{@member}/f{@hour.zero_pad(3)}.txt" }
 
+// One sending of a file. The `blank` field has the mark at every point.
+pub data Version { number: Int, blank: Field? = none }
+
 // Scattered multiples of 12, so that a mean of up to four is whole.
-fn File.value(self, field: Field, version: Int, point: Int) -> Int {
-  mixed = @run * 7 + @member * 13 + @hour * 5 + Int(field) * 17 + version * 3 + point * 11
-  if mixed.floor_mod(19) == 0 { return mark }
+fn File.value(self, field: Field, version: Version, point: Int) -> Int {
+  mixed = @run * 7 + @member * 13 + @hour * 5 + Int(field) * 17 + version.number * 3 + point * 11
+  if mixed.floor_mod(19) == 0 or version.blank == field { return mark }
   if field is :snow { return 12 * (@hour + (mixed * mixed).floor_mod(41) - 26) }  // It often dips.
   12 * ((mixed * mixed).floor_mod(101) - 20)
 }
 
-pub fn File.contents(self, version: Int) -> Text {
+pub fn File.contents(self, version: Version) -> Text {
   var text = "run {name(@run)} member {@member} hour {@hour}\n"
   for field in Field.all {
     text.add("field {field.name}\n{@value(field, version, 0)} {@value(field, version, 1)}\n")
@@ -134,10 +137,10 @@ data Choice { run: Int, members: List<Int>, hours: List<Int> }
 pub data Model {
   spacing: Spacing,
   now: Int = 9,
-  whole: Map<File, Int> = Map(),    // the version of each file that has fully arrived
-  present: Set<File> = Set(),       // every file in the inbox, whole or not
-  issues: Map<Text, Told> = Map(),  // by folder, such as rain/2027030100/001
-  latest: Map<Text, Text> = Map(),  // each product's newest folder
+  whole: Map<File, Version> = Map(),  // each file that has fully arrived
+  present: Set<File> = Set(),         // every file in the inbox, whole or not
+  issues: Map<Text, Told> = Map(),    // by folder, such as rain/2027030100/001
+  latest: Map<Text, Text> = Map(),    // each product's newest folder
   // the run that each edition was last made from, and its size
   used: Map<Text, (Int, Int)> = Map(),
 }
@@ -191,6 +194,9 @@ fn Model.choose(self, kind: Kind, cycle: Int) -> (Choice?, List<Text>) {
     hours = kind.hours_needed(cycle - run) else continue
     members = [0, 1, 2, 3].filter(member => {
       hours.all(hour => @whole.has(File { run, member, hour }))
+        and not hours.any(
+          hour => [0, 1].all(point => @is_marked(kind.field, run, member, [hour], point))
+        )
         and (kind.field is not :rain or @files_of_rain(kind, cycle, run, member) == hours.size)
         and (kind.field is not :snow or [0, 1].all(point => {
           @is_marked(:snow, run, member, hours, point)
