@@ -1,12 +1,7 @@
 # Notes
 
 ## Open questions
-- **Should a point have a value if marks leave it some members, but fewer than `min_members`?** It's
-  `nan`, by rule 3. Otherwise one member's value could pass for a whole ensemble's, with nothing in the
-  issue to show it.
-- **Should a member that's marked at every point count toward `min_members`?** It does, like any other
-  with marks. So a run can be chosen though its issue is all `nan`, and filling in a `nan` is no reason
-  for a reissue.
+None.
 
 ## Rules that must always hold
 1. A product never mixes runs.
@@ -27,6 +22,7 @@
 12. A sum made from running totals is never negative.
 13. A mark never goes into a product as if it were a real value.
 14. A product whose files have no marks has the same values as it would without `missing_value`.
+15. A member with a needed file of only marks never counts toward a product's minimum.
 
 ## Other rules
 - A thin new run with enough members replaces a fuller, older one, so a reissue can have fewer members.
@@ -47,9 +43,12 @@
 - `missing_value` is rounded to six decimal places just as a file's values are. `null` is refused.
 - Only a value in a file can be a mark. A sum or a mean that comes to `missing_value` is a real value, and
   so is a running total's 0 at its run's start.
-- Marks aren't logged, or shown by `status` or in issue.json.
-- Like a damaged file, one that's too large is only named once its member has all the files that are
-  needed. It's too large even if it's unfinished.
+- Scattered marks aren't logged, or shown by `status` or in issue.json. Filling in a `nan` is no reason
+  for a reissue.
+- Like a damaged file, one that's too large or has only marks is only named once its member has all the
+  files that are needed. It's too large even if it's unfinished.
+- A file of only marks is logged once, however many of its fields are like that. It isn't looked for while
+  its member has a file that's too large or between steps.
 - One bad value in any field spoils the whole file. That includes NaN and anything beyond ±10⁹, such
   as 9.999e20.
 - A file that can't be read keeps its member out, and is tried again in the next pass. It's logged,

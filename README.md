@@ -65,6 +65,8 @@ A file has fully arrived when it ends with `end`, its first line matches its pat
 
 **Missing points.** A value in any field that equals `missing_value`, to six decimal places, is a *mark*. A member is left out at a point if it has a mark there, in the product's field and in any file that the product needs. It still counts, is used at the other points, and is listed with its files. The mean, percentile or chance at a point is taken over the members that remain. Where fewer than `min_members` do, values.txt has `nan`. A mark in a running total is never a fall.
 
+If a file that a product needs has a mark at every point of the product's field, its member doesn't count toward that product until the file is corrected. The file is logged with the words "only marks", and `status` names it. **Marks that are scattered over files or members can still make an issue all `nan`,** with no warning.
+
 **Periods.** In a run from 12 hours earlier, a period from 96 to 168 is hours 108 to 180. A run fits if the period begins at its start or at one of its file hours, and ends at one of its file hours. One that doesn't is passed over, since nothing is interpolated or shortened. A member needs every file hour after the beginning, up to and including the end. **`file_hours` is trusted:** a sum that isn't from running totals doesn't need the file at its period's beginning. If the model skipped that hour, its next file holds rain from before the period, and the sum is issued and is too large. The issue's record has the period under `product`, and its two ends as `first_valid_at` and `last_valid_at`.
 
 **Sums with `hours`.** The period of one begins a step before the first hour that it needs from a run, or else at the run's start, and ends at the last. Given `file_hours`, a run is passed over unless it fits that period, and its file hours in it are just the ones that the sum needs, apart from hour 0. Without `file_hours`, **`step` is trusted:** a run whose files are further apart gives a sum that's too large.
@@ -88,10 +90,10 @@ On four cores, three-day rainfall from 51 members on a global half-degree grid (
 | **Totals.** A total over a `period` has each hour of that period's rain once, and no other. So has a total over `hours`, given `file_hours`. Without that, it covers the same hours whichever run it's from. | These trust the configuration. The model has to write just the files in `file_hours`, and never restart a running total. Without `file_hours`, each file has to hold just `step` hours of rain. |
 | **Running totals.** A member's sum at a point is the later value less the earlier, or 0 if that's negative. No product of such sums is negative. A member is left out for a fall just when its lowest difference is judged to be one. | Judging that difference against the tolerance is only tested. So is logging the fall. |
 | **Marks.** A member has no value at just the points that one of its files marks, and those points never make a fall. Other numbers are kept as they are. A point's statistic is over the members that have a value there, and there's none just when they're fewer than `min_members`. | That the mark is the configuration's `missing_value` is only tested. So is writing `nan`. |
-| **Members.** They're all of one run, and each counts once. One counts only if each file that's needed was found whole and within `max_file_bytes`, and Linux then reported no writer. For a sum that isn't from running totals, no file was seen between its steps. A member is left out only for one of those reasons, for a fall, or for a file that's missing, can't be read, lacks the field or changed while in use. | Telling whether a file is whole, and has the field, is only tested. So are noticing that it has changed since, and that files between steps are looked for after the needed ones. |
+| **Members.** They're all of one run, and each counts once. One counts only if each file that's needed was found whole, within `max_file_bytes` and with more than marks in the product's field, and Linux then reported no writer. For a sum that isn't from running totals, no file was seen between its steps. A member is left out only for one of those reasons, for a fall, or for a file that's missing, can't be read, lacks the field, has only marks in it or changed while in use. | Telling whether a file is whole, has the field, and has only marks in it is only tested. So are noticing that it has changed since, and that files between steps are looked for after the needed ones. |
 | **Large files.** Checking a file never loads more than `max_file_bytes` of it. | How much memory that takes is only tested. So is all that's said above of held files. |
 | **The decision.** It chooses the newest run with enough members, follows the three rules under "When a product is issued", and gives the true reason. A product is only marked unavailable by a look that began once its deadline had come. | A file that comes while the program is looking may wait for its next look. Working out a cycle's deadline is only tested. |
-| **Reissues.** An issue never has too few members. Within a cycle, it never repeats the last issue, goes back to an older run or withdraws the product. That holds after a restart too, if the last issue.json is as it was saved. | A member counts here even if all of its points are marks, so an issue can be all `nan`. The lock is checked before each look, but that it keeps other copies out is only tested. |
+| **Reissues.** An issue never has too few members. Within a cycle, it never repeats the last issue, goes back to an older run or withdraws the product. That holds after a restart too, if the last issue.json is as it was saved. | A member counts here even if its files mark every point between them, so an issue can be all `nan`. The lock is checked before each look, but that it keeps other copies out is only tested. |
 | **Sources.** issue.json lists each file that's needed from the chosen members, and no other, with the size and SHA-256 of what was checked. Those files are the ones that are read to compute the values. | That a file still has its SHA-256 is checked each time it's used. How a path is spelled is only tested. So is dropping what was read from a file that's then replaced. |
 | **Saving.** An issue is saved and synced as a draft, and then renamed to a name that's free. `latest` only moves after an issue.json has been read. `status` changes no file. | Where `latest` then leads is only tested. So is what a crash or a power cut leaves on the disk. |
 | **Arithmetic.** The mean of some values is within half a millionth, and their percentile is the nearest rank. | Chances are only tested. |
@@ -100,7 +102,7 @@ The steps that join these into values.txt are only tested: reading and writing n
 
 ## What's tested
 
-- The watcher is compared with a plain model of the spec (src/model.tests), on seven products over several cycles. They have hours, periods over unevenly spaced files, marks, and running totals that dip and fall. Files arrive in any order, also between steps, and are cut short, corrected and removed. The watcher is signaled, killed and loses power. After each step, every issue's reason, times, thin runs, members, sources and values have to match, and so does `latest`.
+- The watcher is compared with a plain model of the spec (src/model.tests), on seven products over several cycles. They have hours, periods over unevenly spaced files, marks, files of only marks, and running totals that dip and fall. Files arrive in any order, also between steps, and are cut short, corrected and removed. The watcher is signaled, killed and loses power. After each step, every issue's reason, times, thin runs, members, sources and values have to match, and so does `latest`.
 - Kills, power cuts and disk errors are simulated throughout a first issue and a reissue. A signal, a resent or corrected file and a deadline are tried at each file operation of a pass. Several copies are run at once, also after the lock's file or the whole outbox is removed.
 - The scripts in test/ try the real kernel, and a full-size ensemble with two sparse files of a terabyte. They make days 5 to 7 at full size, from both kinds of field, and products whose points have anything from no marks to nothing else. They also try a file of 200 million empty lines, and files at the default size limit. Hundreds of real leases are held over many products and runs, some for good and some briefly.
 - Files that are flooded with lines, words, values or fields are checked under a limit on memory.

@@ -158,6 +158,17 @@ pub fn Forecast.values(self, field: Str) -> List<Reading>? {
   values
 }
 
+// Whether the file has this field, with this value at every point. It seldom reads past the first.
+pub fn Forecast.has_only(self, field: Str, value: Reading) -> Bool {
+  var at = @heading_of(field) else return false
+  for _ in 0..@grid.rows {
+    at = next_line(@text, at)
+    if not line_at(@text, at).words().all(word => parse_reading(word) == value) { return false }
+  }
+
+  true
+}
+
 fn Forecast.each_value(self, heading: Size, use: fn(Reading)) {
   var at = next_line(@text, heading)
   for _ in 0..@grid.rows {

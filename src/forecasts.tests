@@ -30,6 +30,15 @@ test "a file gives its identity and its fields" {
   expect read_all(text) == [[0, 1.5, 0.002, 0], [-1, -2, -3, -1_000_000_000]]
 }
 
+test "a field has only one value just when that's at each of its points" {
+  words = List.filled_by(4, _ => each("-9", "-9.0000004", "-9.000001"))
+  rain = "{words[0]} {words[1]}\n{words[2]} {words[3]}"
+  text = sample.replace("0 1.5\n2e-3 0.0000004", rain).replace("\n", each("\n", "\r\n"))
+  forecast = Forecast.parse(text, grid)
+  expect forecast.has_only("rain", -9) == not words.has("-9.000001")
+  expect not forecast.has_only(each("cold", "wind"), -9)
+}
+
 test "a file that's cut short anywhere isn't whole" {
   for size in 0..sample.size { expect read_all(sample.bytes[..size]) fails :no_end }
 }

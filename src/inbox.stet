@@ -22,6 +22,7 @@ pub type Problem =
   | flawed(Flaw)
   | misfiled(really: FileId)
   | lacks_field(Text)
+  | only_marks
   | between_steps
   | total_falls(field: Text)
 
@@ -42,6 +43,7 @@ pub Gap is Shown {
       :flawed(flaw) => "{flaw}"
       :misfiled(really) => "says that it's {really.path()}"
       :lacks_field(field) => "has no field {field}"
+      :only_marks => "has only marks in a product's field"
       :between_steps => "is between steps, so a total would leave it out"
       :total_falls(field) => "is too low: the {field} total falls by more than its tolerance"
     }
@@ -61,7 +63,8 @@ data Stamp { inode: Int, size: Int, changed: FileTime }
 const disk_tick = 2s
 
 // A file can have any number of fields, so `fields` has only those that a product is made from.
-type Verdict = whole(Source, fields: List<Text>) | refused(Problem)
+// `blank` has those of them with a mark at every point.
+type Verdict = whole(Source, fields: List<Text>, blank: List<Text>) | refused(Problem)
 
 // `is_lasting` means that the verdict holds for as long as the stamp does, and `is_settled` that
 // the stamp was too old to miss a change.
@@ -82,11 +85,12 @@ pub type Inbox {
   patience: Patience = Patience { left: leases.inbox_allowance },
 }
 
-// The file as it was when it was last inspected, if it was whole and had the field.
+// The file as it was when it was last inspected, if it was whole and had a value in the field.
 spec fn Inbox.arrived(self, file: FileId, field: Str) -> Source? {
   if @distrusted.has(file) { return none }
   inspection = @inspections.get(file) else return none
-  :whole(source, fields) = inspection.verdict else return none
+  :whole(source, fields, blank) = inspection.verdict else return none
+  if any name in blank { name == field } { return none }
   if any name in fields { name == field } { source } else { none }
 }
 
@@ -315,7 +319,7 @@ pub fn Inbox.end_pass(edit self) {
   used = replace(edit @in_use, Set())
   @inspections.retain((file, _) => used.has(file))
   @lowest_changes.retain((total, _) => total.member.sources.all(source => {
-    @inspections.get(source.id)?.verdict is some(:whole(latest, _)) and latest == source
+    @inspections.get(source.id)?.verdict is some(:whole(latest, _, _)) and latest == source
   }))
 
   // The files of a total that falls aren't used, so no digest would show a correction that their
@@ -568,7 +572,8 @@ fn Inbox.line_up(
     }
 
     member = @as_member(candidate, field) catch gap {
-      gaps.push(gap)
+      if gap.problem is not :only_marks { gaps.push(gap) }
+      gaps.append(@blank_files(candidate, field))
       continue
     }
 
@@ -642,13 +647,22 @@ fn Inbox.as_member(self, candidate: Candidate, field: Str) -> Member {
   for (file, _) in candidate.files {
     if @distrusted.get(file) is some(problem) { fail Gap { file, problem } }
     match @inspections[file].verdict {
-      :whole(source, fields) if fields.has(field) => sources.push(source)
-      :whole(_, _) => fail Gap { file, problem: :lacks_field(field) }
+      :whole(_, _, blank) if blank.has(field) => fail Gap { file, problem: :only_marks }
+      :whole(source, fields, _) if fields.has(field) => sources.push(source)
+      :whole(_, _, _) => fail Gap { file, problem: :lacks_field(field) }
       :refused(problem) => fail Gap { file, problem }
     }
   }
 
   Member { number: candidate.number, sources }
+}
+
+// Each of these is named, whatever else keeps the member out.
+fn Inbox.blank_files(self, candidate: Candidate, field: Str) -> List<Gap> {
+  candidate.files.filter_map(((file, _)) => {
+    is_blank = @inspections[file].verdict is :whole(_, _, blank) and blank.has(field)
+    if is_blank { Gap { file, problem: :only_marks } } else { none }
+  })
 }
 
 fn Inbox.inspect_changed(edit self, folder: io.Folder, files: [(FileId, Stamp)]) {
@@ -703,7 +717,7 @@ fn inspect(
   now: Moment,
 ) -> Inspection {
   claim if succeeds { result.stamp == stamp }
-  claim if succeeds and result.verdict is :whole(_, _) {
+  claim if succeeds and result.verdict is :whole(_, _, _) {
     last judge(_, file, config) returned verdict and verdict == result.verdict
   }
 
@@ -716,9 +730,9 @@ fn inspect(
 
   is_settled = stamp.changed.moment() + disk_tick < now
   is_lasting = match verdict {
-    :whole(_, _) => true  // Its digest is checked again when it's used.
+    :whole(_, _, blank) if blank.is_empty() => true  // Its digest is checked again when it's used.
     :refused(:being_written | :unreadable(_)) => false
-    :refused(_) => is_settled
+    else => is_settled
   }
 
   Inspection { stamp, verdict, is_lasting, is_settled }
@@ -734,7 +748,7 @@ fn read_unless_grown(file: io.File, size: Int) -> List<u8>? {
 fn judge(folder: io.Folder, file: FileId, config: Config) -> Verdict {
   // A whole file had no writer, and its size and digest are those of the bytes that were checked.
   claim before io.Folder.open(_, path) { path == file.path() }
-  claim if succeeds and result is :whole(source, _) {
+  claim if succeeds and result is :whole(source, _, _) {
     source.id == file
       and last io.Folder.is_open_for_writing(_, file.path()) returned is_open
       and is_open != true
@@ -744,12 +758,21 @@ fn judge(folder: io.Folder, file: FileId, config: Config) -> Verdict {
       and source.sha256 == sha256.sha256(contents)
   }
 
+  // A field is blank just when those bytes have only the configuration's mark in it.
+  claim if succeeds and result is :whole(_, fields, blank) {
+    last io.File.read_all returned contents and every field in fields {
+      blank.has(field)
+        == (config.mark() is some(mark)
+          and Forecast.parse(contents, config.grid).has_only(field, mark))
+    }
+  }
+
   // That answer comes after the bytes were read, since a sender can begin at any time.
   claim after io.File.read_all returned _ { io.Folder.is_open_for_writing(_, file.path()) called }
 
   // Nothing above the limit is loaded, even if the file has grown since it was found.
   claim before io.File.read_all(_, max_bytes) { max_bytes <= config.max_file_bytes }
-  claim if succeeds and result is :whole(source, _) { source.size <= config.max_file_bytes }
+  claim if succeeds and result is :whole(source, _, _) { source.size <= config.max_file_bytes }
 
   if has_writer(folder, file) { return :refused(:being_written) }
 
@@ -775,5 +798,7 @@ fn judge(folder: io.Folder, file: FileId, config: Config) -> Verdict {
   forecast.check_values()
   source = Source { id: forecast.id, size: contents.size, sha256: sha256.sha256(contents) }
   needed: List<Text> = config.products.map(product => product.field)
-  :whole(source, needed.filter(field => forecast.has_field(field)))
+  fields = needed.filter(field => forecast.has_field(field))
+  blank = fields.filter(field => config.mark() is some(mark) and forecast.has_only(field, mark))
+  :whole(source, fields, blank)
 }

@@ -3,7 +3,10 @@ import sim
 import system { FakeDisk }
 import tasks
 import ./products { Product }
-import ./samples { config_for, file_path, file_text, rain, run_named, totals_config, utc }
+import ./samples {
+  config_for, file_path, file_text, rain, run_named, totals_config, utc, config_text,
+  with_missing_value,
+}
 
 with Fs, Disk, FileInfo, FileControl = FakeDisk.new()
 
@@ -123,6 +126,17 @@ test "a file that's mended in the same tick of the disk's clock counts" {
   expect inbox.look().counts() == "{today}:1"
 
   overwrite(file_text(today, 1, 12))
+  expect inbox.look().counts() == "{today}:2"
+}
+
+test "so does one that had only marks" {
+  var inbox = Inbox.new("in", json.decode_strict<Config>(with_missing_value(config_text, "99")))
+  for member in 0..2 { put_member(today, member, [6, 12, 18]) }
+  sim.set_max_delay(0ms)  // No time passes, so the file's stamp stays the same.
+  overwrite(file_text(today, 1, 12).replace("1 12", "99 99"))
+  expect inbox.look().counts() == "{today}:1"
+
+  overwrite(file_text(today, 1, 12).replace("1 12", "99 12"))
   expect inbox.look().counts() == "{today}:2"
 }
 

@@ -624,8 +624,8 @@ test "a mark at either end of a running total is neither rain nor a fall" with s
   with_rows(marked_totals_config(), rows, () => expect_full_issue("6 7 8"))
 }
 
-test "nor is a total that's marked at every point" with scenarios {
-  rows = [("1 1 1", "-9999 -9999 -9999"), ("2 2 2", "6 6 6"), ("0 0 0", "12 12 12")]
+test "nor is a total that's marked at every point, at one end or the other" with scenarios {
+  rows = [("-9999 1 1", "1 -9999 -9999"), ("2 2 2", "6 6 6"), ("0 0 0", "12 12 12")]
   with_rows(marked_totals_config(), rows, () => expect_full_issue("8 8 8"))
 }
 
@@ -652,6 +652,31 @@ test "a member with a file of only marks doesn't count until it's corrected, so 
     deliver_rain(1, [12], "4 5")
     expect becomes_true(1s, () => values(2) == "6 8\n")
     expect not run_command("status {folders}").stdout.contains("only marks")
+  })
+}
+
+test "each file of only marks is logged once, however many products and fields that affects"
+    with scenarios {
+  (top, some(rest)) = marks_config.cut_text(`"products": [`) else panic("it has products")
+  product = rest.cut_last(']').0
+  products = ["rain", "snow", "cold"][..].map(field => product.replace(`"rain"`, "\"{field}\""))
+  with_rows("{top}\"products\": [{products.join(",")}]\}", [], () => {
+    for member, row in ["1 1 1", "-9999 -9999.0 -9.999e3", "2 2 2"] {
+      for hour in [6, 12] {
+        fields = "field rain\n{row}\nfield snow\n{row}\nfield cold\n3 3 3\n"
+        write_file(
+          file_path(today, member, hour),
+          "run {today} member {member} hour {hour}\n{fields}end\n",
+        )
+      }
+    }
+
+    process = start_watcher()
+    deliver_rain(1, [6], "damaged")
+    wait(1m)
+    expect process.stderr().count("only marks") == 2 and process.stderr().count(only_marks) == 1
+    expect members(1) == [0, 2] and values(1) == "3 3 3\n"
+    expect process.stderr().contains("cold {today}: issue 1: 3 members")
   })
 }
 
