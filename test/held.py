@@ -5,6 +5,7 @@ from pathlib import Path
 
 start = time.time() - 3600
 hours = (12, 18)
+never = float("inf")
 folders = "--config products.json --inbox in --out out".split()
 signal.signal(signal.SIGIO, signal.SIG_IGN)  # This is the request to give a lease up.
 
@@ -47,7 +48,7 @@ class Scene:
         os.mkdir("in")
         config = {"members": members, "grid": {"columns": 1, "rows": 1}, "products": products}
         Path("products.json").write_text(json.dumps(config | settings))
-        self.leases, self.processes = {}, []
+        self.leases, self.retakes, self.processes = {}, {}, []
 
     def __enter__(self):
         return self
@@ -58,13 +59,28 @@ class Scene:
             process.kill()
             process.wait()
 
-    # The lease is let go `delay` seconds after it's asked for, or else never.
-    def hold(self, path, delay=float("inf")):
+    # The lease is let go `delay` seconds after it's asked for, or else never. It's taken again `gap`
+    # seconds after that, or else never.
+    def hold(self, path, delay=never, gap=never):
         file = os.open(path, os.O_RDONLY)
-        fcntl.fcntl(file, fcntl.F_SETLEASE, fcntl.F_WRLCK)
-        self.leases[file] = (delay, None)
+        try:
+            fcntl.fcntl(file, fcntl.F_SETLEASE, fcntl.F_WRLCK)
+        except BlockingIOError:
+            os.close(file)
+            raise
+        self.leases[file] = ((path, delay, gap), None)
+
+    def retake(self, now):
+        for holder, due in list(self.retakes.items()):
+            if now >= due:
+                try:
+                    self.hold(*holder)
+                    del self.retakes[holder]
+                except BlockingIOError:  # It can't be leased while the program has it open.
+                    self.retakes[holder] = now + holder[2]
 
     def release_all(self):
+        self.retakes.clear()
         while self.leases:
             os.close(self.leases.popitem()[0])
 
@@ -73,13 +89,16 @@ class Scene:
         while not is_done():
             now = time.monotonic()
             assert now < give_up, "it's more than 10 s late"
-            for file, (delay, due) in list(self.leases.items()):
+            self.retake(now)
+            for file, (holder, due) in list(self.leases.items()):
+                _, delay, gap = holder
                 if due is None and fcntl.fcntl(file, fcntl.F_GETLEASE) != fcntl.F_WRLCK:
-                    self.leases[file] = (delay, now + delay)
+                    self.leases[file] = (holder, now + delay)
                 elif due is not None and now >= due:
                     del self.leases[file]
                     os.close(file)
-            time.sleep(0.01)
+                    self.retakes[holder] = time.monotonic() + gap
+            time.sleep(0.002)
 
     def start(self, command):
         with open("log", "w") as log:
@@ -123,6 +142,28 @@ def a_held_file_is_logged_once_and_tried_again():
         scene.wait_until(lambda: latest()["members"] == [0, 1, 2])
         assert Path(f"out/rain/{run_name(0)}/002/values.txt").read_text() == "6\n"
         assert Path("log").read_text().count("m02/f018.txt can't be read") == 1
+
+
+def a_lease_that_is_soon_retaken_does_not_bring_an_older_run():
+    with Scene(2, [product("rain", 2)]) as scene:
+        for member in range(2):
+            deliver(member, 1)
+            deliver(member, 5, age=12)
+        scene.hold(path_of(1, 18), delay=0.005, gap=0.05)
+        assert "warning" not in scene.run()
+        assert Path("out/rain/latest/values.txt").read_text() == "2\n"
+
+
+# Each product takes long enough for the lease to be retaken before the next.
+def nor_does_one_that_is_retaken_between_products():
+    names, span = ["first", "second", "third"], range(6, 73, 6)
+    products = [product(name, 51, span) for name in names]
+    with Scene(51, products, grid={"columns": 360, "rows": 181}) as scene:
+        for member in range(51):
+            deliver(member, "\n".join(["1.5 " * 360] * 181), hours=span)
+        scene.hold(path_of(50, 72), delay=0, gap=0.12)
+        assert "warning" not in scene.run()
+        assert all(latest(name)["members"] == list(range(51)) for name in names)
 
 
 # The earlier files are found whole, and then held. So the leases are only met when a corrected total
@@ -224,6 +265,8 @@ def any_files_are_held(seed, is_watching):
 top = os.getcwd()
 five_of_ten_are_held()
 a_held_file_is_logged_once_and_tried_again()
+a_lease_that_is_soon_retaken_does_not_bring_an_older_run()
+nor_does_one_that_is_retaken_between_products()
 the_start_of_a_running_total_is_held()
 records_are_held()
 for seed in range(6):
