@@ -215,12 +215,23 @@ def records_are_held():
         assert all(latest(name)["members"] == [0, 1, 2] for name in names)
 
 
-# Twelve products each have their own files in several runs, and any of those may be held. The answer
-# is on time, and is what it would be if just the files that are never let go were missing. A running
-# watcher has found the files whole before they're held, and only meets the leases as it uses them.
-def any_files_are_held(seed, is_watching):
+def a_record_is_held_again_and_again(delay):
+    with Scene(2, [product("rain", 1)]) as scene:
+        deliver(0, 1)
+        scene.run()
+        deliver(1, 1)
+        scene.hold("out/rain/latest/issue.json", delay, gap=0.03)
+        scene.run()
+        assert latest()["members"] == [0, 1]
+
+
+# Twelve pairs of products each have their own files in several runs, and any of those may be held. The
+# answer is on time, and is what it would be if just the files that are never let go were missing. A
+# running watcher has found the files whole before they're held, and only meets the leases as it uses
+# them.
+def any_files_are_held(seed, is_watching, is_retaken):
     draw = random.Random(seed)
-    spans = {f"rain{n}": (6 + 12 * n, 12 + 12 * n) for n in range(12)}
+    spans = {f"rain{n}": (6 + 12 * (n % 12), 12 + 12 * (n % 12)) for n in range(24)}
     ages, members = (0, 6, 12, 18), range(6)
     with Scene(len(members), [product(name, 3, span) for name, span in spans.items()]) as scene:
         files = [(m, hour, age) for age in ages for m in members for hour in range(6, 145, 6)]
@@ -242,7 +253,8 @@ def any_files_are_held(seed, is_watching):
             if file in stuck:
                 scene.hold(path_of(*file))
             elif draw.random() < 0.5:
-                scene.hold(path_of(*file), delay=draw.uniform(0, 0.7))
+                gap = draw.uniform(0.1, 1) if is_retaken else never
+                scene.hold(path_of(*file), draw.uniform(0, 0.7), gap)
 
         expected = {}
         for name, span in spans.items():
@@ -269,5 +281,7 @@ a_lease_that_is_soon_retaken_does_not_bring_an_older_run()
 nor_does_one_that_is_retaken_between_products()
 the_start_of_a_running_total_is_held()
 records_are_held()
-for seed in range(6):
-    any_files_are_held(seed, is_watching=seed % 2 == 1)
+for delay in (0.35, 0.4, 0.45, 0.5):
+    a_record_is_held_again_and_again(delay)
+for seed in range(10):
+    any_files_are_held(seed, is_watching=seed % 2 == 1, is_retaken=seed >= 6)
