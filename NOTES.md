@@ -57,8 +57,10 @@ None.
 - A file that's still held 1.2 s after it was asked for is left out of the rest of the pass. A pass waits
   3 s in all for the inbox's files, so if new leases keep being taken during it, the last ones get less
   than their second. Before it waits, it checks the files of every product, so that they share the wait.
+- A pass waits for the same file at most twice, as when it's replaced by one that's held too.
 - A lease on a file that has already been found whole is only noticed when its values are needed, for an
-  issue or to compare a running total with a new file's.
+  issue or to compare a running total with a new file's. The other files that are in use are then kept
+  open too, so no lease can be taken on them until the pass ends.
 - A pass waits 1.2 s in all for issue.json files that are held. One that's still held is a failure, and
   stops only its own product and cycle, until the next pass.
 - Values are kept to six decimal places. Forecast hours and deadlines go up to 366 days.

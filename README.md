@@ -75,7 +75,9 @@ If a file that a product needs has a mark at every point of the product's field,
 
 **Files between steps.** These matter to any sum that isn't from running totals. A member that has any other file inside the sum's period, whole or not, doesn't count toward the sum, which would leave that rain out. So if files come every 3 hours, `step` and `file_hours` have to say so. Such a file is logged as "between steps", and `status` names it. A file exactly at the period's beginning doesn't matter, nor does one for hour 0, and minimums and maximums ignore them all. A file that hasn't come yet is only known of from `file_hours`. Without that, if hours 6 and 12 arrive before 3 and 9, a total that's too small can still be issued, and it isn't withdrawn.
 
-**Held files.** A file that another program holds a write lease on, as a file server may, is asked for. It counts if it's let go within a second. Otherwise it's logged as one that can't be read, keeps its member out, and is tried again in each pass. However many are held, waiting for them delays a deadline's answer by less than 10 s, and usually by just over one. A read is never given up, however slow it is. So one that hangs, as on a dead network disk, still holds up every product until the disk answers. Nor can the program start while its configuration or OUT/.lock is held, which Linux allows for 45 s by default.
+**Held files.** A file that another program holds a write lease on, as a file server may, is asked for. It counts if it's let go within a second, and is then kept open until the pass ends, so that no new lease can be taken meanwhile. Otherwise it's logged as one that can't be read, keeps its member out, and is tried again in each pass. However many are held, waiting for them delays a deadline's answer by less than 10 s, and usually by just over one. A read is never given up, however slow it is. So one that hangs, as on a dead network disk, still holds up every product until the disk answers. Nor can the program start while its configuration or OUT/.lock is held, which Linux allows for 45 s by default.
+
+**A lease that's retaken within about 10 ms can be missed,** and its file left out. It's looked at every millisecond or two, but less often on a busy machine or if hundreds are held. No more files are kept open than half of the hard limit on open files (`ulimit -Hn`), and beyond that a retaken lease can keep its file out too.
 
 Each issue is a folder, `OUT/PRODUCT/CYCLE/001` and so on, which appears whole and never changes. Its issue.json has `outcome.status`, `available` or `unavailable`. An available one also gives its reason, run and members, and each source's path, size and SHA-256, and has its grid in values.txt. `OUT/PRODUCT/latest` links to the newest issue. Resolve that link once if you read both files.
 
@@ -104,7 +106,7 @@ The steps that join these into values.txt are only tested: reading and writing n
 
 - The watcher is compared with a plain model of the spec (src/model.tests), on seven products over several cycles. They have hours, periods over unevenly spaced files, marks, files of only marks, and running totals that dip and fall. Files arrive in any order, also between steps, and are cut short, corrected and removed. The watcher is signaled, killed and loses power. After each step, every issue's reason, times, thin runs, members, sources and values have to match, and so does `latest`.
 - Kills, power cuts and disk errors are simulated throughout a first issue and a reissue. A signal, a resent or corrected file and a deadline are tried at each file operation of a pass. Several copies are run at once, also after the lock's file or the whole outbox is removed.
-- The scripts in test/ try the real kernel, and a full-size ensemble with two sparse files of a terabyte. They make days 5 to 7 at full size, from both kinds of field, and products whose points have anything from no marks to nothing else. They also try a file of 200 million empty lines, and files at the default size limit. Hundreds of real leases are held over many products and runs, some for good and some briefly.
+- The scripts in test/ try the real kernel, and a full-size ensemble with two sparse files of a terabyte. They make days 5 to 7 at full size, from both kinds of field, and products whose points have anything from no marks to nothing else. They also try a file of 200 million empty lines, and files at the default size limit. Hundreds of real leases are held over many products and runs, some for good, some briefly and some again and again.
 - Files that are flooded with lines, words, values or fields are checked under a limit on memory.
 
 Network disks haven't been tried.

@@ -83,6 +83,9 @@ pub type Inbox {
   doubted: Set<FileId> = Set(),
   distrusted: Map<FileId, Problem> = Map(),
   patience: Patience = Patience { left: leases.inbox_allowance },
+  held_in_use: Set<FileId> = Set(),  // found held when values were needed, since the last wait
+  waits: Map<FileId, Int> = Map(),  // for each file, in this pass
+  kept_open: Map<FileId, io.File> = Map(),  // so that no new lease can be taken in this pass
 }
 
 // The file as it was when it was last inspected, if it was whole and had a value in the field.
@@ -120,33 +123,56 @@ pub fn Inbox.survey(edit self, edition: Edition, now: Moment) -> Survey {
   }
 }
 
+// A file that's kept open can only be held again if it's replaced. The limit makes sure that a pass
+// ends.
+const max_waits = 2
+
 // The files that were found held, and haven't been given up on in this pass.
 fn Inbox.newly_held(self) -> List<FileId> {
-  @inspections.filter_map((file, inspection) => {
-    is_new = inspection.verdict is :refused(:unreadable(:busy)) and not @distrusted.has(file)
-    if is_new { file } else { none }
-  })
+  var held = copy @held_in_use
+  for file, inspection in @inspections {
+    if inspection.verdict is :refused(:unreadable(:busy)) { held.add(file) }
+  }
+
+  held.keys().filter(file => (@waits.get(file) else 0) < max_waits)
 }
 
-// A file that's still held afterwards is kept out of the rest of the pass.
+// A file that's let go starts afresh, and one that's still held is kept out of the rest of the
+// pass.
 fn Inbox.wait_for_holders(edit self) {
   var held = @newly_held()
-  for file in held { @inspections.swap_remove(file) }
+  @held_in_use = Set()
+  for file in held {
+    @inspections.swap_remove(file)
+    @doubted.swap_remove(file)
+    @distrusted.swap_remove(file)
+    @waits.increment(file)
+  }
+
+  room = leases.max_open_files() / 2
   @patience.wait(() => {
-    while not held.is_empty() and tasks.sleep(100ms) is :woke {
-      held.retain(file => is_held(@path, file))
-    }
+    held.retain(file => keep_open(@path, file, edit @kept_open, room) is :held)
+    held.is_empty()
   })
 
   for file in held {
-    if is_held(@path, file) { @distrusted[file] = :unreadable(:busy) }
+    @distrusted[file] = :unreadable(:busy)
+    @waits[file] = max_waits
   }
 }
 
-fn is_held(inbox: Path, file: FileId) -> Bool {
-  _ = open(io.Folder.open_to_read(inbox), file) catch e { return e.reason is :busy }
-  false
+// Nobody can take a write lease on a file that's open. No more than `room` files are kept, so that
+// others can still be read and written.
+fn keep_open(inbox: Path, file: FileId, edit kept: Map<FileId, io.File>, room: Int) -> Hold {
+  opened = open(io.Folder.open_to_read(inbox), file) catch e {
+    return if e.reason is :busy { :held } else { :free }
+  }
+
+  if kept.size < room { kept[file] = opened }
+  :free
 }
+
+type Hold = held | free
 
 fn open(folder: io.Folder, file: FileId) -> io.File {
   leases.without_waiting(() => folder.open(file.path()))
@@ -305,15 +331,26 @@ pub fn Inbox.doubt(edit self, gap: Gap) {
   @inspections.swap_remove(gap.file)
   if not @doubted.add(gap.file) { @distrusted[gap.file] = gap.problem }
 
-  // Others that were found whole may be held too, and they should all share one wait.
-  if gap.problem is :unreadable(:busy) {
-    @inspections.retain((file, _) => not is_held(@path, file))
+  if gap.problem is not :unreadable(:busy) { return }
+
+  // Others that were found whole may be held too, and they should all share one wait. The rest may
+  // be between two leases, so they're kept open, with room left for those that are waited for.
+  @held_in_use.add(gap.file)
+  room = leases.max_open_files() / 4
+  for file in @inspections.keys() {
+    if keep_open(@path, file, edit @kept_open, room) is :held {
+      @inspections.swap_remove(file)
+      @held_in_use.add(file)
+    }
   }
 }
 
 // Ends a pass over the products, and forgets the files that none of them needed.
 pub fn Inbox.end_pass(edit self) {
   @doubted = Set()
+  @held_in_use = Set()
+  @waits = Map()
+  @kept_open = Map()
   @patience.left = leases.inbox_allowance
   for file, _ in replace(edit @distrusted, Map()) { @in_use.swap_remove(file) }
   used = replace(edit @in_use, Set())

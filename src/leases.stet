@@ -1,6 +1,7 @@
 // Another program, such as a file server, can hold a lease on a file. Trying to open the file asks
 // it to let go, and then waits for as long as 45 s. This module keeps those waits short.
 import tasks
+import unix { Process }
 
 // A holder has a second to let go, and a little more in case the machine is busy.
 const grace = 1200ms
@@ -15,18 +16,23 @@ pub data Patience { left: Duration }
 
 pub fn Patience.is_spent(self) -> Bool { @left <= 0s }
 
-// Runs `f`, whose waits end when a holder's time is up. Never read inside it, since a slow read
-// would be given up too.
-pub fn Patience.wait<R, E>(edit self, f: fn() -> R fails E) -> R fails E {
-  began = Clock.monotonic()
-  value = tasks.limit_waits(min(grace, @left), f) catch e {
-    @left -= Clock.monotonic() - began
-    fail e
+// Calls `is_let_go` until it's true, or a holder's time is up. A holder may soon take a new lease,
+// so it's called often. A waiting open won't do, since its tries get as much as 100 ms apart.
+pub fn Patience.wait<E>(edit self, is_let_go: fn() -> Bool fails E) fails E {
+  (began, had) = (Clock.monotonic(), @left)
+  loop {
+    is_done = is_let_go()
+    waited = Clock.monotonic() - began
+    @left = had - waited
+    if is_done or waited >= min(grace, had) or tasks.sleep(1ms) is not :woke { return }
   }
-
-  @left -= Clock.monotonic() - began
-  value
 }
 
 // Runs `open`, which fails with :busy if the file is held. Its holder is still asked to let go.
 pub fn without_waiting<R, E>(open: fn() -> R fails E) -> R fails E { tasks.limit_waits(0s, open) }
+
+// How many files this process may have open at once.
+pub fn max_open_files() -> Int {
+  :ok(limit, _) = Process.resource_limit(:files) else return 0
+  limit
+}

@@ -67,7 +67,16 @@ pub fn Outbox.last_issue(edit self, edition: Edition) -> Issue? {
 
   number = try @last_number(edition)
   file = record_in(@issue_folder(edition, number))
-  contents = @patience.wait(() => io.open(file)).read_all()
+  var opened: io.File? = none
+  @patience.wait(() => {
+    opened = leases.without_waiting(() => io.open(file)) catch io.Error { reason: :busy, .. } {
+      none
+    }
+
+    opened is not none
+  })
+
+  contents = (opened else fail io.error(file, :busy)).read_all()
   json.decode_saved<Issue>(contents) catch e {
     fail error.other("{file.display()} is damaged: {e}")
   }

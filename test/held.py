@@ -1,6 +1,6 @@
 #!/usr/bin/env python3
 # Holds write leases on files, as a file server does. The simulated disk has no leases.
-import fcntl, json, os, random, shutil, signal, subprocess, tempfile, time
+import fcntl, json, os, random, resource, shutil, signal, subprocess, tempfile, time
 from pathlib import Path
 
 start = time.time() - 3600
@@ -100,14 +100,18 @@ class Scene:
                     self.retakes[holder] = time.monotonic() + gap
             time.sleep(0.002)
 
-    def start(self, command):
+    def start(self, command, max_open_files=None):
+        def set_limit():
+            if max_open_files:
+                resource.setrlimit(resource.RLIMIT_NOFILE, (max_open_files, max_open_files))
+
         with open("log", "w") as log:
             arguments = [os.environ["PROGRAM"], command, *folders]
-            self.processes.append(subprocess.Popen(arguments, stdout=log, stderr=log))
+            self.processes.append(subprocess.Popen(arguments, stdout=log, stderr=log, preexec_fn=set_limit))
         return self.processes[-1]
 
-    def run(self, command="once", exit_code=0):
-        process = self.start(command)
+    def run(self, command="once", exit_code=0, max_open_files=None):
+        process = self.start(command, max_open_files)
         self.wait_until(lambda: process.poll() is not None)
         assert process.returncode == exit_code, Path("log").read_text()
         return Path("log").read_text()
@@ -164,6 +168,25 @@ def nor_does_one_that_is_retaken_between_products():
         scene.hold(path_of(50, 72), delay=0, gap=0.12)
         assert "warning" not in scene.run()
         assert all(latest(name)["members"] == list(range(51)) for name in names)
+
+
+# Files that were held are kept open, which mustn't leave too few for the others and the issue.
+def more_files_are_held_than_may_be_open():
+    with Scene(200, [product("rain", 200)]) as scene:
+        for member in range(200):
+            deliver(member, 1)
+            scene.hold(path_of(member, 18), delay=0.1)
+        assert "warning" not in scene.run(max_open_files=64)
+        assert latest()["members"] == list(range(200))
+
+
+def a_watcher_lets_a_lease_be_retaken_after_its_pass():
+    with Scene(1, [product("rain", 1)]) as scene:
+        deliver(0, 1)
+        scene.hold(path_of(0, 18), delay=0, gap=0.1)
+        scene.start("watch")
+        scene.wait_until(latest)
+        scene.wait_until(lambda: scene.leases)
 
 
 # The earlier files are found whole, and then held. So the leases are only met when a corrected total
@@ -279,6 +302,8 @@ five_of_ten_are_held()
 a_held_file_is_logged_once_and_tried_again()
 a_lease_that_is_soon_retaken_does_not_bring_an_older_run()
 nor_does_one_that_is_retaken_between_products()
+more_files_are_held_than_may_be_open()
+a_watcher_lets_a_lease_be_retaken_after_its_pass()
 the_start_of_a_running_total_is_held()
 records_are_held()
 for delay in (0.35, 0.4, 0.45, 0.5):
