@@ -725,6 +725,21 @@ test "a missing_value that isn't a number within a billion is refused by name" w
   })
 }
 
+test "a member that's numbered too high doesn't count, and the lowest is named" with scenarios {
+  with_tool(() => {
+    write_file("products.json", small_config.replace(`12, "last": 18`, `6, "last": 12`))
+    for member in 1..=4 {
+      deliver_rain(member, [6, 12], if member < 3 { "1" } else { "4" })
+    }
+
+    log = once()
+    expect members(1) == [1, 2] and values(1) == "2\n"
+    named = "{today}/m03 is an extra member"
+    expect log.count("extra member") == 1 and log.contains(named)
+    expect run_command("status {folders}").stdout.contains(named)
+  })
+}
+
 fn set_max_file_bytes(value: Str) {
   write_file(
     "products.json",
