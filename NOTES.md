@@ -32,6 +32,8 @@ None.
 - For a product with `hours`, a run from after the cycle has to start at least one step before the first.
 - A run that doesn't fit a period, or a sum's `hours`, isn't listed by `status` or in `too_thin`.
 - Other names in the inbox are ignored, and symbolic links inside it aren't followed.
+- An extra member is a folder, even an empty one, that's spelled as a member's is: m03, and not m3 or m003.
+  It's looked for in just the runs that `status` lists, and only if the run's folder can be listed.
 - A file between steps is known by its name alone, so an empty file or a link named f009.txt is one, and
   f9.txt isn't. Each is logged and named by `status`, even while its member lacks other files.
 - A file for hour 0 holds no rain, so it's never between steps. A period never needs it.

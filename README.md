@@ -63,6 +63,8 @@ Member 3's hour 24, in the run of 2027-01-08 at 00 UTC, is `INBOX/2027010800/m03
 
 A file has fully arrived when it ends with `end`, its first line matches its path, all its values are there and are numbers, and nobody has it open for writing. Linux tells that last part only on a local disk, to the file's owner or root. Senders can write in place or rename.
 
+**Extra members.** A member's folder that's numbered `members` or above doesn't count. For each run that's considered, the lowest such folder is logged with the words "extra member", and `status` names it.
+
 **Missing points.** A value in any field that equals `missing_value`, to six decimal places, is a *mark*. A member is left out at a point if it has a mark there, in the product's field and in any file that the product needs. It still counts, is used at the other points, and is listed with its files. The mean, percentile or chance at a point is taken over the members that remain. Where fewer than `min_members` do, values.txt has `nan`. A mark in a running total is never a fall.
 
 If a file that a product needs has a mark at every point of the product's field, its member doesn't count toward that product until the file is corrected. The file is logged with the words "only marks", and `status` names it. **Marks that are scattered over files or members can still make an issue all `nan`,** with no warning.

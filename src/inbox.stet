@@ -52,8 +52,21 @@ pub Gap is Shown {
   }
 }
 
+// A member's folder that's numbered too high to count.
+pub data ExtraMember { run: RunTime, name: Text }
+
+pub ExtraMember is Shown {
+  fn text(self) -> Text {
+    "{@run}/{@name} is an extra member, and doesn't count: members are numbered from 0"
+  }
+}
+
 // What the runs have for an edition, newest first.
-pub data Survey { lineups: List<Lineup> = [], gaps: List<Gap> = [] }
+pub data Survey {
+  lineups: List<Lineup> = [],
+  gaps: List<Gap> = [],
+  extra_members: List<ExtraMember> = [],
+}
 
 // This differs once a file has been written or replaced. A sender can set the time that a file was
 // modified, but not the time that it changed.
@@ -241,10 +254,26 @@ fn Inbox.search(edit self, edition: Edition, now: Moment) -> Survey {
     lineup = @count_members(folder, run, hours, between, edition.product.field, edit survey.gaps)
     has_enough = lineup.members.size >= edition.product.min_members
     survey.lineups.push(lineup)
+    if lowest_extra_member(folder, run, @config.members) is some(extra) {
+      survey.extra_members.push(extra)
+    }
+
     if has_enough { break }
   }
 
   survey
+}
+
+// A run that can't be read shows in its members' gaps, so here that's the same as having none.
+fn lowest_extra_member(folder: io.Folder, run: RunTime, members: Int) -> ExtraMember? {
+  names = folder.list_names("{run}") catch _ { return none }
+  extras = names.filter(name => runs.is_member_from(name, members))
+  for name in extras.sorted_by(each_name => (each_name.size, each_name[..])) {
+    found = folder.stat("{run}/{name}") catch _ { none }
+    if found?.kind == :folder { return ExtraMember { run, name } }
+  }
+
+  none
 }
 
 // Whether the edition may be made from this lineup at this time, if it has enough members.

@@ -236,6 +236,8 @@ fn Issuer.survey(edit self, edition: Edition, now: Moment) -> Survey {
     if not gap.problem.is_routine() { @warn("{gap}") }
   }
 
+  for extra in survey.extra_members { @warn("{extra}") }
+
   survey
 }
 

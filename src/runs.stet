@@ -46,6 +46,15 @@ pub fn FileId.path(self) -> Text { "{member_folder(@run, @member)}/{file_name(@h
 pub fn member_folder(run: RunTime, member: Size) -> Text { "{run}/m{member.zero_pad(2)}" }
 pub fn file_name(hour: Hour) -> Text { "f{hour.zero_pad(3)}.txt" }
 
+// Whether it's the name of a member's folder, with this number or above. That may not fit an Int.
+pub fn is_member_from(name: Str, lowest: Int) -> Bool {
+  digits = name.strip_prefix("m") else return false
+  digits.bytes.all(c => c.is_digit()) and match digits.to_int() {
+    some(number) => number >= lowest and digits == number.zero_pad(2)
+    none => not digits.is_empty() and not digits.starts_with("0")
+  }
+}
+
 // The parts of a run's name, written side by side, are one number of ten digits.
 proof fn digits_read_back(year: Int, month: Int, day: Int, hour: Int) {
   require 0 <= year <= 9999, 0 <= month <= 99, 0 <= day <= 99, 0 <= hour <= 99

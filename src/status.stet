@@ -35,6 +35,9 @@ pub fn report(config: Config, inbox_path: Path, out_path: Path, now: Moment) -> 
         text.add("  run {lineup.run} has {lineup.members.size} of {config.members}\n")
         gaps = survey.gaps.filter(gap => gap.file.run == lineup.run)
         for gap in gaps.sorted_by(each_gap => each_gap.file.member) { text.add("    {gap}\n") }
+        for extra in survey.extra_members {
+          if extra.run == lineup.run { text.add("    {extra}\n") }
+        }
       }
     }
   }
