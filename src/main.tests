@@ -784,6 +784,18 @@ test "whatever folders the runs have, each one's lowest extra member is named on
   })
 }
 
+test "more than 10000 members are refused by name" with scenarios {
+  (command, count) = (each("once", "status"), each("144115188075855872", "10001"))
+  with_tool(() => {
+    write_file("products.json", small_config.replace(`"members": 3`, "\"members\": {count}"))
+    result = run_command("{command} {folders}")
+    expect result.exit_code == 2 and result.stdout == "" and result.stderr.contains("at members")
+
+    write_file("products.json", small_config.replace(`"members": 3`, `"members": 10000`))
+    expect once().contains("UNAVAILABLE")
+  })
+}
+
 fn set_max_file_bytes(value: Str) {
   write_file(
     "products.json",
