@@ -796,6 +796,30 @@ test "more than 10000 members are refused by name" with scenarios {
   })
 }
 
+// Each number in the configuration takes its turn, with a run there to be read.
+test "a huge number anywhere in the configuration is refused, or else the deadline is answered"
+    with scenarios {
+  set_time_limit(120s)
+  config = each(marks_config, marked_totals_config())
+    .replace(`"grid"`, `"max_file_bytes": 999, "grid"`)
+    .replace(`"deadline": "0s"`, `"max_run_age_hours": 24, "deadline": "0s"`)
+    .replace(`"mean"`, `{"percentile": 50}`)
+  pieces = config.split(':').list()
+  at = each(1..pieces.size)
+  rest = pieces[at].trim_start().trim_prefix("-")
+  if not rest.bytes[0].is_digit() { return }
+  huge = each("144115188075855872", "9223372036854775807", "1e30")
+  after = [huge + rest[rest.skip(0, ascii_digits)..]] + pieces[at + 1..].map(piece => copy piece)
+  row = ("1 1 1", "2 2 2")
+  with_rows("{pieces[..at].join(":")}:{after.join(":")}", [row, row, row], () => {
+    result = run_command("once {folders}")
+    expect result.exit_code == if record(1) is none { 2 } else { 0 }
+    expect run_command("status {folders}").exit_code == result.exit_code
+  })
+}
+
+const ascii_digits = ascii_set("0123456789")
+
 fn set_max_file_bytes(value: Str) {
   write_file(
     "products.json",
