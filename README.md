@@ -26,7 +26,7 @@ A product is made for each of its daily *cycles*, and covers a fixed span of hou
 
 ## The configuration
 
-demo/products.json is an example. `members` is the size of a full run, numbered from 0, and `grid` is the shape of every field. `max_file_bytes` is optional, and 500000000 if it's left out. A larger file is never loaded: it keeps its member out, is logged as "too large", and is named by `status`. Checking a file, sound or damaged, takes about its own size in memory, and at most twice that. Each core checks one at a time, so set the limit to suit the machine.
+demo/products.json is an example. `members` is the size of a full run, which is at most 10000 and numbered from 0, and `grid` is the shape of every field. `max_file_bytes` is optional, and 500000000 if it's left out. A larger file is never loaded: it keeps its member out, is logged as "too large", and is named by `status`. Checking a file, sound or damaged, takes about its own size in memory, and at most twice that. Each core checks one at a time, so set the limit to suit the machine.
 
 Three more keys are optional:
 
@@ -108,7 +108,7 @@ The steps that join these into values.txt are only tested: reading and writing n
 
 - The watcher is compared with a plain model of the spec (src/model.tests), on seven products over several cycles. They have hours, periods over unevenly spaced files, marks, files of only marks, and running totals that dip and fall. Files arrive in any order, also between steps, and are cut short, corrected and removed. The watcher is signaled, killed and loses power. After each step, every issue's reason, times, thin runs, members, sources and values have to match, and so does `latest`.
 - Kills, power cuts and disk errors are simulated throughout a first issue and a reissue. A signal, a resent or corrected file and a deadline are tried at each file operation of a pass. Several copies are run at once, also after the lock's file or the whole outbox is removed.
-- The scripts in test/ try the real kernel, and a full-size ensemble with two sparse files of a terabyte. They make days 5 to 7 at full size, from both kinds of field, and products whose points have anything from no marks to nothing else. They also try a file of 200 million empty lines, and files at the default size limit. Hundreds of real leases are held over many products and runs, some for good, some briefly and some again and again.
+- The scripts in test/ try the real kernel, and a full-size ensemble with two sparse files of a terabyte. They make days 5 to 7 at full size, from both kinds of field, and products whose points have anything from no marks to nothing else. They also try a file of 200 million empty lines, files at the default size limit, and a run of 10000 members. Hundreds of real leases are held over many products and runs, some for good, some briefly and some again and again.
 - Files that are flooded with lines, words, values or fields are checked under a limit on memory.
 
 Network disks haven't been tried.

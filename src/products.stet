@@ -7,7 +7,7 @@ import ./statistics { OverHours, OverMembers }
 import ./totals { Tolerance }
 
 pub data Config {
-  members: Count,                 // in a full run, where they're numbered from 0
+  members: Members,               // in a full run, where they're numbered from 0
   missing_value: MissingValue??,  // The second ? is for a null, so that it can be refused.
   file_hours: FileHours?,
   running_totals: Map<Name, Tolerance> = Map(),  // by field
@@ -30,6 +30,8 @@ pub data Config {
     missing_value is not some(none), "has a missing_value that isn't a number",
     products.all(product => product.hours is not some(span) or product.can_take(span, file_hours)),
     "has a sum whose hours don't match the file_hours, from a step before its first to its last"
+
+pub type Members = Int where 1 <= it <= 10_000
 
 pub type MissingValue = F64 where -1e9 <= it <= 1e9, "must be a number from -1e9 to 1e9"
 
