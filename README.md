@@ -16,6 +16,8 @@ The demo's deadlines have already passed. So rainfall is first marked unavailabl
 
 `watch` runs until it's signaled, and logs each issue to standard error. `once` issues what's due and exits, with 1 if part of that failed. `status` changes nothing, and names a file that each absent member is waiting for. It exits with 1 if an issue can't be read. All exit with 2 if they can't run, as when another copy is publishing in the same folder.
 
+**A log that nobody reads holds up every product.** If standard error is a pipe, the program waits once that's full, so keep reading it, or send it to a file.
+
 ## When a product is issued
 
 A product is made for each of its daily *cycles*, and covers a fixed span of hours after that cycle. A run from 12 hours earlier supplies hours 18 to 84 in place of 6 to 72. A product may cover a *period* instead, such as hours 96 to 168, with whichever files the run has for that time.
@@ -30,7 +32,7 @@ demo/products.json is an example. `members` is the size of a full run, which is 
 
 Three more keys are optional:
 
-- `missing_value` is the number that the model writes where it has no value, such as `-9999`. It has to be within ±10⁹.
+- `missing_value` is the number that the model writes where it has no value, such as `-9999`. It has to be within ±10⁹, and **has to be the number as the files spell it.** If -9999.9 has been through a 32-bit float, that's `-9999.900391`.
 - `file_hours` lists the hours that the model writes files for, as spans that each begin after the last one ends: `[{"first": 3, "last": 144, "step": 3}, {"first": 150, "last": 360, "step": 6}]`. A `period` needs it, and a sum with `hours` is checked against it. A minimum or maximum with `hours` ignores it.
 - `running_totals` names the fields that hold totals since the run began, each with a tolerance of 0 or more: `{"rain": 0.05}`. Every product of such a field has to be a sum over a `period`. A field that no product uses is refused, since it may be misspelled.
 
@@ -73,6 +75,8 @@ If a file that a product needs has a mark at every point of the product's field,
 
 **Sums with `hours`.** The period of one begins a step before the first hour that it needs from a run, or else at the run's start, and ends at the last. Given `file_hours`, a run is passed over unless it fits that period, and its file hours in it are just the ones that the sum needs, apart from hour 0. Without `file_hours`, **`step` is trusted:** a run whose files are further apart gives a sum that's too large.
 
+**Minimums and maximums** are taken over the files as they are. So one of rain depends on how far apart the chosen run's files are: at 1 mm an hour, a maximum is 3 from files that come every 3 hours, and 6 from an older run's that come every 6.
+
 **Running totals.** A member's sum is its value at the period's end, less its value at the beginning. At the run's start that's 0, and needs no file. No other file matters, whether it's missing, damaged or extra. Where the total dips by the tolerance or less, the sum is 0. If it falls by more at any point of the grid, the member doesn't count toward that product until either file is corrected. The later file is logged with the words "total falls", and `status` names it. **A total that restarts between the two files can go unnoticed:** unless it ends more than the tolerance below where it began, at some point, the sum is issued and is too small. A watcher compares a pair of files once, and again when one changes. That takes a few copies of the grid on each core.
 
 **Files between steps.** These matter to any sum that isn't from running totals. A member that has any other file inside the sum's period, whole or not, doesn't count toward the sum, which would leave that rain out. So if files come every 3 hours, `step` and `file_hours` have to say so. Such a file is logged as "between steps", and `status` names it. A file exactly at the period's beginning doesn't matter, nor does one for hour 0, and minimums and maximums ignore them all. A file that hasn't come yet is only known of from `file_hours`. Without that, if hours 6 and 12 arrive before 3 and 9, a total that's too small can still be issued, and it isn't withdrawn.
@@ -91,10 +95,10 @@ On four cores, three-day rainfall from 51 members on a global half-degree grid (
 |-|-|
 | **Cycles.** Each time the program looks at the inbox, it takes up every open cycle of every product, and no other. Unless something fails, it decides on each, and publishes what it decided. | That the watcher looks when a file arrives or a deadline comes is only tested. |
 | **Runs.** No usable run is missed, unless a newer one has enough members. None is used that's too old, is dated in the future or doesn't fit the product's period. Whichever run is used, its files are the ones for the product's real times. | An inbox that can't be read is taken to have no runs. |
-| **Totals.** A total over a `period` has each hour of that period's rain once, and no other. So has a total over `hours`, given `file_hours`. Without that, it covers the same hours whichever run it's from. | These trust the configuration. The model has to write just the files in `file_hours`, and never restart a running total. Without `file_hours`, each file has to hold just `step` hours of rain. |
+| **Totals.** A total over a `period` has each hour of that period's rain once, and no other. So has a total over `hours`, given `file_hours`. Without that, it covers the same hours whichever run it's from. | These trust the configuration. The model has to write just the files in `file_hours`, put no rain in hour 0's, and never restart a running total. Without `file_hours`, each file has to hold just `step` hours of rain. |
 | **Running totals.** A member's sum at a point is the later value less the earlier, or 0 if that's negative. No product of such sums is negative. A member is left out for a fall just when its lowest difference is judged to be one. | Judging that difference against the tolerance is only tested. So is logging the fall. |
 | **Marks.** A member has no value at just the points that one of its files marks, and those points never make a fall. Other numbers are kept as they are. A point's statistic is over the members that have a value there, and there's none just when they're fewer than `min_members`. | That the mark is the configuration's `missing_value` is only tested. So is writing `nan`. |
-| **Members.** They're all of one run, and each counts once. One counts only if each file that's needed was found whole, within `max_file_bytes` and with more than marks in the product's field, and Linux then reported no writer. For a sum that isn't from running totals, no file was seen between its steps. A member is left out only for one of those reasons, for a fall, or for a file that's missing, can't be read, lacks the field, has only marks in it or changed while in use. | Telling whether a file is whole, has the field, and has only marks in it is only tested. So are noticing that it has changed since, and that files between steps are looked for after the needed ones. |
+| **Members.** They're all of one run, and each counts once. One counts only if each file that's needed was found whole, within `max_file_bytes` and with more than marks in the product's field, and Linux then reported no writer. For a sum that isn't from running totals, no file was seen between its steps. A member is left out only for one of those reasons, for a fall, or for a file that's missing, can't be read, lacks the field, has only marks in it or changed while in use. | Telling whether a file is whole, has the field, and has only marks in it is only tested. So are noticing that it has changed since, that files between steps are looked for after the needed ones, and logging files of only marks and extra members. |
 | **Large files.** Checking a file never loads more than `max_file_bytes` of it. | How much memory that takes is only tested. So is all that's said above of held files. |
 | **The decision.** It chooses the newest run with enough members, follows the three rules under "When a product is issued", and gives the true reason. A product is only marked unavailable by a look that began once its deadline had come. | A file that comes while the program is looking may wait for its next look. Working out a cycle's deadline is only tested. |
 | **Reissues.** An issue never has too few members. Within a cycle, it never repeats the last issue, goes back to an older run or withdraws the product. That holds after a restart too, if the last issue.json is as it was saved. | A member counts here even if its files mark every point between them, so an issue can be all `nan`. The lock is checked before each look, but that it keeps other copies out is only tested. |
