@@ -1,10 +1,11 @@
 // Computes a product's values from a lineup's files.
 import cores
 import ./forecasts { Amount, Reading }
-import ./inbox { Gap, Inbox }
+import ./gaps { Gap }
 import ./layers { Layer }
 import ./lineups { Lineup, Member }
 import ./products { Product }
+import ./readers { Reader }
 import ./totals
 
 // The values of the members that have been read for a product. A Member has its files' digests, so
@@ -15,7 +16,7 @@ pub type Progress = Map<Member, Layer>
 // survey, and leaves the other members in `progress`. So another try is shorter, and less likely to
 // fail.
 pub fn product_values(
-  files: Inbox,
+  files: Reader,
   product: Product,
   lineup: Lineup,
   edit progress: Progress,
@@ -88,7 +89,7 @@ spec fn was_read(member: Member, product: Product, earlier: Progress) -> Bool {
 
 type Attempt = done(Layer) | failed(Gap)
 
-fn read_members(files: Inbox, product: Product, members: [Member], edit progress: Progress) {
+fn read_members(files: Reader, product: Product, members: [Member], edit progress: Progress) {
   claim if succeeds {
     every member in members { was_read(member, product, old progress) }
   }
@@ -135,14 +136,14 @@ fn read_members(files: Inbox, product: Product, members: [Member], edit progress
   if gaps.first() is some(gap) { fail gap }
 }
 
-fn member_values(files: Inbox, product: Product, member: Member) -> Layer {
+fn member_values(files: Reader, product: Product, member: Member) -> Layer {
   // Each of the member's files is read once, and no other.
-  claim never uses files except [Inbox.read_field]
-  claim before Inbox.read_field(_, source, field) {
-    member.sources.get(Inbox.read_field.calls.size) == source and field == product.field
+  claim never uses files except [Reader.read_field]
+  claim before Reader.read_field(_, source, field) {
+    member.sources.get(Reader.read_field.calls.size) == source and field == product.field
   }
 
-  claim if succeeds { Inbox.read_field.calls.size == member.sources.size }
+  claim if succeeds { Reader.read_field.calls.size == member.sources.size }
 
   // It has a value at just the points where all of those files do. For a running total, that's
   // claimed by read_changes.
@@ -152,7 +153,7 @@ fn member_values(files: Inbox, product: Product, member: Member) -> Layer {
 
   claim if succeeds and files.config.running_totals.has(product.field) {
     is_nowhere_negative(result)
-      and last Inbox.read_changes(_, member, product.field) returned changes
+      and last Reader.read_changes(_, member, product.field) returned changes
       and result.size() == changes.size
       and every point, found in changes {
         if found is some(change) {
@@ -181,7 +182,7 @@ fn member_values(files: Inbox, product: Product, member: Member) -> Layer {
 }
 
 spec fn was_marked(point: Int) -> Bool {
-  any Inbox.read_field returned readings { 0 <= point < readings.size and readings[point] is none }
+  any Reader.read_field returned readings { 0 <= point < readings.size and readings[point] is none }
 }
 
 fn add_hour(edit combined: List<Amount?>, readings: [Reading?], product: Product) {

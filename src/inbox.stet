@@ -3,54 +3,17 @@ import cores
 import file_details
 import io
 import sha256
-import system { FileTime, FsError }
+import system { FileTime }
 import tasks
 import ./editions { Edition }
 import ./forecasts { Amount, Flaw, Forecast, Reading }
+import ./gaps { Gap, Problem }
 import ./leases { Patience }
 import ./lineups { Lineup, Member, Source }
 import ./products { Config }
+import ./readers { Reader, has_writer, open, read_unless_grown }
 import ./runs { FileId, Hour, RunTime, file_name, member_folder }
 import ./totals { Tolerance }
-
-// Why a file keeps its member out.
-pub type Problem =
-  | missing
-  | being_written
-  | unreadable(FsError)
-  | too_large
-  | flawed(Flaw)
-  | misfiled(really: FileId)
-  | lacks_field(Text)
-  | only_marks
-  | between_steps
-  | total_falls(field: Text)
-
-// Whether it's just how a file looks on its way in.
-pub fn Problem.is_routine(self) -> Bool { self is :missing | :being_written | :flawed(:no_end) }
-
-// The file that keeps a member from counting, or one of them.
-pub data Gap { file: FileId, problem: Problem }
-
-pub Gap is Shown {
-  fn text(self) -> Text {
-    problem: Text = match @problem {
-      :missing => "is missing"
-      :being_written => "is still being written"
-      :unreadable(:busy) => "can't be read: another program is holding it"
-      :unreadable(reason) => "can't be read: {reason}"
-      :too_large => "is too large for max_file_bytes"
-      :flawed(flaw) => "{flaw}"
-      :misfiled(really) => "says that it's {really.path()}"
-      :lacks_field(field) => "has no field {field}"
-      :only_marks => "has only marks in a product's field"
-      :between_steps => "is between steps, so a total would leave it out"
-      :total_falls(field) => "is too low: the {field} total falls by more than its tolerance"
-    }
-
-    "{@file.path()} {problem}"
-  }
-}
 
 // A member's folder that's numbered too high to count.
 pub data ExtraMember { run: RunTime, name: Text }
@@ -88,8 +51,7 @@ data Inspection { stamp: Stamp, verdict: Verdict, is_lasting: Bool, is_settled: 
 data Total { member: Member, field: Text }
 
 pub type Inbox {
-  path: Path,
-  pub readonly config: Config,
+  pub readonly reader: Reader,
   inspections: Map<FileId, Inspection> = Map(),
   lowest_changes: Map<Total, Amount?> = Map(),  // at any point that has no mark
   in_use: Set<FileId> = Set(),
@@ -110,7 +72,9 @@ spec fn Inbox.arrived(self, file: FileId, field: Str) -> Source? {
   if any name in fields { name == field } { source } else { none }
 }
 
-pub fn Inbox.new(path: Path, take config: Config) -> Inbox { Inbox { path, config } }
+pub fn Inbox.new(path: Path, take config: Config) -> Inbox {
+  Inbox { reader: Reader { inbox: path, config } }
+}
 
 // Finds what the runs have for an edition, once the holders of any files have had time to let go.
 pub fn Inbox.survey(edit self, edition: Edition, now: Moment) -> Survey {
@@ -126,7 +90,7 @@ pub fn Inbox.survey(edit self, edition: Edition, now: Moment) -> Survey {
 
     // A search asks for each held file that it meets. So one wait serves every edition, and files
     // that stay held can't use up the time of those that would be let go.
-    for product in copy @config.products {
+    for product in copy @reader.config.products {
       for other in editions.open_at(product, now) {
         _ = @search(other, now) catch _ { continue }
       }
@@ -164,7 +128,7 @@ fn Inbox.wait_for_holders(edit self) {
 
   room = leases.max_open_files() / 2
   @patience.wait(() => {
-    held.retain(file => keep_open(@path, file, edit @kept_open, room) is :held)
+    held.retain(file => keep_open(@reader.inbox, file, edit @kept_open, room) is :held)
     held.is_empty()
   })
 
@@ -187,19 +151,10 @@ fn keep_open(inbox: Path, file: FileId, edit kept: Map<FileId, io.File>, room: I
 
 type Hold = held | free
 
-fn open(folder: io.Folder, file: FileId) -> io.File {
-  leases.without_waiting(() => folder.open(file.path()))
-}
-
-// Where Linux can't tell, as on NFS, the contents alone decide.
-fn has_writer(folder: io.Folder, file: FileId) -> Bool {
-  leases.without_waiting(() => folder.is_open_for_writing(file.path())) == true
-}
-
 // Looks at the runs that the edition can use, as far back as the first with enough members, since
 // no older one could be chosen. A run that's dated after `now` is passed over.
 fn Inbox.search(edit self, edition: Edition, now: Moment) -> Survey {
-  spec config = old @config
+  spec config = old @reader.config
 
   // Each run is asked for the product's field, at the hours that stand for the edition's times.
   claim before Inbox.line_up(_, _, run, hours, _, field, _) {
@@ -221,7 +176,7 @@ fn Inbox.search(edit self, edition: Edition, now: Moment) -> Survey {
   }
 
   // No run in the inbox is missed, unless a newer one has enough members.
-  claim before io.Folder.open_to_read(path) { path == (old self).path }
+  claim before io.Folder.open_to_read(path) { path == (old self).reader.inbox }
   claim if fails {
     io.Folder.open_to_read failed _ or io.Folder.list_names failed _ or Inbox.line_up failed _
   }
@@ -238,7 +193,7 @@ fn Inbox.search(edit self, edition: Edition, now: Moment) -> Survey {
     }
   }
 
-  folder = io.Folder.open_to_read(@path)
+  folder = io.Folder.open_to_read(@reader.inbox)
   oldest_first = folder.list_names().filter_map(name => RunTime.parse(name)).sorted()
   var survey = Survey {}
   for at, run in reverse oldest_first {
@@ -249,12 +204,12 @@ fn Inbox.search(edit self, edition: Edition, now: Moment) -> Survey {
     }
 
     if run.moment() > now { continue }
-    hours = edition.hours_from(run, @config) else continue
-    between = edition.hours_between_steps(run, hours, @config)
+    hours = edition.hours_from(run, @reader.config) else continue
+    between = edition.hours_between_steps(run, hours, @reader.config)
     lineup = @count_members(folder, run, hours, between, edition.product.field, edit survey.gaps)
     has_enough = lineup.members.size >= edition.product.min_members
     survey.lineups.push(lineup)
-    if lowest_extra_member(folder, run, @config.members) is some(extra) {
+    if lowest_extra_member(folder, run, @reader.config.members) is some(extra) {
       survey.extra_members.push(extra)
     }
 
@@ -289,71 +244,6 @@ pub spec fn is_accounted_for(run: RunTime, lineups: [Lineup], edition: Edition) 
   }
 }
 
-// Reads a field that a survey found, with none in place of each mark. It fails unless the file
-// still has the very same contents.
-pub fn Inbox.read_field(self, source: Source, field: Str) -> List<Reading?> {
-  claim if succeeds {
-    last io.File.read_all returned contents
-      and sha256.sha256(contents) == source.sha256
-      and Forecast.parse(contents, @config.grid).values(field) is some(numbers)
-      and result.size == numbers.size
-      and every point, number in numbers {
-        if number == @config.mark() { result[point] is none } else { result[point] == number }
-      }
-  }
-
-  file = source.id
-  found = read_unless_grown(open(io.Folder.open_to_read(@path), file), source.size) catch e {
-    fail Gap { file, problem: :unreadable(e.reason) }
-  }
-
-  contents = found else fail Gap { file, problem: :being_written }
-  if sha256.sha256(contents) != source.sha256 { fail Gap { file, problem: :being_written } }
-  values = Forecast.parse(contents, @config.grid).values(field) catch _ { none }
-  readings = values else panic("the survey read this field from the same bytes")
-  mark = @config.mark()
-  readings.map(reading => if reading == mark { none } else { some(reading) })
-}
-
-// Reads how much a running total changed at each point, over a period. The member has a file for
-// the period's end, after one for its beginning unless that's the run's start. A point has no
-// change if either file has a mark there.
-pub fn Inbox.read_changes(self, member: Member, field: Str) -> List<Amount?> {
-  claim if succeeds {
-    last Inbox.read_field(_, end, name) returned later
-      and member.sources.last() == end
-      and name == field
-      and result.size == later.size
-      and if member.sources.size == 1 {
-        every point, total in later { result[point] == total }
-      } else {
-        any Inbox.read_field(_, begin, _) returned earlier {
-          begin == member.sources[0] and every point, total in later {
-            point < earlier.size and match (earlier[point], total) {
-              (some(start), some(finish)) => result[point] == finish - start
-              else => result[point] is none
-            }
-          }
-        }
-      }
-  }
-
-  var changes = List<Amount?>()
-  changes.reserve(@config.grid.columns * @config.grid.rows)
-  match member.sources {
-    [end] => for total in @read_field(end, field) { changes.push(total) }
-    [begin, end] => {
-      earlier = @read_field(begin, field)
-      for point, total in @read_field(end, field) {
-        changes.push(totals.change_between(earlier[point], total))
-      }
-    }
-    else => panic("a period has two ends")
-  }
-
-  changes
-}
-
 // Has a file that couldn't be used inspected again, since a whole one may have replaced it. If this
 // has already happened to it in this pass, it's kept out of the rest, so that the pass ends.
 pub fn Inbox.doubt(edit self, gap: Gap) {
@@ -367,7 +257,7 @@ pub fn Inbox.doubt(edit self, gap: Gap) {
   @held_in_use.add(gap.file)
   room = leases.max_open_files() / 4
   for file in @inspections.keys() {
-    if keep_open(@path, file, edit @kept_open, room) is :held {
+    if keep_open(@reader.inbox, file, edit @kept_open, room) is :held {
       @inspections.swap_remove(file)
       @held_in_use.add(file)
     }
@@ -391,7 +281,7 @@ pub fn Inbox.end_pass(edit self) {
   // The files of a total that falls aren't used, so no digest would show a correction that their
   // stamps missed.
   for total, lowest in @lowest_changes {
-    if not totals.falls(lowest, @config.running_totals[total.field]) { continue }
+    if not totals.falls(lowest, @reader.config.running_totals[total.field]) { continue }
     for source in total.member.sources {
       if @inspections.get(source.id)?.is_settled == false { @inspections.swap_remove(source.id) }
     }
@@ -412,7 +302,7 @@ fn Inbox.count_members(
   claim if succeeds { result.run == run and result.hours == hours }
   claim if succeeds {
     last Inbox.line_up returned arrived
-      and if @config.running_totals.get(field) is some(tolerance) {
+      and if @reader.config.running_totals.get(field) is some(tolerance) {
         last Inbox.compare_totals(_, arrived.members, field) returned _
           and @lacks_just_falls(result, arrived, field, tolerance)
       } else {
@@ -424,7 +314,7 @@ fn Inbox.count_members(
   loop {
     var found = List<Gap>()
     var lineup = @line_up(folder, run, hours, between, field, edit found)
-    if @config.running_totals.get(field) is some(tolerance) {
+    if @reader.config.running_totals.get(field) is some(tolerance) {
       @compare_totals(lineup.members, field) catch gap {
         @doubt(gap)
         continue
@@ -511,14 +401,14 @@ spec fn was_compared(total: Total, lowest: Amount?) -> Bool {
 // This is none if every point has a mark.
 fn Inbox.lowest_change(self, member: Member, field: Str) -> Amount? {
   claim if succeeds {
-    last Inbox.read_changes(_, member, field) returned changes
+    last Reader.read_changes(_, member, field) returned changes
       and (result is none or changes.has(result))
       and every found in changes {
         if found is some(change) { result is some(lowest) and lowest <= change }
       }
   }
 
-  @read_changes(member, field).filter_map(change => change).min()
+  @reader.read_changes(member, field).filter_map(change => change).min()
 }
 
 fn Inbox.without_falls(
@@ -567,7 +457,7 @@ fn Inbox.line_up(
   // A member counts only if it belongs to the ensemble and each of its files has arrived.
   claim if succeeds {
     every member in result.members {
-      member.number < @config.members
+      member.number < @reader.config.members
         and every source in member.sources { @arrived(source.id, field) == source }
     }
   }
@@ -580,9 +470,9 @@ fn Inbox.line_up(
   // It's left out only if it may have one, or one of its files couldn't be found, is too large or
   // hasn't arrived.
   claim if succeeds {
-    every number in 0..@config.members {
+    every number in 0..@reader.config.members {
       (any member in result.members { member.number == number })
-        or was_passed_over(number, @config.max_file_bytes)
+        or was_passed_over(number, @reader.config.max_file_bytes)
         or any hour in hours {
           @arrived(FileId { run, member: number, hour }, field) is none
         }
@@ -596,7 +486,7 @@ fn Inbox.line_up(
   }
 
   var candidates = List<Candidate>()
-  for number in 0..@config.members {
+  for number in 0..@reader.config.members {
     invariant every candidate in candidates {
       candidate.number < number
         and is_for(candidate, run, hours)
@@ -605,7 +495,7 @@ fn Inbox.line_up(
 
     invariant every done in 0..number {
       (any candidate in candidates { candidate.number == done })
-        or was_passed_over(done, @config.max_file_bytes)
+        or was_passed_over(done, @reader.config.max_file_bytes)
     }
 
     found: Candidate? = find_candidate(folder, run, number, hours) catch gap {
@@ -622,7 +512,7 @@ fn Inbox.line_up(
 
     for file in extras { gaps.push(Gap { file, problem: :between_steps }) }
     candidate = found else continue
-    oversized = candidate.files.filter(((_, stamp)) => stamp.size > @config.max_file_bytes)
+    oversized = candidate.files.filter(((_, stamp)) => stamp.size > @reader.config.max_file_bytes)
     for (file, _) in oversized { gaps.push(Gap { file, problem: :too_large }) }
     if extras.is_empty() and oversized.is_empty() { candidates.push(candidate) }
   }
@@ -732,7 +622,7 @@ fn Inbox.blank_files(self, candidate: Candidate, field: Str) -> List<Gap> {
 }
 
 fn Inbox.inspect_changed(edit self, folder: io.Folder, files: [(FileId, Stamp)]) {
-  claim @config.members == old @config.members
+  claim @reader.config.members == old @reader.config.members
 
   // No verdict is stale. Each was just reached, or else is a lasting one for the same stamp.
   claim if succeeds {
@@ -750,7 +640,7 @@ fn Inbox.inspect_changed(edit self, folder: io.Folder, files: [(FileId, Stamp)])
     not (@inspections.get(file) is some(last) and last.is_lasting and last.stamp == stamp)
   })
 
-  config = @config
+  config = @reader.config
   now = Clock.now()
   inspected =
     cores.map(changed, ((file, stamp)) => (file, inspect(folder, file, stamp, config, now)))
@@ -806,10 +696,6 @@ fn inspect(
 
 // A larger file is searched for holes before it's loaded.
 const large_file_bytes = 64 << 20
-
-fn read_unless_grown(file: io.File, size: Int) -> List<u8>? {
-  file.read_all(size) catch io.Error { reason: :too_large, .. } { none }
-}
 
 fn judge(folder: io.Folder, file: FileId, config: Config) -> Verdict {
   // A whole file had no writer, and its size and digest are those of the bytes that were checked.

@@ -149,11 +149,11 @@ test "one that's corrected in the same tick is caught by its digest, and then co
   overwrite(file_text(today, 1, 12).replace("1 12", "7 12"))
   stale = inbox.look().lineups[0].members[1].sources[1]
   gap = Gap { file: stale.id, problem: :being_written }
-  expect inbox.read_field(stale, "rain") fails found and found == gap
+  expect inbox.reader.read_field(stale, "rain") fails found and found == gap
 
   inbox.doubt(gap)
   fresh = inbox.look().lineups[0].members[1].sources[1]
-  expect inbox.read_field(fresh, "rain") == [7, 12]
+  expect inbox.reader.read_field(fresh, "rain") == [7, 12]
 }
 
 test "a file that can't be read is tried again, though it hasn't changed" {
@@ -218,7 +218,7 @@ fn put_totals(hour: Int, rain_row: Str, snow_row: Str = "0 0") {
 // Makes a pass, and returns how many members count toward rain and toward snow.
 fn Inbox.count_totals(edit self) -> List<Size> {
   var counts = List<Size>()
-  for product in copy @config.products {
+  for product in copy @reader.config.products {
     survey = @survey(Edition { product, cycle: run_named(today) }, utc("2027-03-01T09:00"))
     counts.push(survey.lineups[0].members.size)
   }

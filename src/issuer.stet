@@ -126,7 +126,7 @@ fn Issuer.update(edit self, edition: Edition) {
 
   // None is negative if they're from running totals.
   claim before forecasts.format_rows(values, _) {
-    if (old self).incoming.config.running_totals.has(edition.product.field) {
+    if (old self).incoming.reader.config.running_totals.has(edition.product.field) {
       every value in values { not compute.is_negative(value) }
     }
   }
@@ -161,7 +161,7 @@ fn Issuer.update(edit self, edition: Edition) {
       if progress.has(member) { compute.member_values(_, edition.product, member) returned _ }
     }
 
-    invariant if @incoming.config.running_totals.has(edition.product.field) {
+    invariant if @incoming.reader.config.running_totals.has(edition.product.field) {
       compute.has_no_negative(progress)
     }
 
@@ -181,7 +181,7 @@ fn Issuer.update(edit self, edition: Edition) {
       :mark_unavailable => @publish(Issue.new(situation, number, Clock.now(), :unavailable), none)
       :issue(lineup, reason) => {
         values = compute.product_values(
-          @incoming,
+          @incoming.reader,
           edition.product,
           lineup,
           edit progress,

@@ -5,11 +5,11 @@ import json
 import settings
 import sockets
 import system
-import ./inbox as incoming
 import ./issuer { Issuer }
 import ./locks { OutboxLock }
 import ./outbox
 import ./products { Config }
+import ./readers
 import ./status
 import ./watcher
 
@@ -26,8 +26,8 @@ claim never uses files except [
 ]
 
 // A forecast file is only opened in the ways that don't wait for another program's lease.
-claim never uses io.Folder.open except [incoming.open]
-claim never uses io.Folder.is_open_for_writing except [incoming.has_writer]
+claim never uses io.Folder.open except [readers.open]
+claim never uses io.Folder.is_open_for_writing except [readers.has_writer]
 
 // Issues forecast products when enough members of an ensemble have arrived.
 data Options {
