@@ -2,18 +2,18 @@
 import cores
 import file_details
 import io
-import sha256
 import system { FileTime }
 import tasks
 import ./editions { Edition }
-import ./forecasts { Amount, Flaw, Forecast, Reading }
+import ./forecasts { Amount, Flaw }
 import ./gaps { Gap, Problem }
 import ./leases { Patience }
 import ./lineups { Lineup, Member, Source }
 import ./products { Config }
-import ./readers { Reader, has_writer, open, read_unless_grown }
+import ./readers { Reader, open }
 import ./runs { FileId, Hour, RunTime, file_name, member_folder }
 import ./totals { Tolerance }
+import ./verdicts { Verdict, judge }
 
 // A member's folder that's numbered too high to count.
 pub data ExtraMember { run: RunTime, name: Text }
@@ -37,10 +37,6 @@ data Stamp { inode: Int, size: Int, changed: FileTime }
 
 // A disk's clock may be this coarse, so a stamp can miss a change that follows another this soon.
 const disk_tick = 2s
-
-// A file can have any number of fields, so `fields` has only those that a product is made from.
-// `blank` has those of them with a mark at every point.
-type Verdict = whole(Source, fields: List<Text>, blank: List<Text>) | refused(Problem)
 
 // `is_lasting` means that the verdict holds for as long as the stamp does, and `is_settled` that
 // the stamp was too old to miss a change.
@@ -67,9 +63,8 @@ pub type Inbox {
 spec fn Inbox.arrived(self, file: FileId, field: Str) -> Source? {
   if @distrusted.has(file) { return none }
   inspection = @inspections.get(file) else return none
-  :whole(source, fields, blank) = inspection.verdict else return none
-  if any name in blank { name == field } { return none }
-  if any name in fields { name == field } { source } else { none }
+  :whole(source, fields) = inspection.verdict else return none
+  if fields.get(field) is :some_values { source } else { none }
 }
 
 pub fn Inbox.new(path: Path, take config: Config) -> Inbox {
@@ -275,7 +270,7 @@ pub fn Inbox.end_pass(edit self) {
   used = replace(edit @in_use, Set())
   @inspections.retain((file, _) => used.has(file))
   @lowest_changes.retain((total, _) => total.member.sources.all(source => {
-    @inspections.get(source.id)?.verdict is some(:whole(latest, _, _)) and latest == source
+    @inspections.get(source.id)?.verdict is some(:whole(latest, _)) and latest == source
   }))
 
   // The files of a total that falls aren't used, so no digest would show a correction that their
@@ -480,7 +475,7 @@ fn Inbox.line_up(
   }
 
   // No file is judged by its inspection until that's been brought up to date.
-  claim before Inbox.as_member(_, candidate, _) {
+  claim before Inbox.as_member(_, candidate, _, _) {
     last Inbox.inspect_changed(_, _, files) returned _
       and every found in candidate.files { files.has(found) }
   }
@@ -527,12 +522,7 @@ fn Inbox.line_up(
       }
     }
 
-    member = @as_member(candidate, field) catch gap {
-      if gap.problem is not :only_marks { gaps.push(gap) }
-      gaps.append(@blank_files(candidate, field))
-      continue
-    }
-
+    member = @as_member(candidate, field, edit gaps) else continue
     if not lineup.admit(member) { panic("a whole file is the one that its name says") }
   }
 
@@ -591,34 +581,35 @@ spec fn was_passed_over(number: Size, max_file_bytes: Int) -> Bool {
     or any find_files(_, _, member, _) returned files { member == number and not files.is_empty() }
 }
 
-fn Inbox.as_member(self, candidate: Candidate, field: Str) -> Member {
-  claim fails == any found in candidate.files { @arrived(found.0, field) is none }
-  claim if succeeds {
-    result.number == candidate.number
-      and result.sources.size == candidate.files.size
-      and every at, source in result.sources { @arrived(candidate.files[at].0, field) == source }
+// This is none if any of the files can't be used. The first of those is added to `gaps`, and so is
+// each file of only marks.
+fn Inbox.as_member(self, candidate: Candidate, field: Str, edit gaps: List<Gap>) -> Member? {
+  claim (result is none) == any found in candidate.files { @arrived(found.0, field) is none }
+  claim if result is some(member) {
+    member.number == candidate.number
+      and member.sources.size == candidate.files.size
+      and every at, source in member.sources { @arrived(candidate.files[at].0, field) == source }
   }
 
-  var sources = List<Source>()
-  for (file, _) in candidate.files {
-    if @distrusted.get(file) is some(problem) { fail Gap { file, problem } }
-    match @inspections[file].verdict {
-      :whole(_, _, blank) if blank.has(field) => fail Gap { file, problem: :only_marks }
-      :whole(source, fields, _) if fields.has(field) => sources.push(source)
-      :whole(_, _, _) => fail Gap { file, problem: :lacks_field(field) }
-      :refused(problem) => fail Gap { file, problem }
+  var sources = List<Source>(), unusable = List<Gap>()
+  for done, (file, _) in candidate.files {
+    invariant if unusable.is_empty() {
+      sources.size == done
+        and every at, source in sources { @arrived(candidate.files[at].0, field) == source }
+    }
+
+    if @distrusted.get(file) is some(problem) { unusable.push(Gap { file, problem }) }
+    sources.push(@inspections[file].verdict.source_of(field)) catch problem {
+      unusable.push(Gap { file, problem })
     }
   }
 
-  Member { number: candidate.number, sources }
-}
+  if unusable.is_empty() { return Member { number: candidate.number, sources } }
+  for at, gap in take unusable {
+    if at == 0 or gap.problem is :only_marks { gaps.push(gap) }
+  }
 
-// Each of these is named, whatever else keeps the member out.
-fn Inbox.blank_files(self, candidate: Candidate, field: Str) -> List<Gap> {
-  candidate.files.filter_map(((file, _)) => {
-    is_blank = @inspections[file].verdict is :whole(_, _, blank) and blank.has(field)
-    if is_blank { Gap { file, problem: :only_marks } } else { none }
-  })
+  none
 }
 
 fn Inbox.inspect_changed(edit self, folder: io.Folder, files: [(FileId, Stamp)]) {
@@ -673,7 +664,7 @@ fn inspect(
   now: Moment,
 ) -> Inspection {
   claim if succeeds { result.stamp == stamp }
-  claim if succeeds and result.verdict is :whole(_, _, _) {
+  claim if succeeds and result.verdict is :whole(_, _) {
     last judge(_, file, config) returned verdict and verdict == result.verdict
   }
 
@@ -686,71 +677,11 @@ fn inspect(
 
   is_settled = stamp.changed.moment() + disk_tick < now
   is_lasting = match verdict {
-    :whole(_, _, blank) if blank.is_empty() => true  // Its digest is checked again when it's used.
+    // Its digest is checked again when it's used.
+    :whole(_, fields) if fields.all((_, content) => content is :some_values) => true
     :refused(:being_written | :unreadable(_)) => false
     else => is_settled
   }
 
   Inspection { stamp, verdict, is_lasting, is_settled }
-}
-
-// A larger file is searched for holes before it's loaded.
-const large_file_bytes = 64 << 20
-
-fn judge(folder: io.Folder, file: FileId, config: Config) -> Verdict {
-  // A whole file had no writer, and its size and digest are those of the bytes that were checked.
-  claim before io.Folder.open(_, path) { path == file.path() }
-  claim if succeeds and result is :whole(source, _, _) {
-    source.id == file
-      and last io.Folder.is_open_for_writing(_, file.path()) returned is_open
-      and is_open != true
-      and last io.File.read_all returned contents
-      and Forecast.parse(contents, config.grid).id == file
-      and source.size == contents.size
-      and source.sha256 == sha256.sha256(contents)
-  }
-
-  // A field is blank just when those bytes have only the configuration's mark in it.
-  claim if succeeds and result is :whole(_, fields, blank) {
-    last io.File.read_all returned contents and every field in fields {
-      blank.has(field)
-        == (config.mark() is some(mark)
-          and Forecast.parse(contents, config.grid).has_only(field, mark))
-    }
-  }
-
-  // That answer comes after the bytes were read, since a sender can begin at any time.
-  claim after io.File.read_all returned _ { io.Folder.is_open_for_writing(_, file.path()) called }
-
-  // Nothing above the limit is loaded, even if the file has grown since it was found.
-  claim before io.File.read_all(_, max_bytes) { max_bytes <= config.max_file_bytes }
-  claim if succeeds and result is :whole(source, _, _) { source.size <= config.max_file_bytes }
-
-  if has_writer(folder, file) { return :refused(:being_written) }
-
-  // An unfinished file may be huge, and may be looked at in every pass, so only its tail is read.
-  opened = open(folder, file)
-  size = opened.size()
-  if size > config.max_file_bytes { return :refused(:too_large) }
-  tail_size = min(size, 4096)
-  tail = opened.read_exact(size - tail_size, tail_size) else return :refused(:being_written)
-  if not forecasts.has_end(tail) { fail Flaw.no_end }
-
-  // A write at a wrong offset can leave a hole that's larger than memory, and a hole reads as
-  // zeros.
-  if size > large_file_bytes {
-    opened.read_with(chunk => if chunk.has(0) { fail Flaw.not_text })
-  }
-
-  contents = read_unless_grown(opened, size) else return :refused(:being_written)
-  if has_writer(folder, file) { return :refused(:being_written) }
-
-  forecast = Forecast.parse(contents, config.grid)
-  if forecast.id != file { return :refused(:misfiled(forecast.id)) }
-  forecast.check_values()
-  source = Source { id: forecast.id, size: contents.size, sha256: sha256.sha256(contents) }
-  needed: List<Text> = config.products.map(product => product.field)
-  fields = needed.filter(field => forecast.has_field(field))
-  blank = fields.filter(field => config.mark() is some(mark) and forecast.has_only(field, mark))
-  :whole(source, fields, blank)
 }
