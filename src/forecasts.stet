@@ -112,7 +112,7 @@ fn Forecast.headings(self) -> Headings {
 }
 
 // Finds the first heading whose name has been used before. A Set of the names could take several
-// times the file's size, so this hash table has only a short mark for each.
+// times the file's size, so this hash table has only a short fingerprint for each.
 fn Forecast.first_repeat(self) -> Size? {
   // The seed depends on every name, so that names can't be chosen to collide.
   var seed: u64 = 0, count = 0
@@ -121,15 +121,18 @@ fn Forecast.first_repeat(self) -> Size? {
     count += 1
   }
 
-  var marks = List.filled(2 * count, u32(0))
+  var fingerprints = List.filled(2 * count, u32(0))
   for heading in @headings() {
     name = name_at(@text, heading)
     hash = hash_name(seed, name)
-    mark = u32.wrap(hash) | 1
-    var slot = Int(hash >> 32) % marks.size
-    while marks[slot] != 0 and marks[slot] != mark { slot = (slot + 1) % marks.size }
-    if marks[slot] == mark and @heading_of(name) != heading { return heading }
-    marks[slot] = mark
+    fingerprint = u32.wrap(hash) | 1
+    var slot = Int(hash >> 32) % fingerprints.size
+    while fingerprints[slot] != 0 and fingerprints[slot] != fingerprint {
+      slot = (slot + 1) % fingerprints.size
+    }
+
+    if fingerprints[slot] == fingerprint and @heading_of(name) != heading { return heading }
+    fingerprints[slot] = fingerprint
   }
 
   none

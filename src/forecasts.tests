@@ -21,8 +21,8 @@ fn read_all(contents: [u8]) -> List<List<Reading>> {
 }
 
 test "a file gives its identity and its fields" {
-  mark = each("", "\u{feff}")
-  text = "{mark}{sample}\n".replace("\n", each("\n", "\r\n"))
+  prefix = each("", "\u{feff}")
+  text = "{prefix}{sample}\n".replace("\n", each("\n", "\r\n"))
   forecast = Forecast.parse(text, grid)
   expect forecast.id.path() == "2027010800/m03/f024.txt"
   expect forecast.fields() == ["rain", "cold"]

@@ -499,17 +499,17 @@ fn Inbox.line_up(
     }
 
     // This comes second, so that no file is missed that arrived before the needed ones.
-    extras = find_files(folder, run, number, between) catch e {
+    between_steps = find_files(folder, run, number, between) catch e {
       file = FileId { run, member: number, hour: hours[0] }
       if found is not none { gaps.push(Gap { file, problem: :unreadable(e.reason) }) }
       continue
     }
 
-    for file in extras { gaps.push(Gap { file, problem: :between_steps }) }
+    for file in between_steps { gaps.push(Gap { file, problem: :between_steps }) }
     candidate = found else continue
     oversized = candidate.files.filter(((_, stamp)) => stamp.size > @reader.config.max_file_bytes)
     for (file, _) in oversized { gaps.push(Gap { file, problem: :too_large }) }
-    if extras.is_empty() and oversized.is_empty() { candidates.push(candidate) }
+    if between_steps.is_empty() and oversized.is_empty() { candidates.push(candidate) }
   }
 
   @inspect_changed(folder, candidates.flat_map(candidate => candidate.files))

@@ -1326,11 +1326,11 @@ type Hours = Int where 1 <= it <= 36
 type Step =
   | send(SampleRun, SampleMember, SampleMember)
   | send_one(SampleRun, SampleMember, Slot)
-  | send_blank(SampleRun, SampleMember, Slot, Field)
+  | send_only_marks(SampleRun, SampleMember, Slot, Field)
   | cut_short(SampleRun, SampleMember, Slot)
   | remove(SampleRun, SampleMember, Slot)
-  | send_extra(SampleRun, SampleMember, AnyHour, is_whole: Bool)
-  | remove_extras(SampleRun)
+  | send_at_any_hour(SampleRun, SampleMember, AnyHour, is_whole: Bool)
+  | remove_between_steps(SampleRun)
   | clear_away(SampleRun)
   | pass_time(Hours)
   | stop(Stop)  // The watcher stays down during the next step.
@@ -1344,8 +1344,8 @@ fn file_at(spacing: Spacing, from: SampleRun, member: Int, slot: Int) -> File {
 }
 
 // A file that's sent again has other values.
-fn send(edit expected: Model, file: File, blank: Field? = none) {
-  version = Version { number: (expected.whole.get(file)?.number else 0) + 1, blank }
+fn send(edit expected: Model, file: File, only_marks_in: Field? = none) {
+  version = Version { number: (expected.whole.get(file)?.number else 0) + 1, only_marks_in }
   expected.whole[file] = version
   expected.present.add(file)
   write_file("in/{file.path()}", file.contents(version))
@@ -1383,15 +1383,15 @@ fn take_step(edit expected: Model, step: Step, process: HostProcess) {
       }
     }
     :send_one(from, member, slot) => send(edit expected, file_at(spacing, from, member, slot))
-    :send_blank(from, member, slot, field) =>
+    :send_only_marks(from, member, slot, field) =>
       send(edit expected, file_at(spacing, from, member, slot), field)
     :cut_short(from, member, slot) => cut_short(edit expected, file_at(spacing, from, member, slot))
     :remove(from, member, slot) => remove(edit expected, file_at(spacing, from, member, slot))
-    :send_extra(from, member, hour, is_whole) => {
+    :send_at_any_hour(from, member, hour, is_whole) => {
       file = File { run: from.start, member, hour }
       if is_whole { send(edit expected, file) } else { cut_short(edit expected, file) }
     }
-    :remove_extras(from) => for file in expected.present.keys() {
+    :remove_between_steps(from) => for file in expected.present.keys() {
       if file.run == from.start and not spacing.file_hours().has(file.hour) {
         remove(edit expected, file)
       }
@@ -1489,9 +1489,9 @@ test "and through a long, busy day" (seed: u16) with scenarios {
       8 => :remove(from, member, slot)
       9 => :clear_away(from)
       10..=12 => :pass_time(1 + rng.below(4))
-      13 | 14 => :send_extra(from, member, rng.below(49), rng.below(2) == 0)
-      15 => :remove_extras(from)
-      16 | 17 => :send_blank(from, member, slot, Field.all[rng.below(3)])
+      13 | 14 => :send_at_any_hour(from, member, rng.below(49), rng.below(2) == 0)
+      15 => :remove_between_steps(from)
+      16 | 17 => :send_only_marks(from, member, slot, Field.all[rng.below(3)])
       else => :stop(Stop.all[rng.below(3)])
     })
   }
@@ -1503,10 +1503,10 @@ test "and with one more file at any hour, in the cycle's own run or an older one
   set_time_limit(120s)
   (from, hour) = (each(SampleRun.midnight, SampleRun.last_noon), each(0..=31))
   _ = compare_with_model(each(Spacing.all), [
-    :send_extra(from, 0, hour, hour % 2 == 0),
+    :send_at_any_hour(from, 0, hour, hour % 2 == 0),
     :send(from, 0, 1),
     :pass_time(1),
-    :remove_extras(from),
+    :remove_between_steps(from),
   ])
 }
 
@@ -1514,7 +1514,7 @@ test "and with only marks in any field of any file, until that's corrected" with
   set_time_limit(120s)
   (from, slot, field) =
     (each(SampleRun.midnight, SampleRun.last_noon), each(1..=7), each(Field.all))
-  var steps: List<Step> = [:pass_time(1), :send(from, 0, 0), :send_blank(from, 1, slot, field)]
+  var steps: List<Step> = [:pass_time(1), :send(from, 0, 0), :send_only_marks(from, 1, slot, field)]
   for other in 1..=7 {
     if other != slot { steps.push(:send_one(from, 1, other)) }
   }

@@ -102,13 +102,13 @@ pub data File { run: Int, member: Int, hour: Int }
 
 pub fn File.path(self) -> Text { "{name(@run)}/m0{@member}/f{@hour.zero_pad(3)}.txt" }
 
-// One sending of a file. The `blank` field has the mark at every point.
-pub data Version { number: Int, blank: Field? = none }
+// One sending of a file. One of its fields may have only marks.
+pub data Version { number: Int, only_marks_in: Field? = none }
 
 // Scattered multiples of 12, so that a mean of up to four is whole.
 fn File.value(self, field: Field, version: Version, point: Int) -> Int {
   mixed = @run * 7 + @member * 13 + @hour * 5 + Int(field) * 17 + version.number * 3 + point * 11
-  if mixed.floor_mod(19) == 0 or version.blank == field { return mark }
+  if mixed.floor_mod(19) == 0 or version.only_marks_in == field { return mark }
   if field is :snow { return 12 * (@hour + (mixed * mixed).floor_mod(41) - 26) }  // It often dips.
   12 * ((mixed * mixed).floor_mod(101) - 20)
 }
