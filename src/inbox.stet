@@ -2,18 +2,16 @@
 import cores
 import file_details
 import io
-import system { FileTime }
-import tasks
 import ./editions { Edition }
-import ./forecasts { Amount, Flaw }
-import ./gaps { Gap, Problem }
+import ./forecasts { Amount }
+import ./gaps { Gap }
+import ./inspections { Inspections, Stamp }
 import ./leases { Patience }
 import ./lineups { Lineup, Member, Source }
 import ./products { Config }
 import ./readers { Reader, open }
 import ./runs { FileId, Hour, RunTime, file_name, member_folder }
 import ./totals { Tolerance }
-import ./verdicts { Verdict, judge }
 
 // A member's folder that's numbered too high to count.
 pub data ExtraMember { run: RunTime, name: Text }
@@ -31,40 +29,18 @@ pub data Survey {
   extra_members: List<ExtraMember> = [],
 }
 
-// This differs once a file has been written or replaced. A sender can set the time that a file was
-// modified, but not the time that it changed.
-data Stamp { inode: Int, size: Int, changed: FileTime }
-
-// A disk's clock may be this coarse, so a stamp can miss a change that follows another this soon.
-const disk_tick = 2s
-
-// `is_lasting` means that the verdict holds for as long as the stamp does, and `is_settled` that
-// the stamp was too old to miss a change.
-data Inspection { stamp: Stamp, verdict: Verdict, is_lasting: Bool, is_settled: Bool }
-
 // A member's running total over a period. A Member has its files' digests, so one with a corrected
 // file is another key.
 data Total { member: Member, field: Text }
 
 pub type Inbox {
   pub readonly reader: Reader,
-  inspections: Map<FileId, Inspection> = Map(),
+  inspected: Inspections = Inspections.new(),
   lowest_changes: Map<Total, Amount?> = Map(),  // at any point that has no mark
-  in_use: Set<FileId> = Set(),
-  doubted: Set<FileId> = Set(),
-  distrusted: Map<FileId, Problem> = Map(),
   patience: Patience = Patience { left: leases.inbox_allowance },
   held_in_use: Set<FileId> = Set(),  // found held when values were needed, since the last wait
   waits: Map<FileId, Int> = Map(),  // for each file, in this pass
   kept_open: Map<FileId, io.File> = Map(),  // so that no new lease can be taken in this pass
-}
-
-// The file as it was when it was last inspected, if it was whole and had a value in the field.
-spec fn Inbox.arrived(self, file: FileId, field: Str) -> Source? {
-  if @distrusted.has(file) { return none }
-  inspection = @inspections.get(file) else return none
-  :whole(source, fields) = inspection.verdict else return none
-  if fields.get(field) is :some_values { source } else { none }
 }
 
 pub fn Inbox.new(path: Path, take config: Config) -> Inbox {
@@ -102,7 +78,7 @@ const max_waits = 2
 // The files that were found held, and haven't been given up on in this pass.
 fn Inbox.newly_held(self) -> List<FileId> {
   var held = copy @held_in_use
-  for file, inspection in @inspections {
+  for file, inspection in @inspected.latest {
     if inspection.verdict is :refused(:unreadable(:busy)) { held.add(file) }
   }
 
@@ -115,9 +91,7 @@ fn Inbox.wait_for_holders(edit self) {
   var held = @newly_held()
   @held_in_use = Set()
   for file in held {
-    @inspections.swap_remove(file)
-    @doubted.swap_remove(file)
-    @distrusted.swap_remove(file)
+    @inspected.start_afresh(file)
     @waits.increment(file)
   }
 
@@ -128,7 +102,7 @@ fn Inbox.wait_for_holders(edit self) {
   })
 
   for file in held {
-    @distrusted[file] = :unreadable(:busy)
+    @inspected.leave_out(Gap { file, problem: :unreadable(:busy) })
     @waits[file] = max_waits
   }
 }
@@ -242,18 +216,16 @@ pub spec fn is_accounted_for(run: RunTime, lineups: [Lineup], edition: Edition) 
 // Has a file that couldn't be used inspected again, since a whole one may have replaced it. If this
 // has already happened to it in this pass, it's kept out of the rest, so that the pass ends.
 pub fn Inbox.doubt(edit self, gap: Gap) {
-  @inspections.swap_remove(gap.file)
-  if not @doubted.add(gap.file) { @distrusted[gap.file] = gap.problem }
-
+  @inspected.retry_once(gap)
   if gap.problem is not :unreadable(:busy) { return }
 
   // Others that were found whole may be held too, and they should all share one wait. The rest may
   // be between two leases, so they're kept open, with room left for those that are waited for.
   @held_in_use.add(gap.file)
   room = leases.max_open_files() / 4
-  for file in @inspections.keys() {
+  for file in @inspected.latest.keys() {
     if keep_open(@reader.inbox, file, edit @kept_open, room) is :held {
-      @inspections.swap_remove(file)
+      @inspected.forget(file)
       @held_in_use.add(file)
     }
   }
@@ -261,25 +233,18 @@ pub fn Inbox.doubt(edit self, gap: Gap) {
 
 // Ends a pass over the products, and forgets the files that none of them needed.
 pub fn Inbox.end_pass(edit self) {
-  @doubted = Set()
   @held_in_use = Set()
   @waits = Map()
   @kept_open = Map()
   @patience.left = leases.inbox_allowance
-  for file, _ in replace(edit @distrusted, Map()) { @in_use.swap_remove(file) }
-  used = replace(edit @in_use, Set())
-  @inspections.retain((file, _) => used.has(file))
+  @inspected.end_pass()
   @lowest_changes.retain((total, _) => total.member.sources.all(source => {
-    @inspections.get(source.id)?.verdict is some(:whole(latest, _)) and latest == source
+    @inspected.latest.get(source.id)?.verdict is some(:whole(latest, _)) and latest == source
   }))
 
-  // The files of a total that falls aren't used, so no digest would show a correction that their
-  // stamps missed.
   for total, lowest in @lowest_changes {
     if not totals.falls(lowest, @reader.config.running_totals[total.field]) { continue }
-    for source in total.member.sources {
-      if @inspections.get(source.id)?.is_settled == false { @inspections.swap_remove(source.id) }
-    }
+    for source in total.member.sources { @inspected.note_unused(source.id) }
   }
 }
 
@@ -453,7 +418,7 @@ fn Inbox.line_up(
   claim if succeeds {
     every member in result.members {
       member.number < @reader.config.members
-        and every source in member.sources { @arrived(source.id, field) == source }
+        and every source in member.sources { @inspected.arrived(source.id, field) == source }
     }
   }
 
@@ -469,14 +434,14 @@ fn Inbox.line_up(
       (any member in result.members { member.number == number })
         or was_passed_over(number, @reader.config.max_file_bytes)
         or any hour in hours {
-          @arrived(FileId { run, member: number, hour }, field) is none
+          @inspected.arrived(FileId { run, member: number, hour }, field) is none
         }
     }
   }
 
   // No file is judged by its inspection until that's been brought up to date.
   claim before Inbox.as_member(_, candidate, _, _) {
-    last Inbox.inspect_changed(_, _, files) returned _
+    last Inspections.refresh(_, _, files, _) returned _
       and every found in candidate.files { files.has(found) }
   }
 
@@ -512,13 +477,13 @@ fn Inbox.line_up(
     if between_steps.is_empty() and oversized.is_empty() { candidates.push(candidate) }
   }
 
-  @inspect_changed(folder, candidates.flat_map(candidate => candidate.files))
+  @inspected.refresh(folder, candidates.flat_map(candidate => candidate.files), @reader.config)
 
   var lineup = Lineup.new(run, hours)
   for at, candidate in candidates {
     invariant every done in candidates[..at] {
       (any member in lineup.members { member.number == done.number }) or any hour in hours {
-        @arrived(FileId { run, member: done.number, hour }, field) is none
+        @inspected.arrived(FileId { run, member: done.number, hour }, field) is none
       }
     }
 
@@ -584,22 +549,26 @@ spec fn was_passed_over(number: Size, max_file_bytes: Int) -> Bool {
 // This is none if any of the files can't be used. The first of those is added to `gaps`, and so is
 // each file of only marks.
 fn Inbox.as_member(self, candidate: Candidate, field: Str, edit gaps: List<Gap>) -> Member? {
-  claim (result is none) == any found in candidate.files { @arrived(found.0, field) is none }
+  claim (result is none)
+    == any found in candidate.files { @inspected.arrived(found.0, field) is none }
   claim if result is some(member) {
     member.number == candidate.number
       and member.sources.size == candidate.files.size
-      and every at, source in member.sources { @arrived(candidate.files[at].0, field) == source }
+      and every at, source in member.sources {
+        @inspected.arrived(candidate.files[at].0, field) == source
+      }
   }
 
   var sources = List<Source>(), unusable = List<Gap>()
   for done, (file, _) in candidate.files {
     invariant if unusable.is_empty() {
-      sources.size == done
-        and every at, source in sources { @arrived(candidate.files[at].0, field) == source }
+      sources.size == done and every at, source in sources {
+        @inspected.arrived(candidate.files[at].0, field) == source
+      }
     }
 
-    if @distrusted.get(file) is some(problem) { unusable.push(Gap { file, problem }) }
-    sources.push(@inspections[file].verdict.source_of(field)) catch problem {
+    if @inspected.why_left_out(file) is some(problem) { unusable.push(Gap { file, problem }) }
+    sources.push(@inspected.latest[file].verdict.source_of(field)) catch problem {
       unusable.push(Gap { file, problem })
     }
   }
@@ -610,78 +579,4 @@ fn Inbox.as_member(self, candidate: Candidate, field: Str, edit gaps: List<Gap>)
   }
 
   none
-}
-
-fn Inbox.inspect_changed(edit self, folder: io.Folder, files: [(FileId, Stamp)]) {
-  claim @reader.config.members == old @reader.config.members
-
-  // No verdict is stale. Each was just reached, or else is a lasting one for the same stamp.
-  claim if succeeds {
-    every found in files {
-      @inspections.get(found.0) is some(latest)
-        and ((latest.is_lasting
-            and latest.stamp == found.1
-            and (old self).inspections.get(found.0) == latest)
-          or was_inspected(found.0, latest))
-    }
-  }
-
-  for (file, _) in files { @in_use.add(file) }
-  changed = files.filter(((file, stamp)) => {
-    not (@inspections.get(file) is some(last) and last.is_lasting and last.stamp == stamp)
-  })
-
-  config = @reader.config
-  now = Clock.now()
-  inspected =
-    cores.map(changed, ((file, stamp)) => (file, inspect(folder, file, stamp, config, now)))
-  spec fresh = inspected
-  prove every at in 0..changed.size { fresh[at].0 == changed[at].0 }
-  prove every pair in fresh { was_inspected(pair.0, pair.1) }
-  for at, (file, inspection) in take inspected {
-    invariant every pair in fresh[..at] {
-      @inspections.get(pair.0) is some(latest) and was_inspected(pair.0, latest)
-    }
-
-    invariant every other: FileId {
-      @inspections.get(other) == (old self).inspections.get(other)
-        or (@inspections.get(other) is some(latest) and was_inspected(other, latest))
-    }
-
-    @inspections[file] = inspection
-  }
-}
-
-spec fn was_inspected(file: FileId, inspection: Inspection) -> Bool {
-  any inspect(_, inspected, _, _, _) returned made { inspected == file and made == inspection }
-}
-
-fn inspect(
-  folder: io.Folder,
-  file: FileId,
-  stamp: Stamp,
-  config: Config,
-  now: Moment,
-) -> Inspection {
-  claim if succeeds { result.stamp == stamp }
-  claim if succeeds and result.verdict is :whole(_, _) {
-    last judge(_, file, config) returned verdict and verdict == result.verdict
-  }
-
-  verdict = judge(folder, file, config) catch failure {
-    match failure {
-      Flaw(flaw) => :refused(:flawed(flaw))
-      io.Error(e) => if e.reason is :canceled { fail e } else { :refused(:unreadable(e.reason)) }
-    }
-  }
-
-  is_settled = stamp.changed.moment() + disk_tick < now
-  is_lasting = match verdict {
-    // Its digest is checked again when it's used.
-    :whole(_, fields) if fields.all((_, content) => content is :some_values) => true
-    :refused(:being_written | :unreadable(_)) => false
-    else => is_settled
-  }
-
-  Inspection { stamp, verdict, is_lasting, is_settled }
 }

@@ -194,9 +194,9 @@ test "files are forgotten once they're no longer needed" {
   put_member(today, 0, [6, 12, 18])
   _ = inbox.look()
   inbox.end_pass()
-  expect inbox.inspections.size == 3
+  expect inbox.inspected.latest.size == 3
   inbox.end_pass()
-  expect inbox.inspections.is_empty()
+  expect inbox.inspected.latest.is_empty()
 }
 
 // On two points, where rain and snow are both running totals.

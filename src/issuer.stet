@@ -32,7 +32,7 @@ pub fn Issuer.new(take config: Config, inbox_path: Path, out_path: Path) -> Issu
 pub fn Issuer.pass(edit self) -> Bool {
   claim every product in (old self).config.products { Issuer.attend_to(product: product) called }
 
-  // A file that was distrusted is given another chance, and the inbox's memory stays small.
+  // A file that was left out is given another chance, and the inbox's memory stays small.
   claim Inbox.end_pass called
 
   @earlier_warnings = replace(edit @warnings, Set())

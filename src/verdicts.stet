@@ -14,6 +14,11 @@ pub type Verdict = whole(Source, fields: Map<Text, Content>) | refused(Problem)
 // What a field of a whole file has in it.
 pub type Content = some_values | only_marks
 
+// Whether the file is whole, and none of its fields has only marks.
+pub fn Verdict.is_flawless(self) -> Bool {
+  self is :whole(_, fields) and fields.all((_, content) => content is :some_values)
+}
+
 // Returns the file as a source for this field, or fails with the Problem that keeps it from being
 // one.
 pub fn Verdict.source_of(self, field: Str) -> Source {
