@@ -37,13 +37,13 @@ test "a file that changes after the survey isn't used, and the second time its m
   gap = Gap { file: lineup.members[2].sources[1].id, problem: :being_written }
   expect product_values(files.reader, rain(), lineup, edit progress) fails found and found == gap
 
-  files.doubt(gap)
+  files.prepare_to_retry(gap)
   again = newest(edit files)
   expect product_values(files.reader, rain(), again, edit progress) == [4, 36]
 
   io.save("in/2027030100/m02/f012.txt", file_text(today, 2, 12).replace("2 12", "8 12"))
   expect product_values(files.reader, rain(), again, edit progress) fails second and second == gap
-  files.doubt(gap)
+  files.prepare_to_retry(gap)
   others = newest(edit files)
   expect product_values(files.reader, rain(), others, edit progress) == [1.5, 36]
 

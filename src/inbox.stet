@@ -5,11 +5,11 @@ import io
 import ./editions { Edition }
 import ./forecasts { Amount }
 import ./gaps { Gap }
+import ./held_files { HeldFiles }
 import ./inspections { Inspections, Stamp }
-import ./leases { Patience }
 import ./lineups { Lineup, Member, Source }
 import ./products { Config }
-import ./readers { Reader, open }
+import ./readers { Reader }
 import ./runs { FileId, Hour, RunTime, file_name, member_folder }
 import ./totals { Tolerance }
 
@@ -37,10 +37,7 @@ pub type Inbox {
   pub readonly reader: Reader,
   inspected: Inspections = Inspections.new(),
   lowest_changes: Map<Total, Amount?> = Map(),  // at any point that has no mark
-  patience: Patience = Patience { left: leases.inbox_allowance },
-  held_in_use: Set<FileId> = Set(),  // found held when values were needed, since the last wait
-  waits: Map<FileId, Int> = Map(),  // for each file, in this pass
-  kept_open: Map<FileId, io.File> = Map(),  // so that no new lease can be taken in this pass
+  held: HeldFiles = HeldFiles.new(),
 }
 
 pub fn Inbox.new(path: Path, take config: Config) -> Inbox {
@@ -57,7 +54,7 @@ pub fn Inbox.survey(edit self, edition: Edition, now: Moment) -> Survey {
 
   loop {
     survey = @search(edition, now)
-    if @patience.is_spent() or @newly_held().is_empty() { return survey }
+    if not @held.should_wait(@inspected) { return survey }
 
     // A search asks for each held file that it meets. So one wait serves every edition, and files
     // that stay held can't use up the time of those that would be let go.
@@ -67,58 +64,9 @@ pub fn Inbox.survey(edit self, edition: Edition, now: Moment) -> Survey {
       }
     }
 
-    @wait_for_holders()
+    @held.wait(@reader.inbox, edit @inspected)
   }
 }
-
-// A file that's kept open can only be held again if it's replaced. The limit makes sure that a pass
-// ends.
-const max_waits = 2
-
-// The files that were found held, and haven't been given up on in this pass.
-fn Inbox.newly_held(self) -> List<FileId> {
-  var held = copy @held_in_use
-  for file, inspection in @inspected.latest {
-    if inspection.verdict is :refused(:unreadable(:busy)) { held.add(file) }
-  }
-
-  held.keys().filter(file => (@waits.get(file) else 0) < max_waits)
-}
-
-// A file that's let go starts afresh, and one that's still held is kept out of the rest of the
-// pass.
-fn Inbox.wait_for_holders(edit self) {
-  var held = @newly_held()
-  @held_in_use = Set()
-  for file in held {
-    @inspected.start_afresh(file)
-    @waits.increment(file)
-  }
-
-  room = leases.max_open_files() / 2
-  @patience.wait(() => {
-    held.retain(file => keep_open(@reader.inbox, file, edit @kept_open, room) is :held)
-    held.is_empty()
-  })
-
-  for file in held {
-    @inspected.leave_out(Gap { file, problem: :unreadable(:busy) })
-    @waits[file] = max_waits
-  }
-}
-
-// Nobody can take a write lease on a file that's open. No more than `room` files are kept, so that
-// others can still be read and written.
-fn keep_open(inbox: Path, file: FileId, edit kept: Map<FileId, io.File>, room: Int) -> Hold {
-  opened = open(io.Folder.open_to_read(inbox), file) catch e {
-    return if e.reason is :busy { :held } else { :free }
-  }
-
-  if kept.size < room { kept[file] = opened }
-  :free
-}
-
-type Hold = held | free
 
 // Looks at the runs that the edition can use, as far back as the first with enough members, since
 // no older one could be chosen. A run that's dated after `now` is passed over.
@@ -213,30 +161,18 @@ pub spec fn is_accounted_for(run: RunTime, lineups: [Lineup], edition: Edition) 
   }
 }
 
-// Has a file that couldn't be used inspected again, since a whole one may have replaced it. If this
-// has already happened to it in this pass, it's kept out of the rest, so that the pass ends.
-pub fn Inbox.doubt(edit self, gap: Gap) {
+// Call this when a file's values couldn't be read as they were surveyed, and then survey again. If
+// the file was held, this opens every file that has been inspected.
+pub fn Inbox.prepare_to_retry(edit self, gap: Gap) {
   @inspected.retry_once(gap)
-  if gap.problem is not :unreadable(:busy) { return }
-
-  // Others that were found whole may be held too, and they should all share one wait. The rest may
-  // be between two leases, so they're kept open, with room left for those that are waited for.
-  @held_in_use.add(gap.file)
-  room = leases.max_open_files() / 4
-  for file in @inspected.latest.keys() {
-    if keep_open(@reader.inbox, file, edit @kept_open, room) is :held {
-      @inspected.forget(file)
-      @held_in_use.add(file)
-    }
+  if held_files.is_held(gap.problem) {
+    @held.open_all_inspected(@reader.inbox, gap.file, edit @inspected)
   }
 }
 
 // Ends a pass over the products, and forgets the files that none of them needed.
 pub fn Inbox.end_pass(edit self) {
-  @held_in_use = Set()
-  @waits = Map()
-  @kept_open = Map()
-  @patience.left = leases.inbox_allowance
+  @held = HeldFiles.new()
   @inspected.end_pass()
   @lowest_changes.retain((total, _) => total.member.sources.all(source => {
     @inspected.latest.get(source.id)?.verdict is some(:whole(latest, _)) and latest == source
@@ -276,7 +212,7 @@ fn Inbox.count_members(
     var lineup = @line_up(folder, run, hours, between, field, edit found)
     if @reader.config.running_totals.get(field) is some(tolerance) {
       @compare_totals(lineup.members, field) catch gap {
-        @doubt(gap)
+        @prepare_to_retry(gap)
         continue
       }
 

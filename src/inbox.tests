@@ -151,7 +151,7 @@ test "one that's corrected in the same tick is caught by its digest, and then co
   gap = Gap { file: stale.id, problem: :being_written }
   expect inbox.reader.read_field(stale, "rain") fails found and found == gap
 
-  inbox.doubt(gap)
+  inbox.prepare_to_retry(gap)
   fresh = inbox.look().lineups[0].members[1].sources[1]
   expect inbox.reader.read_field(fresh, "rain") == [7, 12]
 }

@@ -187,7 +187,7 @@ fn Issuer.update(edit self, edition: Edition) {
           edit progress,
         ) catch gap {
           if tasks.is_canceled() { fail gap }
-          @incoming.doubt(gap)
+          @incoming.prepare_to_retry(gap)
           continue
         }
 
