@@ -1,9 +1,8 @@
 // The folder that forecast files arrive in. This module finds out which of them have fully arrived.
-import cores
 import file_details
 import io
 import ./editions { Edition }
-import ./forecasts { Amount }
+import ./falls { Comparisons }
 import ./gaps { Gap }
 import ./held_files { HeldFiles }
 import ./inspections { Inspections, Stamp }
@@ -11,7 +10,6 @@ import ./lineups { Lineup, Member, Source }
 import ./products { Config }
 import ./readers { Reader }
 import ./runs { FileId, Hour, RunTime, file_name, member_folder }
-import ./totals { Tolerance }
 
 // A member's folder that's numbered too high to count.
 pub data ExtraMember { run: RunTime, name: Text }
@@ -29,14 +27,10 @@ pub data Survey {
   extra_members: List<ExtraMember> = [],
 }
 
-// A member's running total over a period. A Member has its files' digests, so one with a corrected
-// file is another key.
-data Total { member: Member, field: Text }
-
 pub type Inbox {
   pub readonly reader: Reader,
   inspected: Inspections = Inspections.new(),
-  lowest_changes: Map<Total, Amount?> = Map(),  // at any point that has no mark
+  compared: Comparisons = Comparisons.new(),
   held: HeldFiles = HeldFiles.new(),
 }
 
@@ -174,14 +168,7 @@ pub fn Inbox.prepare_to_retry(edit self, gap: Gap) {
 pub fn Inbox.end_pass(edit self) {
   @held = HeldFiles.new()
   @inspected.end_pass()
-  @lowest_changes.retain((total, _) => total.member.sources.all(source => {
-    @inspected.latest.get(source.id)?.verdict is some(:whole(latest, _)) and latest == source
-  }))
-
-  for total, lowest in @lowest_changes {
-    if not totals.falls(lowest, @reader.config.running_totals[total.field]) { continue }
-    for source in total.member.sources { @inspected.note_unused(source.id) }
-  }
+  @compared.end_pass(edit @inspected, @reader.config)
 }
 
 // Lines up the members whose files have arrived, less any whose running total falls.
@@ -199,8 +186,8 @@ fn Inbox.count_members(
   claim if succeeds {
     last Inbox.line_up returned arrived
       and if @reader.config.running_totals.get(field) is some(tolerance) {
-        last Inbox.compare_totals(_, arrived.members, field) returned _
-          and @lacks_just_falls(result, arrived, field, tolerance)
+        last Comparisons.compare(_, _, arrived.members, field) returned _
+          and @compared.lacks_just_falls(result, arrived, field, tolerance)
       } else {
         result == arrived
       }
@@ -211,123 +198,17 @@ fn Inbox.count_members(
     var found = List<Gap>()
     var lineup = @line_up(folder, run, hours, between, field, edit found)
     if @reader.config.running_totals.get(field) is some(tolerance) {
-      @compare_totals(lineup.members, field) catch gap {
+      @compared.compare(@reader, lineup.members, field) catch gap {
         @prepare_to_retry(gap)
         continue
       }
 
-      lineup = @without_falls(lineup, field, tolerance, edit found)
+      lineup = @compared.without_falls(lineup, field, tolerance, edit found)
     }
 
     gaps.append(found)
     return lineup
   }
-}
-
-spec fn Inbox.lacks_just_falls(
-  self,
-  kept: Lineup,
-  arrived: Lineup,
-  field: Str,
-  tolerance: Tolerance,
-) -> Bool {
-  (every member in kept.members { arrived.members.has(member) })
-    and every member in arrived.members {
-      @lowest_changes.get(Total { member, field }) is some(lowest)
-        and kept.members.has(member) == not totals.falls(lowest, tolerance)
-    }
-}
-
-type Comparison = lowest(Amount?) | failed(Gap)
-
-// Finds the lowest change in each member's total, unless it's known for the very same files. Fails
-// if one of them can't be read as it was, and keeps what it found for the others.
-fn Inbox.compare_totals(edit self, members: [Member], field: Str) {
-  claim before Inbox.lowest_change(_, member, _) {
-    not (old self).lowest_changes.has(Total { member, field })
-  }
-
-  claim if succeeds {
-    every member in members { @lowest_changes.has(Total { member, field }) }
-  }
-
-  claim every total: Total {
-    if @lowest_changes.get(total) is some(lowest) {
-      (old self).lowest_changes.get(total) == some(lowest) or was_compared(total, lowest)
-    }
-  }
-
-  unknown = members.filter(member => not @lowest_changes.has(Total { member, field }))
-  comparisons = cores.map(unknown, member => {
-    Comparison.lowest(@lowest_change(member, field)) catch gap { Comparison.failed(gap) }
-  })
-
-  prove every at in 0..unknown.size {
-    if comparisons[at] is :lowest(change) {
-      was_compared(Total { member: unknown[at], field }, change)
-    }
-  }
-
-  var gaps = List<Gap>()
-  for at, comparison in comparisons {
-    invariant if gaps.is_empty() {
-      every member in unknown[..at] { @lowest_changes.has(Total { member, field }) }
-    }
-
-    invariant every total: Total {
-      @lowest_changes.get(total) == (old self).lowest_changes.get(total)
-        or (@lowest_changes.get(total) is some(lowest) and was_compared(total, lowest))
-    }
-
-    match comparison {
-      :lowest(change) => @lowest_changes[Total { member: unknown[at], field }] = change
-      :failed(gap) => gaps.push(gap)
-    }
-  }
-
-  if gaps.first() is some(gap) { fail gap }
-}
-
-spec fn was_compared(total: Total, lowest: Amount?) -> Bool {
-  any Inbox.lowest_change(_, member, field) returned found {
-    member == total.member and field == total.field and found == lowest
-  }
-}
-
-// This is none if every point has a mark.
-fn Inbox.lowest_change(self, member: Member, field: Str) -> Amount? {
-  claim if succeeds {
-    last Reader.read_changes(_, member, field) returned changes
-      and (result is none or changes.has(result))
-      and every found in changes {
-        if found is some(change) { result is some(lowest) and lowest <= change }
-      }
-  }
-
-  @reader.read_changes(member, field).filter_map(change => change).min()
-}
-
-fn Inbox.without_falls(
-  self,
-  lineup: Lineup,
-  field: Str,
-  tolerance: Tolerance,
-  edit gaps: List<Gap>,
-) -> Lineup {
-  claim result.run == lineup.run and result.hours == lineup.hours
-  claim @lacks_just_falls(result, lineup, field, tolerance)
-
-  var kept = Lineup.new(lineup.run, copy lineup.hours)
-  for member in lineup.members {
-    if totals.falls(@lowest_changes[Total { member, field }], tolerance) {
-      later = member.sources.last() else panic("a period has an end")
-      gaps.push(Gap { file: later.id, problem: :total_falls(field) })
-    } else if not kept.admit(member) {
-      panic("it was in a lineup of the same run and hours")
-    }
-  }
-
-  kept
 }
 
 // A member that has all of its files, though they may not be whole.

@@ -263,7 +263,7 @@ test "totals aren't read again while their files are unchanged, and old ones are
   expect Disk.read_at.calls.size == reads
 
   put_totals(18, "7 9")
-  expect inbox.count_totals() == [1, 1] and inbox.lowest_changes.size == 2
+  expect inbox.count_totals() == [1, 1] and inbox.compared.lowest_changes.size == 2
   inbox.end_pass()
-  expect inbox.lowest_changes.is_empty()
+  expect inbox.compared.lowest_changes.is_empty()
 }
