@@ -1,3 +1,4 @@
+import file_details
 import json
 import sim
 import system { FakeDisk }
