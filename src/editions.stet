@@ -1,5 +1,5 @@
 // An edition is one product for one cycle, such as the three-day rainfall from midnight on Friday.
-import ./products { Config, Period, Product, Span }
+import ./products { Config, Period, Product, Span, Window }
 import ./runs { Hour, RunTime, max_hour }
 
 pub data Edition { product: Product, cycle: RunTime }
@@ -98,25 +98,18 @@ claim every config: Config, edition: Edition, run: RunTime {
 pub fn Edition.hours_from(self, run: RunTime, config: Config) -> List<Hour>? {
   claim (result is not none) == @can_use(run, config)
   claim if result is some(needed) { @is_covered_by(run, needed, config) }
-  claim if result is not none { Int(run) + @product.max_run_age_hours >= Int(@cycle) }
   claim if run == @cycle and config.products.has(@product) { result is not none }
   claim if run == @cycle and @product.hours is not none and result is none {
     @product.over_hours is :sum and config.file_hours is not none
   }
 
   age = Int(@cycle) - Int(run)
-  if age > @product.max_run_age_hours { return none }
+  if age > @product.max_run_age_hours or not @product.fits(age, config.file_hours) { return none }
+  Window { begin, end } = @product.window().in_run(age)
   match @product.coverage() {
-    :hours(span) => {
-      if age < 0 and span.first + age < span.step { return none }
-      last = try Hour.of(span.last + age)
-      in_run = Span { first: span.first + age, last, step: span.step }
-      if not @product.can_take(in_run, config.file_hours) { return none }
-      hours_of_span(in_run)
-    }
-    :period(period) => {
-      in_run = Period { from: try Hour.of(period.from + age), to: try Hour.of(period.to + age) }
-      if not products.fits(config.file_hours, in_run) { return none }
+    :hours(span) => hours_of_span(Span { first: span.first + age, last: end, step: span.step })
+    :period(_) => {
+      in_run = Period { from: begin, to: end }
       if config.running_totals.has(@product.field) { return ends_of(in_run) }
       hours_of_period(in_run, config)
     }
@@ -137,9 +130,14 @@ spec fn has_no_overlap(files: [Hour], rainy: Int, config: Config) -> Bool {
   }
 }
 
-// Whichever run it's from, a total has each hour of its period's rain once, and no other. `rainy`
-// is the end of any hour, counted from the cycle.
-pub proof fn has_just_its_rain(edition: Edition, run: RunTime, config: Config, rainy: Int) {
+// Whichever run it's from, a sum over a `period` has each hour of its rain once, and no other.
+// `rainy` is the end of any hour, counted from the cycle.
+pub proof fn sum_over_period_has_just_its_rain(
+  edition: Edition,
+  run: RunTime,
+  config: Config,
+  rainy: Int,
+) {
   spec in_run = edition.hour_in(run, rainy)
   claim if edition.product.period is some(period)
       and edition.hours_from(run, config) is some(hours) {
@@ -160,8 +158,8 @@ pub proof fn has_just_its_rain(edition: Edition, run: RunTime, config: Config, r
   }
 }
 
-// So does a total over `hours`, if there are `file_hours` to go by.
-pub proof fn hours_have_just_their_rain(
+// The same for a sum over `hours`, if there are `file_hours` to go by.
+pub proof fn sum_over_hours_has_just_its_rain(
   edition: Edition,
   run: RunTime,
   config: Config,
@@ -263,14 +261,9 @@ pub fn Edition.hours_between_steps(
   }
 
   if @product.over_hours is not :sum or config.running_totals.has(@product.field) { return [] }
-  (begin, end): (Int, Int) = match @product.coverage() {
-    :hours(span) => (span.first - span.step, span.last)
-    :period(period) => (period.from, period.to)
-  }
-
-  age = Int(@cycle) - Int(run)
+  Window { begin, end } = @product.window().in_run(Int(@cycle) - Int(run))
   var between = List<Hour>()
-  for inside in max(begin + age, 0) + 1..end + age + 1 {
+  for inside in max(begin, 0) + 1..end + 1 {
     if Hour.of(inside) is some(hour) and not needed.has(hour) { between.push(hour) }
   }
 

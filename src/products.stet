@@ -21,14 +21,14 @@ pub data Config {
     "has a sum whose first hour is less than its step, so older runs would add earlier hours",
     file_hours is not none or products.all(product => product.period is none),
     "has a product with a period, but no file_hours",
-    products.all(product => product.period is not some(period) or fits(file_hours, period)),
+    products.all(product => product.period is none or product.fits(0, file_hours)),
     "has a period that doesn't end at one of the file_hours, or begin at 0 or one of them",
     products.all(product => product.is_sum_over_period() or not running_totals.has(product.field)),
     "has a product of one of the running_totals that isn't a sum over a period",
     running_totals.all((field, _) => products.any(product => product.field == field)),
     "has a field in running_totals that no product uses",
     missing_value is not some(none), "has a missing_value that isn't a number",
-    products.all(product => product.hours is not some(span) or product.can_take(span, file_hours)),
+    products.all(product => product.hours is none or product.fits(0, file_hours)),
     "has a sum whose hours don't match the file_hours, from a step before its first to its last"
 
 pub type Members = Int where 1 <= it <= 10_000
@@ -47,13 +47,13 @@ pub type FileHours = List<Span>
     (every at in 1..it.size { it[at - 1].last < it[at].first }),
     "must have each span begin after the last one ends"
 
-pub fn has_file(file_hours: FileHours?, hour: Hour) -> Bool {
+pub fn has_file(file_hours: FileHours?, hour: Int) -> Bool {
   file_hours is some(spans) and spans.any(span => span.has(hour))
 }
 
-// Whether a run's files cover just this period, which is counted from the start of that run.
-pub fn fits(file_hours: FileHours?, period: Period) -> Bool {
-  (period.from == 0 or has_file(file_hours, period.from)) and has_file(file_hours, period.to)
+// Whether none of a run's files has rain from both sides of this hour.
+fn is_boundary(file_hours: FileHours?, hour: Int) -> Bool {
+  hour <= 0 or has_file(file_hours, hour)
 }
 
 pub type Products = List<Product> where has_distinct_names(it), "must have different names"
@@ -83,25 +83,47 @@ pub fn Product.coverage(self) -> Coverage {
   :period(@period else panic("it has one or the other"))
 }
 
-// Whether the product can be made from these hours of a run. A sum needs a file where it begins,
-// unless that's the run's start, and from there on at just these hours.
-pub fn Product.can_take(self, span: Span, file_hours: FileHours?) -> Bool {
-  if @over_hours is not :sum or file_hours is none { return true }
-  begin = max(span.first - span.step, 0)
-  for hour in begin + 1..span.last + 1 {
-    if has_file(file_hours, hour) != span.has(hour) { return false }
-  }
+// The time that a product covers, in hours after its cycle or the start of a run. It may begin
+// before that.
+pub data Window { begin: Int, end: Int }
 
-  begin == 0 or has_file(file_hours, begin)
+// A file holds the step before its hour, so `hours` begin a step before their first.
+pub fn Product.window(self) -> Window {
+  match @coverage() {
+    :hours(span) => Window { begin: span.first - span.step, end: span.last }
+    :period(period) => Window { begin: period.from, end: period.to }
+  }
+}
+
+// The same time, as it's counted by a run that started `age` hours before the cycle.
+pub fn Window.in_run(self, age: Int) -> Window { Window { begin: @begin + age, end: @end + age } }
+
+// Whether a run that started `age` hours before the cycle has the files to cover the product's
+// time.
+pub fn Product.fits(self, age: Int, file_hours: FileHours?) -> Bool {
+  Window { begin, end } = @window().in_run(age)
+  if (age < 0 and begin < 0) or end > max_hour { return false }
+  match @coverage() {
+    :period(_) => is_boundary(file_hours, begin) and is_boundary(file_hours, end)
+    :hours(span) => {
+      if @over_hours is not :sum or file_hours is none { return true }
+
+      // A sum needs the run's files to be at just its own hours.
+      for hour in max(begin, 0) + 1..end + 1 {
+        if has_file(file_hours, hour) != span.has(hour - age) { return false }
+      }
+
+      is_boundary(file_hours, begin)
+    }
+  }
 }
 
 fn Product.is_sum_over_period(self) -> Bool { @over_hours is :sum and @period is not none }
 
-// A summed file holds the step before its hour, which can reach back past the cycle only in an
-// older run. This isn't a rule of Product, since a saved issue has to be read whatever its settings
-// were.
+// A sum that begins before its cycle would have rain from then only in an older run. This isn't a
+// rule of Product, since a saved issue has to be read whatever its settings were.
 fn Product.could_sum_earlier_hours(self) -> Bool {
-  @over_hours is :sum and @hours is some(span) and span.first < span.step and @max_run_age_hours > 0
+  @over_hours is :sum and @window().begin < 0 and @max_run_age_hours > 0
 }
 
 // The hours of the day, in UTC, that a product is made for.
@@ -115,7 +137,7 @@ pub type Delay = time.NanoDuration
 pub data Span { first: Hour, last: Hour, step: Step }
   where first <= last and (last - first) % step == 0, "must reach last from first in whole steps"
 
-fn Span.has(self, hour: Hour) -> Bool { @first <= hour <= @last and (hour - @first) % @step == 0 }
+fn Span.has(self, hour: Int) -> Bool { @first <= hour <= @last and (hour - @first) % @step == 0 }
 
 // The time between two hours, whichever files it takes to cover it.
 pub data Period { from: Hour, to: Hour } where from < to, "must have from below to"
