@@ -51,6 +51,10 @@ pub fn Comparisons.compare(edit self, files: Reader, members: [Member], field: S
   }
 
   unknown = members.filter(member => not @lowest_changes.has(Total { member, field }))
+  prove every member in members {
+    @lowest_changes.has(Total { member, field }) or unknown.has(member)
+  }
+
   comparisons = cores.map(unknown, member => {
     Comparison.lowest(lowest_change(files, member, field)) catch gap { Comparison.failed(gap) }
   })
