@@ -6,6 +6,7 @@ import ./runs { Hour, max_hour }
 import ./statistics { OverHours, OverMembers }
 import ./totals { Tolerance }
 
+// Each numbered rule is a condition and then its refusal. Only the first that's broken is reported.
 pub data Config {
   members: Members,               // in a full run, where they're numbered from 0
   missing_value: MissingValue??,  // The second ? is for a null, so that it can be refused.
@@ -15,19 +16,27 @@ pub data Config {
   grid: Grid,
   products: Products,
 }
+  // 1. A full run is enough for every product.
   where products.all(product => product.min_members <= members),
     "has a product whose min_members is more than the members of a full run",
+    // 2. A sum begins at the same time in every run.
     not products.any(product => product.could_sum_earlier_hours()),
     "has a sum whose first hour is less than its step, so older runs would add earlier hours",
+    // 3. A period has file_hours to go by.
     file_hours is not none or products.all(product => product.period is none),
     "has a product with a period, but no file_hours",
+    // 4. The cycle's own run fits each period.
     products.all(product => product.period is none or product.fits(0, file_hours)),
     "has a period that doesn't end at one of the file_hours, or begin at 0 or one of them",
+    // 5. A running total is only summed, and only over a period.
     products.all(product => product.is_sum_over_period() or not running_totals.has(product.field)),
     "has a product of one of the running_totals that isn't a sum over a period",
+    // 6. No running total is misspelled.
     running_totals.all((field, _) => products.any(product => product.field == field)),
     "has a field in running_totals that no product uses",
+    // 7. missing_value isn't null.
     missing_value is not some(none), "has a missing_value that isn't a number",
+    // 8. The cycle's own run fits each product with hours.
     products.all(product => product.hours is none or product.fits(0, file_hours)),
     "has a sum whose hours don't match the file_hours, from a step before its first to its last"
 
