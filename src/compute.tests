@@ -2,11 +2,9 @@ import io
 import system { FakeDisk }
 import ./editions { Edition }
 import ./inbox { Inbox }
-import ./samples { config_for, file_path, file_text, rain, run_named, utc }
+import ./samples { config_for, file_path, file_text, rain, run_named, today, utc }
 
 with Fs, Disk, FileInfo, FileControl = FakeDisk.new()
-
-const today = "2027030100"
 
 fn full_inbox() -> Inbox {
   for member in 0..3 {

@@ -5,13 +5,11 @@ import system { FakeDisk }
 import tasks
 import ./products { Product }
 import ./samples {
-  config_for, file_path, file_text, rain, run_named, totals_config, utc, config_text,
+  config_for, file_path, file_text, rain, run_named, today, totals_config, utc, config_text,
   with_missing_value,
 }
 
 with Fs, Disk, FileInfo, FileControl = FakeDisk.new()
-
-const today = "2027030100"
 
 fn put_member(run: Str, member: Int, hours: [Int]) {
   for hour in hours {

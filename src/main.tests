@@ -1,99 +1,28 @@
 // These tests run the real main on a simulated machine, whose clock starts at 09:00 on 2027-03-01.
 // The sample product needs 2 members of 6 by 10:00, and 3 more for a reissue.
-import codec
-import file_details
 import io
 import json
 import random
-import sha256
 import sim
 import system
 import tasks
 import server/scenarios {
-  CommandResult, HostProcess, becomes_true, main_host, move_clock, read_file, remove_file,
-  run_command, start_command, wait, write_file,
+  CommandResult, becomes_true, main_host, move_clock, read_file, remove_file, run_command,
+  start_command, wait, write_file,
 }
-import ./model { Field, File, Model, Spacing, Told, Version, model_config }
+import ./model { model_config }
 import ./samples {
-  config_text, file_path, file_text, period_config, totals_config, with_missing_value,
+  config_text, file_path, file_text, period_config, today, totals_config, with_missing_value,
+  yesterday,
+}
+import ./scenes/helpers {
+  cut_power, deliver, deliver_rain, files_now, folders, latest, members, on_a_quiet_morning, once,
+  published, record, small_config, sources, start_watcher, values, with_small_run,
 }
 
-const folders = "--config products.json --inbox in --out out"
-const today = "2027030100"
-const yesterday = "2027022812"
-
-fn with_tool(scene: fn()) {
+pub fn with_tool(scene: fn()) {
   files: [(Str, [u8])] = [("products.json", config_text), ("in/README", "")]
   scenarios.run(main, autostart: false, files: files, scene)
-}
-
-fn deliver(run: Str, members: [Int], hours: [Int] = [6, 12, 18]) {
-  for member in members {
-    for hour in hours {
-      write_file(file_path(run, member, hour), file_text(run, member, hour))
-    }
-  }
-}
-
-// Makes one pass, and returns what it logged.
-fn once() -> Text {
-  result = run_command("once {folders}")
-  expect result.exit_code == 0
-  result.stderr
-}
-
-// Starts at a point where yesterday's edition has been dealt with.
-fn on_a_quiet_morning(scene: fn()) {
-  with_tool(() => {
-    expect once() == "rain {yesterday}: issue 1: UNAVAILABLE, since no run has enough members\n"
-    scene()
-  })
-}
-
-fn values(number: Int) -> Text? {
-  read_file("out/rain/{today}/{number.zero_pad(3)}/values.txt")
-}
-
-fn record(number: Int) -> Text? {
-  read_file("out/rain/{today}/{number.zero_pad(3)}/issue.json")
-}
-
-fn cut_power() {
-  main_host().power_loss()
-  main_host().start()
-}
-
-// Where a product's link leads.
-fn latest(product: Str = "rain") -> Text {
-  main_host().run_function(() => file_details.link_target("out/{product}/latest").utf8_lossy())
-}
-
-// The path, size and digest of each source that an issue lists.
-fn sources(number: Int) -> List<Text> { sources_in(record(number) else "") }
-
-fn sources_in(record_text: Str) -> List<Text> {
-  issue = json.parse(record_text)
-  var listed = List<Text>()
-  for source in issue.at("outcome").at("sources").items() {
-    size = source.at("size").decode<Int>()
-    listed.push("in/{source.at("path").text()} {size} {source.at("sha256").text()}")
-  }
-
-  listed
-}
-
-// The same, for these files as they are in the inbox.
-fn files_now(run: Str, members: [Int], hours: [Int] = [6, 12, 18]) -> List<Text> {
-  var found = List<Text>()
-  for member in members {
-    for hour in hours {
-      path = file_path(run, member, hour)
-      text = read_file(path) else panic("it was delivered")
-      found.push("{path} {text.size} {codec.hex(sha256.sha256(text))}")
-    }
-  }
-
-  found
 }
 
 test "a product is issued, with its sources, once it has enough members" with scenarios {
@@ -184,38 +113,6 @@ test "a total never takes in rain from before its cycle just because its run is 
     expect values(1) is none
     expect result.exit_code == 2 and result.stderr.contains("first hour is less than its step")
   })
-}
-
-// Three members on one grid point, and a total of hours 12 and 18 that's already due.
-const small_config = """
-  \{
-    "members": 3,
-    "grid": \{"columns": 1, "rows": 1\},
-    "products": [\{
-      "name": "rain", "field": "rain", "over_hours": "sum", "over_members": "mean",
-      "cycles": [0, 12], "hours": \{"first": 12, "last": 18, "step": 6\}, "deadline": "0s",
-      "min_members": 2, "reissue_gain": 1
-    \}]
-  \}
-  """
-
-fn deliver_rain(member: Int, hours: [Int], amount: Str, run: Str = today) {
-  for hour in hours {
-    text = "run {run} member {member} hour {hour}\nfield rain\n{amount}\nend\n"
-    write_file(file_path(run, member, hour), text)
-  }
-}
-
-fn with_small_run(scene: fn()) {
-  with_tool(() => {
-    write_file("products.json", small_config)
-    for member, amount in ["1", "2", "6"] { deliver_rain(member, [12, 18], amount) }
-    scene()
-  })
-}
-
-fn members(number: Int) -> List<Int> {
-  json.parse(record(number) else "").at("outcome").at("members").decode<List<Int>>()
 }
 
 test "files every 3 hours don't make a total of half the rain, in steps of 6" with scenarios {
@@ -973,12 +870,6 @@ test "copies that run at the same time make one issue between them" with scenari
   })
 }
 
-fn start_watcher() -> HostProcess {
-  process = start_command("watch {folders}")
-  wait(1s)
-  process
-}
-
 test "the watcher notices new folders at once, and a restart repeats nothing" with scenarios {
   with_tool(() => {
     first = start_watcher()
@@ -1130,25 +1021,6 @@ test "status goes on past a damaged record" with scenarios {
     expect result.stdout.contains("issue 1: UNAVAILABLE")
     expect result.exit_code == 1 and result.stdout.contains(`001/issue.json" is damaged`)
   })
-}
-
-// Each issue's run, its members and its second value, which is the sum of the hours that it used.
-fn published() -> List<Text> {
-  var found = List<Text>()
-  while record(found.size + 1) is some(text) {
-    issue = json.parse(text)
-    outcome = issue.at("outcome")
-    found.push(
-      if values(found.size + 1) is some(rows) {
-        members = outcome.at("members").decode<List<Int>>()
-        "{outcome.at("run").text()} {members} {rows.words().list()[1]}"
-      } else {
-        "{outcome.at("status").text()}"
-      }
-    )
-  }
-
-  found
 }
 
 test "a file that's sent again at any point of a pass is used whole or not at all" with scenarios {
@@ -1308,276 +1180,4 @@ test "a signal at any point of a pass never makes a thinner issue" with scenario
     _ = once()
     expect published() == ["{today} [0, 1, 2] 36"] and latest() == "{today}/001"
   })
-}
-
-// With so few runs and members, generated steps often concern the same files.
-table SampleRun | start: Int {
-  midnight      | 0
-  noon          | 12
-  last_noon     | -12
-  last_midnight | -24
-}
-
-type SampleMember = Int where 0 <= it < 4
-type Slot = Int where 1 <= it <= 7  // This picks one of the model's file hours.
-type AnyHour = Int where 0 <= it <= 48
-type Hours = Int where 1 <= it <= 36
-
-type Step =
-  | send(SampleRun, SampleMember, SampleMember)
-  | send_one(SampleRun, SampleMember, Slot)
-  | send_only_marks(SampleRun, SampleMember, Slot, Field)
-  | cut_short(SampleRun, SampleMember, Slot)
-  | remove(SampleRun, SampleMember, Slot)
-  | send_at_any_hour(SampleRun, SampleMember, AnyHour, is_whole: Bool)
-  | remove_between_steps(SampleRun)
-  | clear_away(SampleRun)
-  | pass_time(Hours)
-  | stop(Stop)  // The watcher stays down during the next step.
-
-type Stop = terminate | kill | cut_power
-
-type Steps = List<Step> where it.size <= 12
-
-fn file_at(spacing: Spacing, from: SampleRun, member: Int, slot: Int) -> File {
-  File { run: from.start, member, hour: spacing.file_hours()[slot - 1] }
-}
-
-// A file that's sent again has other values.
-fn send(edit expected: Model, file: File, only_marks_in: Field? = none) {
-  version = Version { number: (expected.whole.get(file)?.number else 0) + 1, only_marks_in }
-  expected.whole[file] = version
-  expected.present.add(file)
-  write_file("in/{file.path()}", file.contents(version))
-}
-
-fn cut_short(edit expected: Model, file: File) {
-  expected.whole.swap_remove(file)
-  expected.present.add(file)
-  write_file("in/{file.path()}", file.contents(Version { number: 0 }).trim_suffix("d\n"))
-}
-
-fn remove(edit expected: Model, file: File) {
-  expected.whole.swap_remove(file)
-  expected.present.swap_remove(file)
-  remove_file("in/{file.path()}")
-}
-
-fn stop(process: HostProcess, how: Stop) {
-  match how {
-    :terminate => process.signal(:term)
-    :kill => process.signal(:kill)
-    :cut_power => cut_power()
-  }
-
-  wait(1s)
-  expect process.exit_code() is not none
-}
-
-fn take_step(edit expected: Model, step: Step, process: HostProcess) {
-  spacing = expected.spacing
-  match step {
-    :send(from, one, other) => for member in min(one, other)..=max(one, other) {
-      for slot in [3, 7, 1, 5, 2, 6, 4] {
-        send(edit expected, file_at(spacing, from, member, slot))
-      }
-    }
-    :send_one(from, member, slot) => send(edit expected, file_at(spacing, from, member, slot))
-    :send_only_marks(from, member, slot, field) =>
-      send(edit expected, file_at(spacing, from, member, slot), field)
-    :cut_short(from, member, slot) => cut_short(edit expected, file_at(spacing, from, member, slot))
-    :remove(from, member, slot) => remove(edit expected, file_at(spacing, from, member, slot))
-    :send_at_any_hour(from, member, hour, is_whole) => {
-      file = File { run: from.start, member, hour }
-      if is_whole { send(edit expected, file) } else { cut_short(edit expected, file) }
-    }
-    :remove_between_steps(from) => for file in expected.present.keys() {
-      if file.run == from.start and not spacing.file_hours().has(file.hour) {
-        remove(edit expected, file)
-      }
-    }
-    :clear_away(from) => for file in expected.present.keys() {
-      if file.run == from.start { remove(edit expected, file) }
-    }
-    :pass_time(hours) => {
-      expected.now += hours
-      move_clock(1h * hours)
-    }
-    :stop(how) => stop(process, how)
-  }
-}
-
-fn told_in(folder: Str) -> Told? {
-  text = try read_file("out/{folder}/issue.json")
-  issue = json.parse(text)
-  (product, cycle) = (issue.at("product").at("name").text(), issue.at("cycle").text())
-  expect folder == "{product}/{cycle}/{issue.at("number").decode<Int>().zero_pad(3)}"
-
-  var too_thin = List<Text>()
-  for thin in issue.at("too_thin").items() {
-    too_thin.push("{thin.at("run").text()} {thin.at("members").decode<Int>()}")
-  }
-
-  times = ["issued_at", "deadline", "first_valid_at", "last_valid_at"]
-  outcome = issue.at("outcome")
-  var told = Told {
-    times: times.map(name => copy issue.at(name).text()[..13]),
-    too_thin,
-    outcome: outcome.at("status").text(),
-    values: read_file("out/{folder}/values.txt"),
-  }
-
-  if told.outcome == "available" {
-    members = outcome.at("members").decode<List<Int>>()
-    told.outcome.add(" {outcome.at("reason").text()} {outcome.at("run").text()} {members}")
-    told.sources = sources_in(text)
-  }
-
-  told
-}
-
-fn expect_outbox(expected: Model) {
-  paths = main_host().edit_disk(disk => disk.files.keys())
-  found = paths.filter_map(path => path.strip_prefix("out/")?.strip_suffix("/issue.json"))
-  expect Set.of(found.map(folder => copy folder)) == Set.of(expected.issues.keys())
-  for folder, issue in expected.issues { expect told_in(folder) == issue }
-  for product, folder in expected.latest { expect "{product}/{latest(product)}" == folder }
-}
-
-// Takes each step on both the watcher and the model, and compares all that's been published.
-fn compare_with_model(spacing: Spacing, steps: [Step]) -> Model {
-  var expected = Model { spacing }
-  with_tool(() => {
-    write_file("products.json", spacing.config)
-    var process = start_watcher(), is_down = false
-    expected.issue_what_is_due()
-    for step in steps {
-      take_step(edit expected, step, process)
-      was_down = replace(edit is_down, step is :stop(_))
-      if not is_down {
-        if was_down { process = start_watcher() }
-        wait(2s)
-        expected.issue_what_is_due()
-      }
-
-      expect_outbox(expected)
-    }
-  })
-
-  expected
-}
-
-test "the watcher agrees with a plain model, in any order of arrival" (steps: Steps)
-    with scenarios {
-  set_time_limit(120s)
-  for spacing in Spacing.all {
-    _ = compare_with_model(spacing, steps + [:pass_time(1), :pass_time(2), :pass_time(10)])
-  }
-}
-
-// Generated lists tend to be short, and a reissue takes several steps that build on each other.
-test "and through a long, busy day" (seed: u16) with scenarios {
-  set_time_limit(120s)
-  var rng = random.new(seed), steps = List<Step>()
-  for _ in 0..40 {
-    (from, member, slot) = (SampleRun.all[rng.below(4)], rng.below(4), 1 + rng.below(7))
-    steps.push(match rng.below(21) {
-      0..=4 => :send(from, member, member)
-      5 => :send(from, member, rng.below(4))
-      6 => :send_one(from, member, slot)
-      7 => :cut_short(from, member, slot)
-      8 => :remove(from, member, slot)
-      9 => :clear_away(from)
-      10..=12 => :pass_time(1 + rng.below(4))
-      13 | 14 => :send_at_any_hour(from, member, rng.below(49), rng.below(2) == 0)
-      15 => :remove_between_steps(from)
-      16 | 17 => :send_only_marks(from, member, slot, Field.all[rng.below(3)])
-      else => :stop(Stop.all[rng.below(3)])
-    })
-  }
-
-  for spacing in Spacing.all { _ = compare_with_model(spacing, steps) }
-}
-
-test "and with one more file at any hour, in the cycle's own run or an older one" with scenarios {
-  set_time_limit(120s)
-  (from, hour) = (each(SampleRun.midnight, SampleRun.last_noon), each(0..=31))
-  _ = compare_with_model(each(Spacing.all), [
-    :send_at_any_hour(from, 0, hour, hour % 2 == 0),
-    :send(from, 0, 1),
-    :pass_time(1),
-    :remove_between_steps(from),
-  ])
-}
-
-test "and with only marks in any field of any file, until that's corrected" with scenarios {
-  set_time_limit(120s)
-  (from, slot, field) =
-    (each(SampleRun.midnight, SampleRun.last_noon), each(1..=7), each(Field.all))
-  var steps: List<Step> = [:pass_time(1), :send(from, 0, 0), :send_only_marks(from, 1, slot, field)]
-  for other in 1..=7 {
-    if other != slot { steps.push(:send_one(from, 1, other)) }
-  }
-
-  _ = compare_with_model(each(Spacing.all), steps + [:send_one(from, 1, slot)])
-}
-
-// The outcomes are written out, so that this checks the model as well.
-test "and on a day when every rule comes up" with scenarios {
-  expected = compare_with_model(:even, [
-    :send(:last_noon, 0, 3),
-    :send(:noon, 0, 0),  // It's dated three hours from now.
-    :send(:midnight, 2, 2),
-    :stop(:kill),
-    :pass_time(1),
-    :send(:midnight, 0, 0),
-    :stop(:cut_power),
-    :clear_away(:midnight),
-    :send(:midnight, 0, 3),
-    :pass_time(2),
-    :stop(:terminate),
-    :pass_time(34),  // Cycles open and close while the watcher is down.
-  ])
-
-  told = expected.issues.map((folder, issue) => "{folder} {issue.outcome}").sorted()
-  expect told == [
-    "frost/2027022818/001 unavailable",
-    "frost/2027022818/002 available older_run 2027022812 [0, 1, 2, 3]",
-    "frost/2027022818/003 available newer_run 2027030100 [2]",
-    "frost/2027022818/004 available fuller_set 2027030100 [0, 1, 2, 3]",
-    "frost/2027030106/001 available enough_members 2027030112 [0]",
-    "frost/2027030206/001 unavailable",
-    "rain/2027022812/001 unavailable",
-    "rain/2027022812/002 available enough_members 2027022812 [0, 1, 2, 3]",
-    "rain/2027030100/001 available older_run 2027022812 [0, 1, 2, 3]",
-    "rain/2027030100/002 available newer_run 2027030100 [0, 2]",
-    "rain/2027030100/003 available fuller_set 2027030100 [0, 1, 2, 3]",
-    "rain/2027030212/001 unavailable",
-  ]
-}
-
-test "and on a day of periods and running totals" with scenarios {
-  expected = compare_with_model(:uneven, [
-    :send(:last_noon, 0, 3),
-    :pass_time(1),
-    :send(:midnight, 0, 3),
-    :send(:midnight, 0, 3),  // Each file is corrected.
-    :send(:noon, 0, 3),
-    :pass_time(2),
-  ])
-
-  // Both begin at the start of the noon run, which is complete, but three snow totals dip below 0.
-  outcomes = ["chill", "drifts"][..].map(name => expected.issues["{name}/2027030106/003"].outcome)
-  expect outcomes
-    == ["available newer_run 2027030112 [0, 1, 2, 3]", "available newer_run 2027030112 [3]"]
-}
-
-test "and as members come one by one, so that a mark can leave a point too few" with scenarios {
-  var steps: List<Step> = [:pass_time(3)]
-  for from in [SampleRun.last_noon, SampleRun.midnight, SampleRun.noon] {
-    for member in 0..4 { steps.push(:send(from, member, member)) }
-  }
-
-  expected = compare_with_model(:uneven, steps)
-  expect expected.issues.any((_, issue) => issue.values?.contains("nan") == true)
 }

@@ -4,6 +4,9 @@ import time
 import ./products { Config, Product }
 import ./runs { RunTime }
 
+pub const today = "2027030100"
+pub const yesterday = "2027022812"
+
 pub const config_text = """
   \{
     "members": 6,

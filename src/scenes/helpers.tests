@@ -1,0 +1,138 @@
+// What the scenes in this folder share. They run the real main on a simulated machine.
+import codec
+import file_details
+import json
+import sha256
+import server/scenarios {
+  HostProcess, main_host, read_file, run_command, start_command, wait, write_file,
+}
+import ../main { with_tool }
+import ../samples { file_path, file_text, today, yesterday }
+
+pub const folders = "--config products.json --inbox in --out out"
+
+// Three members on one grid point, and a total of hours 12 and 18 that's already due.
+pub const small_config = """
+  \{
+    "members": 3,
+    "grid": \{"columns": 1, "rows": 1\},
+    "products": [\{
+      "name": "rain", "field": "rain", "over_hours": "sum", "over_members": "mean",
+      "cycles": [0, 12], "hours": \{"first": 12, "last": 18, "step": 6\}, "deadline": "0s",
+      "min_members": 2, "reissue_gain": 1
+    \}]
+  \}
+  """
+
+// Starts at a point where yesterday's edition has been dealt with.
+pub fn on_a_quiet_morning(scene: fn()) {
+  with_tool(() => {
+    expect once() == "rain {yesterday}: issue 1: UNAVAILABLE, since no run has enough members\n"
+    scene()
+  })
+}
+
+pub fn with_small_run(scene: fn()) {
+  with_tool(() => {
+    write_file("products.json", small_config)
+    for member, amount in ["1", "2", "6"] { deliver_rain(member, [12, 18], amount) }
+    scene()
+  })
+}
+
+pub fn deliver(run: Str, members: [Int], hours: [Int] = [6, 12, 18]) {
+  for member in members {
+    for hour in hours {
+      write_file(file_path(run, member, hour), file_text(run, member, hour))
+    }
+  }
+}
+
+pub fn deliver_rain(member: Int, hours: [Int], amount: Str, run: Str = today) {
+  for hour in hours {
+    text = "run {run} member {member} hour {hour}\nfield rain\n{amount}\nend\n"
+    write_file(file_path(run, member, hour), text)
+  }
+}
+
+// Makes one pass, and returns what it logged.
+pub fn once() -> Text {
+  result = run_command("once {folders}")
+  expect result.exit_code == 0
+  result.stderr
+}
+
+pub fn start_watcher() -> HostProcess {
+  process = start_command("watch {folders}")
+  wait(1s)
+  process
+}
+
+pub fn cut_power() {
+  main_host().power_loss()
+  main_host().start()
+}
+
+pub fn values(number: Int) -> Text? {
+  read_file("out/rain/{today}/{number.zero_pad(3)}/values.txt")
+}
+
+pub fn record(number: Int) -> Text? {
+  read_file("out/rain/{today}/{number.zero_pad(3)}/issue.json")
+}
+
+pub fn members(number: Int) -> List<Int> {
+  json.parse(record(number) else "").at("outcome").at("members").decode<List<Int>>()
+}
+
+// Where a product's link leads.
+pub fn latest(product: Str = "rain") -> Text {
+  main_host().run_function(() => file_details.link_target("out/{product}/latest").utf8_lossy())
+}
+
+// Each issue's run, its members and its second value, which is the sum of the hours that it used.
+pub fn published() -> List<Text> {
+  var found = List<Text>()
+  while record(found.size + 1) is some(text) {
+    issue = json.parse(text)
+    outcome = issue.at("outcome")
+    found.push(
+      if values(found.size + 1) is some(rows) {
+        members = outcome.at("members").decode<List<Int>>()
+        "{outcome.at("run").text()} {members} {rows.words().list()[1]}"
+      } else {
+        "{outcome.at("status").text()}"
+      }
+    )
+  }
+
+  found
+}
+
+// The path, size and digest of each source that an issue lists.
+pub fn sources(number: Int) -> List<Text> { sources_in(record(number) else "") }
+
+pub fn sources_in(record_text: Str) -> List<Text> {
+  issue = json.parse(record_text)
+  var listed = List<Text>()
+  for source in issue.at("outcome").at("sources").items() {
+    size = source.at("size").decode<Int>()
+    listed.push("in/{source.at("path").text()} {size} {source.at("sha256").text()}")
+  }
+
+  listed
+}
+
+// The same, for these files as they are in the inbox.
+pub fn files_now(run: Str, members: [Int], hours: [Int] = [6, 12, 18]) -> List<Text> {
+  var found = List<Text>()
+  for member in members {
+    for hour in hours {
+      path = file_path(run, member, hour)
+      text = read_file(path) else panic("it was delivered")
+      found.push("{path} {text.size} {codec.hex(sha256.sha256(text))}")
+    }
+  }
+
+  found
+}
