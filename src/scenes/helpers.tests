@@ -40,6 +40,42 @@ pub fn with_small_run(scene: fn()) {
   })
 }
 
+// Three members on three grid points, and a total of hours 6 and 12 that's already due.
+pub const marks_config = """
+  \{
+    "members": 3, "missing_value": -9999,
+    "file_hours": [\{"first": 6, "last": 12, "step": 6\}],
+    "grid": \{"columns": 3, "rows": 1\},
+    "products": [\{
+      "name": "rain", "field": "rain", "over_hours": "sum", "over_members": "mean",
+      "cycles": [0, 12], "hours": \{"first": 6, "last": 12, "step": 6\}, "deadline": "0s",
+      "min_members": 2, "reissue_gain": 1
+    \}]
+  \}
+  """
+
+pub fn marked_totals_config(from: Int = 6) -> Text {
+  marks_config
+    .replace(`"grid"`, `"running_totals": {"rain": 0}, "grid"`)
+    .replace(
+      `"hours": {"first": 6, "last": 12, "step": 6}`,
+      "\"period\": \{\"from\": {from}, \"to\": 12\}",
+    )
+}
+
+// `rows` has each member's row at hours 6 and 12.
+pub fn with_rows(config: Str, rows: [(Str, Str)], scene: fn()) {
+  with_tool(() => {
+    write_file("products.json", config)
+    for member, (earlier, later) in rows {
+      deliver_rain(member, [6], earlier)
+      deliver_rain(member, [12], later)
+    }
+
+    scene()
+  })
+}
+
 pub fn deliver(run: Str, members: [Int], hours: [Int] = [6, 12, 18]) {
   for member in members {
     for hour in hours {
