@@ -3,6 +3,7 @@ import codec
 import file_details
 import json
 import sha256
+import sim
 import server/scenarios {
   HostProcess, main_host, read_file, run_command, start_command, wait, write_file,
 }
@@ -102,6 +103,20 @@ pub fn start_watcher() -> HostProcess {
   process = start_command("watch {folders}")
   wait(1s)
   process
+}
+
+// Runs `pass`, and pauses it for `interrupt` just before one of its file operations. The test is
+// run once for each of the first `limit`. The second result is none if `pass` ended before that
+// one.
+pub fn at_any_point<A, B>(
+  limit: Int,
+  pass: concurrent fn() -> A,
+  interrupt: concurrent fn() -> B,
+) -> (A, B?) {
+  operation = each(1..=limit)
+  results = sim.pause_at_file_operation(operation, 1m, pass, _ => interrupt())
+  if operation == limit { expect results.1 is none }  // So no operation was left out.
+  results
 }
 
 pub fn cut_power() {

@@ -1,30 +1,26 @@
 // Files, deadlines and signals that come in the middle of a pass.
 import io
 import random
-import sim
 import tasks
 import server/scenarios {
   becomes_true, main_host, move_clock, run_command, start_command, wait, write_file,
 }
 import ../samples { config_text, file_path, file_text, today }
 import ./helpers {
-  deliver, files_now, folders, latest, on_a_quiet_morning, once, published, record, sources,
-  start_watcher, values,
+  at_any_point, deliver, files_now, folders, latest, on_a_quiet_morning, once, published, record,
+  sources, start_watcher, values,
 }
 
 test "a file that's sent again at any point of a pass is used whole or not at all" with scenarios {
   set_time_limit(120s)
-  operation = each(1..=600)
   on_a_quiet_morning(() => {
     deliver(today, [0, 1, 2])
-    (result, resend) = sim.pause_at_file_operation(
-      operation,
-      1m,
+    (result, _) = at_any_point(
+      600,
       () => run_command("once {folders}"),
-      _ => write_file(file_path(today, 2, 12), "run {today} member 2 hour 12\nfield rain\n9 9\n"),
+      () => write_file(file_path(today, 2, 12), "run {today} member 2 hour 12\nfield rain\n9 9\n"),
     )
 
-    if operation == 600 { expect resend is none }  // So no operation was left out.
     expect result.exit_code == 0
     expect (published(), values(1) else "") == (["{today} [0, 1] 36"], "1.5 36\n")
       or (published(), values(1) else "") == (["{today} [0, 1, 2] 36"], "3 36\n")
@@ -34,21 +30,18 @@ test "a file that's sent again at any point of a pass is used whole or not at al
 // Half of the correction is written, so the file is well formed, but has values from both versions.
 test "nor is one used while it's being corrected in place, whenever that begins" with scenarios {
   set_time_limit(120s)
-  operation = each(1..=600)
   on_a_quiet_morning(() => {
     deliver(today, [0, 1, 2])
-    (result, writer) = sim.pause_at_file_operation(
-      operation,
-      1m,
+    (result, _writer) = at_any_point(
+      600,
       () => run_command("once {folders}"),
-      _ => main_host().run_function(() => {
+      () => main_host().run_function(() => {
         file = io.open_to_write("in/{today}/m02/f012.txt")
         file.write_at(0, "run {today} member 2 hour 12\nfield rain\n8")
         file
       }),
     )
 
-    if operation == 600 { expect writer is none }  // So no operation was left out.
     expect result.exit_code == 0
     expect (published(), values(1) else "") == (["{today} [0, 1] 36"], "1.5 36\n")
       or (published(), values(1) else "") == (["{today} [0, 1, 2] 36"], "3 36\n")
@@ -59,16 +52,14 @@ test "nor is one used while it's being corrected in place, whenever that begins"
 test "a correction that's renamed in at any point of a pass doesn't make a product unavailable"
     with scenarios {
   set_time_limit(120s)
-  operation = each(1..=400)
   on_a_quiet_morning(() => {
     deliver(today, [0, 1])
     move_clock(1h)
     corrected = file_text(today, 1, 12).replace("1 12", "4 12")
-    (_, correction) = sim.pause_at_file_operation(operation, 1m, once, _ => {
+    (_, correction) = at_any_point(400, once, () => {
       main_host().run_function(() => io.save("in/{today}/m01/f012.txt", corrected))
     })
 
-    if operation == 400 { expect correction is none }  // So no operation was left out.
     expect published() == ["{today} [0, 1] 36"]
     is_corrected = correction is not none and sources(1) == files_now(today, [0, 1])
     expect values(1) == if is_corrected { "3 36\n" } else { "1.5 36\n" }
@@ -108,15 +99,13 @@ test "however a corrected run is renamed in, each member is used, as its sources
 test "files that come just before the deadline are used, at whatever point of a pass"
     with scenarios {
   set_time_limit(120s)
-  operation = each(1..=200)
   on_a_quiet_morning(() => {
     deliver(today, [0])
-    (_, arrival) = sim.pause_at_file_operation(operation, 1m, once, _ => {
+    (_, arrival) = at_any_point(200, once, () => {
       deliver(today, [1])
       move_clock(1h)
     })
 
-    if operation == 200 { expect arrival is none }  // So no operation was left out.
     _ = once()
     if arrival is not none { expect published() == ["{today} [0, 1] 36"] }
   })
@@ -125,24 +114,18 @@ test "files that come just before the deadline are used, at whatever point of a 
 test "a file between steps is seen if it came before the needed ones, at whatever point of a pass"
     with scenarios {
   set_time_limit(120s)
-  operation = each(1..=200)
   on_a_quiet_morning(() => {
     deliver(today, [0])
-    (_, arrival) =
-      sim.pause_at_file_operation(operation, 1m, once, _ => { deliver(today, [1], [6, 9, 12, 18]) })
-
-    if operation == 200 { expect arrival is none }  // So no operation was left out.
+    _ = at_any_point(200, once, () => deliver(today, [1], [6, 9, 12, 18]))
     expect record(1) is none
   })
 }
 
 test "a deadline that goes by at any point of a pass is answered at once" with scenarios {
   set_time_limit(120s)
-  operation = each(1..=200)
   on_a_quiet_morning(() => {
     write_file("products.json", config_text.replace("10h", "9h0m10s"))
-    (_, jump) = sim.pause_at_file_operation(operation, 1m, start_watcher, _ => move_clock(10s))
-    if operation == 200 { expect jump is none }  // So no operation was left out.
+    (_, jump) = at_any_point(200, start_watcher, () => move_clock(10s))
     if jump is not none {
       expect becomes_true(2s, () => published() == ["unavailable"])
     }
@@ -152,19 +135,12 @@ test "a deadline that goes by at any point of a pass is answered at once" with s
 // A signal makes file calls fail, which mustn't be taken for files that are missing.
 test "a signal at any point of a pass never makes a thinner issue" with scenarios {
   set_time_limit(120s)
-  operation = each(1..=600)
   on_a_quiet_morning(() => {
     deliver(today, [0, 1, 2])
     move_clock(1h)
     process = start_command("once {folders}")
-    (_, signal) = sim.pause_at_file_operation(
-      operation,
-      1m,
-      () => process.wait_for_exit(1m),
-      _ => process.signal(:term),
-    )
+    _ = at_any_point(600, () => process.wait_for_exit(1m), () => process.signal(:term))
 
-    if operation == 600 { expect signal is none }  // So no operation was left out.
     expect not process.stderr().contains("warning")
     _ = once()
     expect published() == ["{today} [0, 1, 2] 36"] and latest() == "{today}/001"

@@ -1,12 +1,12 @@
 // Sums of a field that holds all that has fallen since its run began.
 import io
 import json
-import sim
 import server/scenarios { becomes_true, main_host, read_file, run_command, wait, write_file }
 import ../main { with_tool }
 import ../samples { today, totals_config, yesterday }
 import ./helpers {
-  deliver_rain, files_now, folders, members, once, record, sources, start_watcher, values,
+  at_any_point, deliver_rain, files_now, folders, members, once, record, sources, start_watcher,
+  values,
 }
 
 // The totals at hours 6 and 18. Member 1's dips by just its tolerance.
@@ -107,15 +107,14 @@ test "a total below 0 has fallen since the run's start, and can leave the run to
 test "a total that's replaced at any point of a pass is judged by the files that it's made from"
     with scenarios {
   set_time_limit(120s)
-  (operation, (was, becomes)) = (each(1..=400), each(("8", "4"), ("4", "8"), ("8", "8.0")))
+  (was, becomes) = each(("8", "4"), ("4", "8"), ("8", "8.0"))
   with_running_totals(() => {
     deliver_rain(1, [18], was)
     text = "run {today} member 1 hour 18\nfield rain\n{becomes}\nend\n"
-    (log, correction) = sim.pause_at_file_operation(operation, 1m, once, _ => {
+    (log, _) = at_any_point(400, once, () => {
       main_host().run_function(() => io.save("in/{today}/m01/f018.txt", text))
     })
 
-    if operation == 400 { expect correction is none }  // So no operation was left out.
     if members(1) == [0, 1, 2] {
       expect values(1) == "7\n"
     } else {
