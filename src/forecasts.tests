@@ -43,7 +43,7 @@ test "a file that's cut short anywhere isn't whole" {
   for size in 0..sample.size { expect read_all(sample.bytes[..size]) fails :no_end }
 }
 
-test "nor is one with a hole, as a download in several parts leaves" {
+test "a file with a hole, as a download in several parts leaves, isn't whole" {
   for at in 0..sample.size {
     var holed = copy sample.bytes
     holed[at] = 0
@@ -106,7 +106,7 @@ test "millions of empty lines take no memory" {
 }
 
 // Each # is numbered, so that names differ. Some of these files are sound, which mustn't cost more.
-test "nor does a flood of anything else, at any place in a file" {
+test "a flood of any text, at any place in a file, is checked in little memory" {
   set_time_limit(120s)
   piece = each("\n", " ", "x", " 0", " x", "0\n", "0 0\n", "field a\n\n\n", "field a#\n0 0\n0 0\n")
   var flood = ""

@@ -128,7 +128,7 @@ test "a file that's mended in the same tick of the disk's clock counts" {
   expect inbox.look().counts() == "{today}:2"
 }
 
-test "so does one that had only marks" {
+test "a file of only marks that's mended in the same tick of the disk's clock counts" {
   var inbox = Inbox.new("in", json.decode_strict<Config>(with_missing_value(config_text, "99")))
   for member in 0..2 { put_member(today, member, [6, 12, 18]) }
   sim.set_max_delay(0ms)  // No time passes, so the file's stamp stays the same.
@@ -139,7 +139,7 @@ test "so does one that had only marks" {
   expect inbox.look().counts() == "{today}:2"
 }
 
-test "one that's corrected in the same tick is caught by its digest, and then counts" {
+test "a whole file that's corrected in the same tick is caught by its digest, and then counts" {
   var inbox = new_inbox()
   for member in 0..2 { put_member(today, member, [6, 12, 18]) }
   sim.set_max_delay(0ms)  // No time passes, so the file's stamp stays the same.

@@ -37,7 +37,7 @@ test "thin runs don't add up to enough" {
   expect decided(deadline, :unavailable, lineups) is :wait
 }
 
-test "a late run replaces an older one, or the mark" {
+test "a late run replaces an older one, or an issue that says unavailable" {
   expect decided(deadline, :unavailable, [lineup(0, 2)]) is :issue(_, :enough_members)
   expect decided(deadline, :issued(aged(12), 6), [lineup(0, 2), lineup(12, 6)])
     == :issue(lineup(0, 2), :newer_run)

@@ -177,7 +177,7 @@ test "the watcher agrees with a plain model, in any order of arrival" (steps: St
 }
 
 // Generated lists tend to be short, and a reissue takes several steps that build on each other.
-test "and through a long, busy day" (seed: u16) with scenarios {
+test "the watcher agrees with the model through a long, busy day" (seed: u16) with scenarios {
   set_time_limit(120s)
   var rng = random.new(seed), steps = List<Step>()
   for _ in 0..40 {
@@ -200,7 +200,8 @@ test "and through a long, busy day" (seed: u16) with scenarios {
   for spacing in Spacing.all { _ = compare_with_model(spacing, steps) }
 }
 
-test "and with one more file at any hour, in the cycle's own run or an older one" with scenarios {
+test "the watcher agrees with the model on one more file at any hour, in a new run or an older one"
+    with scenarios {
   set_time_limit(120s)
   (from, hour) = (each(SampleRun.midnight, SampleRun.last_noon), each(0..=31))
   _ = compare_with_model(each(Spacing.all), [
@@ -211,7 +212,8 @@ test "and with one more file at any hour, in the cycle's own run or an older one
   ])
 }
 
-test "and with only marks in any field of any file, until that's corrected" with scenarios {
+test "the watcher agrees with the model on only marks in any field of any file, and their correction"
+    with scenarios {
   set_time_limit(120s)
   (from, slot, field) =
     (each(SampleRun.midnight, SampleRun.last_noon), each(1..=7), each(Field.all))
@@ -224,7 +226,7 @@ test "and with only marks in any field of any file, until that's corrected" with
 }
 
 // The outcomes are written out, so that this checks the model as well.
-test "and on a day when every rule comes up" with scenarios {
+test "the watcher agrees with the model on a day when every rule comes up" with scenarios {
   expected = compare_with_model(:even, [
     :send(:last_noon, 0, 3),
     :send(:noon, 0, 0),  // It's dated three hours from now.
@@ -257,7 +259,7 @@ test "and on a day when every rule comes up" with scenarios {
   ]
 }
 
-test "and on a day of periods and running totals" with scenarios {
+test "the watcher agrees with the model on a day of periods and running totals" with scenarios {
   expected = compare_with_model(:uneven, [
     :send(:last_noon, 0, 3),
     :pass_time(1),
@@ -273,7 +275,8 @@ test "and on a day of periods and running totals" with scenarios {
     == ["available newer_run 2027030112 [0, 1, 2, 3]", "available newer_run 2027030112 [3]"]
 }
 
-test "and as members come one by one, so that a mark can leave a point too few" with scenarios {
+test "the watcher agrees with the model as members come one by one, and marks leave a point too few"
+    with scenarios {
   var steps: List<Step> = [:pass_time(3)]
   for from in [SampleRun.last_noon, SampleRun.midnight, SampleRun.noon] {
     for member in 0..4 { steps.push(:send(from, member, member)) }

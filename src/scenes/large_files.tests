@@ -22,7 +22,8 @@ test "a file of exactly max_file_bytes counts" with scenarios {
   })
 }
 
-test "a larger one keeps its member out, and is logged once while it lasts" with scenarios {
+test "a file over max_file_bytes keeps its member out, and is logged once while it lasts"
+    with scenarios {
   with_small_run(() => {
     set_max_file_bytes("49")
     deliver_rain(2, [18], "6.0")

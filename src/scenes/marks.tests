@@ -46,7 +46,8 @@ test "a mark at either end of a running total is neither rain nor a fall" with s
   with_rows(marked_totals_config(), rows, () => expect_full_issue("6 7 8"))
 }
 
-test "nor is a total that's marked at every point, at one end or the other" with scenarios {
+test "a running total that's marked at every point, at one end or the other, isn't a fall"
+    with scenarios {
   rows = [("-9999 1 1", "1 -9999 -9999"), ("2 2 2", "6 6 6"), ("0 0 0", "12 12 12")]
   with_rows(marked_totals_config(), rows, () => expect_full_issue("8 8 8"))
 }
@@ -116,7 +117,7 @@ test "a total's 0 at the run's start is never a mark" with scenarios {
   with_rows(config, rows, () => expect_full_issue("7 9 nan", [12]))
 }
 
-test "nan still spoils an arriving file" with scenarios {
+test "nan spoils a file even when there's a missing_value" with scenarios {
   rows = [("1 1 nan", "1 1 1"), ("2 2 2", "2 2 2"), ("6 6 6", "6 6 6")]
   with_rows(marks_config, rows, () => {
     expect once().contains("m00/f006.txt has a bad value")

@@ -28,7 +28,8 @@ test "a file that's sent again at any point of a pass is used whole or not at al
 }
 
 // Half of the correction is written, so the file is well formed, but has values from both versions.
-test "nor is one used while it's being corrected in place, whenever that begins" with scenarios {
+test "a file isn't used while it's being corrected in place, at whatever point of a pass"
+    with scenarios {
   set_time_limit(120s)
   on_a_quiet_morning(() => {
     deliver(today, [0, 1, 2])

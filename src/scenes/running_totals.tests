@@ -32,7 +32,7 @@ test "a running total's sum is the difference of two files, whatever is between 
   })
 }
 
-test "from the run's start, it's the last file alone" with scenarios {
+test "a running total's sum from the run's start is its last file alone" with scenarios {
   with_running_totals(() => {
     write_file("products.json", totals_config().replace(`"from": 6`, `"from": 0`))
     deliver_rain(0, [0], "3")
@@ -41,7 +41,8 @@ test "from the run's start, it's the last file alone" with scenarios {
   })
 }
 
-test "in an older run, it needs a file for the cycle's own hour too" with scenarios {
+test "a running total's sum from the cycle needs an older run's file for the cycle's hour too"
+    with scenarios {
   with_tool(() => {
     write_file("products.json", totals_config().replace(`"from": 6`, `"from": 0`))
     for member in 0..3 { deliver_rain(member, [30], "30", yesterday) }
@@ -71,7 +72,7 @@ test "a total that falls keeps its member out, and is logged once, until either 
   })
 }
 
-test "it's only kept out of the products that it falls in, and they share one warning"
+test "a member is only kept out of the products that its total falls in, and they share one warning"
     with scenarios {
   with_running_totals(() => {
     (top, some(rest)) = totals_config().cut_text(`"products": [`) else panic("it has products")

@@ -33,7 +33,8 @@ test "the watcher wakes at the deadline, though nothing arrives" with scenarios 
   })
 }
 
-test "it also wakes for a cycle that opens later, and for each product's deadline" with scenarios {
+test "the watcher wakes for a cycle that opens later, and for each product's deadline"
+    with scenarios {
   with_tool(() => {
     write_file(
       "products.json",
