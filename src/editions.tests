@@ -1,7 +1,6 @@
-import json
 import time
 import ./products { Span }
-import ./samples { config_for, period_config, rain, run_named, utc }
+import ./samples { Settings, config_for, period_settings, rain, run_named, utc }
 
 test "an older run gives later hours, up to the greatest age" {
   edition = Edition { product: rain(), cycle: run_named("2027030100") }
@@ -18,7 +17,7 @@ test "a run from after the cycle can be used only if it covers the first step to
 }
 
 fn hours_of(from: Hour, to: Hour, age: i16) -> List<Hour>? {
-  config = json.decode_strict<Config>(period_config) catch _ { panic("the sample is valid") }
+  config = period_settings.config()
   product = Product { ..config.products[0], period: Period { from, to }, max_run_age_hours: 18 }
   Edition { product, cycle: RunTime(0) }.hours_from(RunTime(-Int(age)), config)
 }
@@ -50,14 +49,14 @@ fn rain_in(files: [Int], written: [Int]) -> List<Int>? {
 }
 
 test "a sum with hours uses a run just when the files that it needs have just its rain" {
-  (spans, written) = each(
-    (`{"first": 3, "last": 12, "step": 3}`, [3, 6, 9, 12, 18, 24, 30, 36][..]),
-    (`{"first": 0, "last": 12, "step": 6}`, [0, 6, 12, 18, 24, 30, 36][..]),
-    (`{"first": 2, "last": 14, "step": 6}`, [2, 8, 14, 18, 24, 30, 36][..]),
+  (early, written) = each(
+    (samples.span(3, 12, 3), [3, 6, 9, 12, 18, 24, 30, 36][..]),
+    (samples.span(0, 12, 6), [0, 6, 12, 18, 24, 30, 36][..]),
+    (samples.span(2, 14, 6), [2, 8, 14, 18, 24, 30, 36][..]),
   )
   (step, count) = (each(1, 3, 4, 6, 12), each(1, 2, 3))
-  text = period_config.replace(`{"first": 3, "last": 12, "step": 3}`, spans)
-  config = json.decode_strict<Config>(text.replace(`"from": 6`, `"from": 0`))
+  file_hours = "[{early}, {samples.span(18, 36, 6)}]"
+  config = Settings { ..period_settings, file_hours, period: samples.period(0, 18) }.config()
   for first in 0..=36 {
     span = Span { first, last: first + (count - 1) * step, step }
     product = Product { ..config.products[0], hours: span, period: none }

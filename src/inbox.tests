@@ -1,12 +1,10 @@
 import file_details
-import json
 import sim
 import system { FakeDisk }
 import tasks
-import ./products { Product }
 import ./samples {
-  config_for, file_path, file_text, rain, run_named, today, totals_config, utc, config_text,
-  with_missing_value,
+  Settings, config_for, config_json, decode_config, file_path, file_text, morning_settings, rain,
+  run_named, today, totals_settings, utc,
 }
 
 with Fs, Disk, FileInfo, FileControl = FakeDisk.new()
@@ -129,7 +127,7 @@ test "a file that's mended in the same tick of the disk's clock counts" {
 }
 
 test "a file of only marks that's mended in the same tick of the disk's clock counts" {
-  var inbox = Inbox.new("in", json.decode_strict<Config>(with_missing_value(config_text, "99")))
+  var inbox = Inbox.new("in", Settings { ..morning_settings, missing_value: "99" }.config())
   for member in 0..2 { put_member(today, member, [6, 12, 18]) }
   sim.set_max_delay(0ms)  // No time passes, so the file's stamp stays the same.
   overwrite(file_text(today, 1, 12).replace("1 12", "99 99"))
@@ -200,12 +198,9 @@ test "files are forgotten once they're no longer needed" {
 
 // On two points, where rain and snow are both running totals.
 fn totals_inbox() -> Inbox {
-  text = totals_config().replace(`"columns": 1`, `"columns": 2`)
-  var config = json.try_decode<Config>(text) else panic("the sample is valid")
-  snow = Product { ..config.products[0], name: "snow", field: "snow" }
-  config.products = [config.products[0], snow]
-  config.running_totals["snow"] = 1
-  Inbox.new("in", config)
+  of_rain = Settings { ..totals_settings, columns: 2, running_totals: `{"rain": 0.05, "snow": 1}` }
+  of_snow = Settings { ..of_rain, name: "snow", field: "snow" }
+  Inbox.new("in", decode_config(config_json([of_rain, of_snow])))
 }
 
 fn put_totals(hour: Int, rain_row: Str, snow_row: Str = "0 0") {

@@ -1,7 +1,11 @@
-import ./samples { config_text, period_config, rain, totals_config, with_missing_value }
+import ./samples {
+  Settings, config_json, morning_settings, period, period_settings, rain, span, totals_settings,
+}
 
-fn refusal(from: Str, to: Str, config: Str = config_text) -> Text {
-  _ = json.decode_strict<Config>(config.replace(from, to)) catch e { return "{e}" }
+fn refusal(settings: Settings) -> Text { refusal_of([settings]) }
+
+fn refusal_of(products: [Settings]) -> Text {
+  _ = json.decode_strict<Config>(config_json(products)) catch e { return "{e}" }
   "accepted"
 }
 
@@ -9,42 +13,37 @@ test "a configuration is read" {
   expect rain().deadline.duration() == 10h
   expect rain().hours == Span { first: 6, last: 18, step: 6 }
 
-  config = json.decode_strict<Config>(config_text.replace(`"mean"`, `{"chance_above": 0.3}`))
+  config = Settings { over_members: `{"chance_above": 0.3}` }.config()
   expect config.products[0].over_members == :chance_above(0.3)
 }
 
 test "a product that could never be made is refused" {
-  expect refusal(`"min_members": 2`, `"min_members": 6`) == "accepted"
-  expect refusal(`"min_members": 2`, `"min_members": 7`).contains("more than the members")
-  expect refusal(`"min_members": 2`, `"min_members": 0`).contains("min_members")
-  expect refusal(`"last": 18`, `"last": 20`).contains("whole steps")
-  expect refusal(`"last": 18`, `"last": 0`).contains("whole steps")
-  expect refusal(`"step": 6`, `"step": 0`).contains("step")
-  expect refusal("[0, 12]", "[]").contains("can't be empty")
-  expect refusal("[0, 12]", "[24]").contains("cycles")
-  expect refusal("10h", "-1s").contains("from 0s to a year")
+  expect refusal(Settings { members: 6, min_members: 6 }) == "accepted"
+  expect refusal(Settings { members: 6, min_members: 7 }).contains("more than the members")
+  expect refusal(Settings { min_members: 0 }).contains("min_members")
+  expect refusal(Settings { hours: span(6, 20, 6) }).contains("whole steps")
+  expect refusal(Settings { hours: span(6, 0, 6) }).contains("whole steps")
+  expect refusal(Settings { hours: span(6, 18, 0) }).contains("step")
+  expect refusal(Settings { cycles: "[]" }).contains("can't be empty")
+  expect refusal(Settings { cycles: "[24]" }).contains("cycles")
+  expect refusal(Settings { deadline: "-1s" }).contains("from 0s to a year")
 }
 
 test "only a sum that can use older runs has to begin a whole step after its cycle" {
-  early = config_text.replace(
-    `"first": 6, "last": 18`,
-    each(`"first": 0, "last": 18`, `"first": 5, "last": 17`),
-  )
-  expect json.decode_strict<Config>(early) fails e and "{e}".contains("less than its step")
-  _ = json.decode_strict<Config>(early.replace(`"sum"`, each(`"min"`, `"max"`)))
-  _ = json.decode_strict<Config>(early.replace(`_hours": 24`, `_hours": 0`))
+  early = Settings { hours: each(span(0, 18, 6), span(5, 17, 6)), max_run_age_hours: 24 }
+  expect refusal(early).contains("less than its step")
+  expect refusal(Settings { ..early, over_hours: each("min", "max") }) == "accepted"
+  expect refusal(Settings { ..early, max_run_age_hours: 0 }) == "accepted"
 }
 
 test "max_file_bytes is a whole number of at least 1, and may be left out" {
-  expect json.decode_strict<Config>(config_text).max_file_bytes == 500_000_000
-  expect refusal(`"grid"`, `"max_file_bytes": 1, "grid"`) == "accepted"
-  value = each("0", "-1", "1.5", `"1GB"`, `"49"`, "null", "true", "[1]")
-  expect refusal(`"grid"`, "\"max_file_bytes\": {value}, \"grid\"").contains("max_file_bytes")
+  expect morning_settings.config().max_file_bytes == 500_000_000
+  expect refusal(Settings { max_file_bytes: "1" }) == "accepted"
+  bad = each("0", "-1", "1.5", `"1GB"`, `"49"`, "null", "true", "[1]")
+  expect refusal(Settings { max_file_bytes: bad }).contains("max_file_bytes")
 }
 
-fn mark_of(missing_value: Str) -> Reading? {
-  json.decode_strict<Config>(with_missing_value(config_text, missing_value)).mark()
-}
+fn mark_of(missing_value: Str) -> Reading? { Settings { missing_value }.config().mark() }
 
 test mark_of {
   "-9999"         => -9999
@@ -56,63 +55,60 @@ test mark_of {
   "-1000000000"   => -1_000_000_000
 }
 
-expect json.decode_strict<Config>(config_text).mark() is none
+expect morning_settings.config().mark() is none
 
 // The product is a maximum, which any files will do for.
-fn file_hours_refusal(spans: Str) -> Text {
-  refusal(`"grid"`, "\"file_hours\": {spans}, \"grid\"", config_text.replace("sum", "max"))
+fn file_hours_refusal(file_hours: Str) -> Text {
+  refusal(Settings { file_hours, over_hours: "max" })
 }
 
 test "file_hours has spans, and each begins after the last one ends" {
-  early = `{"first": 0, "last": 12, "step": 3}`
-  expect file_hours_refusal("[{early}]") == "accepted"
-  expect file_hours_refusal("[{early}, " + `{"first": 13, "last": 13, "step": 6}]`) == "accepted"
+  expect file_hours_refusal("[{span(0, 12, 3)}]") == "accepted"
+  expect file_hours_refusal("[{span(0, 12, 3)}, {span(13, 13, 6)}]") == "accepted"
 
-  spans = each(
+  bad = each(
     "[]",
-    `{"first": 3, "last": 12, "step": 3}`,
-    `[{"first": 3, "last": 13, "step": 3}]`,
-    `[{"first": 3, "last": 12, "step": 0}]`,
-    `[{"first": -3, "last": 12, "step": 3}]`,
+    span(3, 12, 3),
+    "[{span(3, 13, 3)}]",
+    "[{span(3, 12, 0)}]",
+    "[{span(-3, 12, 3)}]",
     `[{"first": 3, "last": 12}]`,
-    `[{"first": 3, "last": 12, "step": 3}, {"first": 12, "last": 36, "step": 6}]`,
-    `[{"first": 18, "last": 36, "step": 6}, {"first": 3, "last": 12, "step": 3}]`,
+    "[{span(3, 12, 3)}, {span(12, 36, 6)}]",
+    "[{span(18, 36, 6)}, {span(3, 12, 3)}]",
   )
-  expect file_hours_refusal(spans).contains("file_hours")
+  expect file_hours_refusal(bad).contains("file_hours")
 }
 
 test "a period has to fit the cycle's own run" {
-  period = `{"from": 6, "to": 18}`
-  expect refusal(period, each(`{"from": 0, "to": 3}`, `{"from": 30, "to": 36}`), period_config)
-    == "accepted"
+  good = each(period(0, 3), period(30, 36))
+  expect refusal(Settings { ..period_settings, period: good }) == "accepted"
   bad = each(
-    `{"from": 6, "to": 15}`,
-    `{"from": 15, "to": 18}`,
-    `{"from": 6, "to": 42}`,
-    `{"from": 6, "to": 6}`,
-    `{"from": 18, "to": 6}`,
-    `{"from": -6, "to": 18}`,
+    period(6, 15),
+    period(15, 18),
+    period(6, 42),
+    period(6, 6),
+    period(18, 6),
+    period(-6, 18),
     `{"from": 6.5, "to": 18}`,
     `{"to": 18}`,
     "12",
   )
-  expect refusal(period, bad, period_config).contains("period")
+  expect refusal(Settings { ..period_settings, period: bad }).contains("period")
 }
 
 test "a product has either hours or a period, and a period needs file_hours" {
-  (hours, period) =
-    (`"hours": {"first": 6, "last": 18, "step": 6},`, `"period": {"from": 6, "to": 18},`)
-  expect refusal(period, hours.replace(`"first": 6`, `"first": 18`), period_config) == "accepted"
-  expect refusal(period, each("", "{hours} {period}"), period_config)
-    .contains("either hours or a period")
-  expect refusal(hours, period).contains("a period, but no file_hours")
+  expect refusal(Settings { ..period_settings, period: none, hours: span(18, 18, 6) }) == "accepted"
+  neither = Settings { ..period_settings, period: none }
+  both = Settings { ..period_settings, hours: span(6, 18, 6) }
+  expect refusal(each(neither, both)).contains("either hours or a period")
+  expect refusal(Settings { ..period_settings, file_hours: none })
+    .contains("a period, but no file_hours")
 }
 
 // There's a file every 3 hours up to hour 12, and then every 6 up to hour 36.
 fn accepts_sum(first: Int, last: Int, step: Int) -> Bool {
-  hours = "\"hours\": \{\"first\": {first}, \"last\": {last}, \"step\": {step}\}"
-  answer =
-    refusal(`"period": {"from": 6, "to": 18}`, hours + `, "max_run_age_hours": 0`, period_config)
+  hours = span(first, last, step)
+  answer = refusal(Settings { ..period_settings, period: none, hours, max_run_age_hours: 0 })
   expect answer == "accepted" or answer.contains("whose hours")
   answer == "accepted"
 }
@@ -129,41 +125,46 @@ test accepts_sum {
   18, 42, 6 => false
 }
 
-test "a tolerance is any number from 0 up" {
-  expect refusal("0.05", each("0", "0.0009765625", "1e30"), totals_config()) == "accepted"
-  bad = each("-0.01", `"0.05"`, `"NaN"`, `"Infinity"`, "null", "true", "[1]")
-  expect refusal("0.05", bad, totals_config()).contains("running_totals")
+fn tolerance_refusal(tolerance: Str) -> Text {
+  refusal(Settings { ..period_settings, running_totals: "\{\"rain\": {tolerance}\}" })
 }
 
-const snow_total = """
-  "running_totals": \{"snow": 0.05\},
-  "products": [\{
-    "name": "snow", "field": "snow", "over_hours": "sum", "over_members": "mean", "cycles": [0],
-    "period": \{"from": 0, "to": 18\}, "deadline": "0s", "min_members": 2, "reissue_gain": 1
-  \},
-  """
+test "a tolerance is any number from 0 up" {
+  expect tolerance_refusal(each("0", "0.0009765625", "1e30")) == "accepted"
+  bad = each("-0.01", `"0.05"`, `"NaN"`, `"Infinity"`, "null", "true", "[1]")
+  expect tolerance_refusal(bad).contains("running_totals")
+}
 
 test "a running total's products are sums over a period" {
-  (from, to) = each(
-    (`"rain", "over_hours": "sum"`, `"rain", "over_hours": "min"`),
-    (`"rain", "over_hours": "sum"`, `"rain", "over_hours": "max"`),
-    (`"period": {"from": 6, "to": 18}`, `"hours": {"first": 18, "last": 24, "step": 6}`),
+  other = each(
+    Settings { ..totals_settings, over_hours: "min" },
+    Settings { ..totals_settings, over_hours: "max" },
+    Settings { ..totals_settings, period: none, hours: span(18, 24, 6) },
   )
-  expect refusal(from, to, totals_config()).contains("running_totals")
-  expect refusal(from, to, period_config.replace(`"products": [`, snow_total)) == "accepted"
+  expect refusal(other).contains("running_totals")
+
+  // The same product is accepted where it's only the snow that's a running total.
+  snow = Settings {
+    ..period_settings,
+    running_totals: `{"snow": 0.05}`,
+    name: "snow",
+    field: "snow",
+  }
+
+  expect refusal_of([snow, other]) == "accepted"
 }
 
 test "each of the running_totals has to be some product's field" {
-  expect refusal(`"rain": 0.05`, "", totals_config()) == "accepted"
-  (from, to) = each(
-    (`"rain": 0.05`, `"Rain": 0.05`),
-    (`"rain": 0.05`, `"rain": 0.05, "snow": 0.05`),
-    (`"field": "rain"`, `"field": "snow"`),
+  expect refusal(Settings { ..totals_settings, running_totals: "\{\}" }) == "accepted"
+  unused = each(
+    Settings { ..totals_settings, running_totals: `{"Rain": 0.05}` },
+    Settings { ..totals_settings, running_totals: `{"rain": 0.05, "snow": 0.05}` },
+    Settings { ..totals_settings, field: "snow" },
   )
-  expect refusal(from, to, totals_config()).contains("running_totals that no product uses")
+  expect refusal(unused).contains("running_totals that no product uses")
 }
 
 test "each product's name is a folder of its own" {
-  expect refusal(`"name": "rain"`, `"name": "../rain"`).contains("must be letters")
+  expect refusal(Settings { name: "../rain" }).contains("must be letters")
   expect Products.of([rain(), rain()]) is none
 }
