@@ -1,9 +1,9 @@
-// These tests run the real main on a simulated machine, whose clock starts at 09:00 on 2027-03-01.
-// The sample product needs 2 members of 6 by 10:00, and 3 more for a reissue.
+// The tests that run the real main are in src/scenes, by subject.
 import server/scenarios
-import ./samples { config_text }
 
-pub fn with_tool(scene: fn()) {
-  files: [(Str, [u8])] = [("products.json", config_text), ("in/README", "")]
+// Runs a scene on a simulated machine, whose clock starts at 09:00 on 2027-03-01. It has this
+// configuration, and an inbox with no runs.
+pub fn with_config(config: Str, scene: fn()) {
+  files: [(Str, [u8])] = [("products.json", config), ("in/README", "")]
   scenarios.run(main, autostart: false, files: files, scene)
 }

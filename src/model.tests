@@ -5,7 +5,7 @@ import sha256
 import time
 
 // Frost's cycles fall between runs, later runs can serve it, and up to three are open at once.
-pub const model_config = """
+const even_config = """
   \{
     "members": 4,
     "grid": \{"columns": 2, "rows": 1\},
@@ -56,7 +56,7 @@ const uneven_config = """
 
 // How a model spaces its files.
 pub table Spacing | config: Str {
-  even            | model_config
+  even            | even_config
   uneven          | uneven_config
 }
 

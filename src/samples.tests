@@ -7,41 +7,6 @@ import ./runs { RunTime }
 pub const today = "2027030100"
 pub const yesterday = "2027022812"
 
-pub const config_text = """
-  \{
-    "members": 6,
-    "grid": \{"columns": 2, "rows": 1\},
-    "products": [\{
-      "name": "rain", "field": "rain", "over_hours": "sum", "over_members": "mean",
-      "cycles": [0, 12], "hours": \{"first": 6, "last": 18, "step": 6\}, "deadline": "10h",
-      "min_members": 2, "reissue_gain": 3, "max_run_age_hours": 24
-    \}]
-  \}
-  """
-
-// Three members on one grid point, and a total over a period that's already due.
-pub const period_config = """
-  \{
-    "members": 3,
-    "file_hours": [\{"first": 3, "last": 12, "step": 3\}, \{"first": 18, "last": 36, "step": 6\}],
-    "grid": \{"columns": 1, "rows": 1\},
-    "products": [\{
-      "name": "rain", "field": "rain", "over_hours": "sum", "over_members": "mean",
-      "cycles": [0, 12], "period": \{"from": 6, "to": 18\}, "deadline": "0s",
-      "min_members": 2, "reissue_gain": 1
-    \}]
-  \}
-  """
-
-// The same, where the rain is a running total.
-pub fn totals_config() -> Text {
-  period_config.replace(`"grid"`, `"running_totals": {"rain": 0.05}, "grid"`)
-}
-
-pub fn with_missing_value(config: Str, value: Str = "-9999") -> Text {
-  config.replace(`"grid"`, "\"missing_value\": {value}, \"grid\"")
-}
-
 // A configuration with one product, for a test to vary by name. Text is JSON, so that a test can
 // give a bad value too. The defaults are three members on one grid point, and a total of hours 12
 // and 18 that's already due.
@@ -92,6 +57,25 @@ pub const period_settings = Settings {
 
 // The same, where the rain is a running total.
 pub const totals_settings = Settings { ..period_settings, running_totals: `{"rain": 0.05}` }
+
+// Three grid points, and a total of hours 6 and 12.
+pub const marks_settings = Settings {
+  missing_value: "-9999",
+  file_hours: "[{span(6, 12, 6)}]",
+  columns: 3,
+  hours: span(6, 12, 6),
+}
+
+// The same, where the rain is a running total, and is summed from hour 6 to 12.
+pub const marked_totals_settings = Settings {
+  ..marks_settings,
+  running_totals: `{"rain": 0}`,
+  hours: none,
+  period: period(6, 12),
+}
+
+// A model that writes every 3 hours up to hour 144, and then every 6.
+pub const real_file_hours = "[{span(3, 144, 3)}, {span(150, 360, 6)}]"
 
 pub fn Settings.text(self) -> Text { config_json([self]) }
 

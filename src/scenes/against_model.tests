@@ -4,7 +4,7 @@ import random
 import server/scenarios {
   HostProcess, main_host, move_clock, read_file, remove_file, wait, write_file,
 }
-import ../main { with_tool }
+import ../main { with_config }
 import ../model { Field, File, Model, Spacing, Told, Version }
 import ./helpers { cut_power, latest, sources_in, start_watcher }
 
@@ -148,8 +148,7 @@ fn expect_outbox(expected: Model) {
 // Takes each step on both the watcher and the model, and compares all that's been published.
 fn compare_with_model(spacing: Spacing, steps: [Step]) -> Model {
   var expected = Model { spacing }
-  with_tool(() => {
-    write_file("products.json", spacing.config)
+  with_config(spacing.config, () => {
     var process = start_watcher(), is_down = false
     expected.issue_what_is_due()
     for step in steps {

@@ -1,14 +1,12 @@
 // Files that a sum would leave out, since they come between the hours that it needs.
-import server/scenarios { becomes_true, remove_file, run_command, wait, write_file }
-import ../main { with_tool }
-import ../samples { file_path, today }
+import server/scenarios { becomes_true, remove_file, run_command, wait }
+import ../samples { Settings, file_path, span, today }
 import ./helpers {
-  deliver_rain, folders, members, once, small_config, start_watcher, values, with_small_run,
+  configure, deliver_rain, folders, members, once, start_watcher, values, with_small_run, with_tool,
 }
 
 test "files every 3 hours don't make a total of half the rain, in steps of 6" with scenarios {
-  with_tool(() => {
-    write_file("products.json", small_config.replace(`12, "last": 18`, `6, "last": 12`))
+  with_tool(Settings { hours: span(6, 12, 6) }, () => {
     for member in 0..3 { deliver_rain(member, [3, 6, 9, 12], "1") }
     log = once()
     expect values(1) is none
@@ -35,9 +33,7 @@ test "a file between steps keeps its member out of a total, and is logged once w
 }
 
 test "a file for hour 0 is never between steps" with scenarios {
-  with_tool(() => {
-    early = small_config.replace(`12, "last": 18`, `3, "last": 9`)
-    write_file("products.json", early.replace(`"deadline"`, `"max_run_age_hours": 0, "deadline"`))
+  with_tool(Settings { hours: span(3, 9, 6), max_run_age_hours: 0 }, () => {
     for member in 0..3 { deliver_rain(member, [0, 3, 9], "1") }
     deliver_rain(2, [1], "1")
     log = once()
@@ -51,7 +47,7 @@ test "files between steps don't matter to a minimum or a maximum" with scenarios
     for member in 0..3 { deliver_rain(member, [15], "100") }
     expect once().contains("{today}: issue 1: UNAVAILABLE")
 
-    write_file("products.json", small_config.replace(`"sum"`, each(`"min"`, `"max"`)))
+    configure(Settings { over_hours: each("min", "max") })
     expect not once().contains("warning")
     expect members(2) == [0, 1, 2] and values(2) == "3\n"
   })

@@ -3,13 +3,11 @@ import io
 import random
 import system
 import server/scenarios { main_host, run_command, wait, write_file }
-import ../main { with_tool }
-import ../samples { today, yesterday }
-import ./helpers { deliver_rain, folders, members, once, small_config, start_watcher, values }
+import ../samples { Settings, span, today, yesterday }
+import ./helpers { deliver_rain, folders, members, once, start_watcher, values, with_tool }
 
 test "a member that's numbered too high doesn't count, and the lowest is named" with scenarios {
-  with_tool(() => {
-    write_file("products.json", small_config.replace(`12, "last": 18`, `6, "last": 12`))
+  with_tool(Settings { hours: span(6, 12, 6) }, () => {
     for member in 1..=4 {
       deliver_rain(member, [6, 12], if member < 3 { "1" } else { "4" })
     }
@@ -37,8 +35,7 @@ test "whatever folders the runs have, each one's lowest extra member is named on
   extras = ["m03", "m09", "m11", "m100", "m1000", "m99999999999999999999"]
   others = ["m3", "m003", "m+3", "m-03", "M03", "03", "m", "m03.part"]
   var rng = random.new(seed), expected = List<Text>()
-  with_tool(() => {
-    write_file("products.json", small_config)
+  with_tool(Settings {}, () => {
     for member in 0..2 { deliver_rain(member, [24, 30], "1", yesterday) }
     var later = List<Text>()
     for run in [today, yesterday, "2027022800"] {

@@ -1,11 +1,10 @@
 // Crashes, power cuts, failing disks and damage to the outbox.
 import io
 import server/scenarios { becomes_true, main_host, read_file, run_command, wait, write_file }
-import ../main { with_tool }
-import ../samples { file_path, file_text, today, yesterday }
+import ../samples { file_path, file_text, morning_settings, today, yesterday }
 import ./helpers {
   cut_power, deliver, files_now, folders, latest, on_a_quiet_morning, once, published, record,
-  sources, start_watcher, values,
+  sources, start_watcher, values, with_tool,
 }
 
 test "whatever fails, an issue appears whole and only once" with scenarios {
@@ -45,7 +44,7 @@ test "whatever fails in a reissue, the last issue is untouched and the link lead
 
 test "whatever fails in the very first pass, what the next one reports is durable" with scenarios {
   set_time_limit(120s)
-  with_tool(() => {
+  with_tool(morning_settings, () => {
     simulate(() => { _ = run_command("once {folders}") })
     _ = once()
     cut_power()
@@ -55,7 +54,7 @@ test "whatever fails in the very first pass, what the next one reports is durabl
 }
 
 test "a damaged record stops only its own edition, until its folder is removed" with scenarios {
-  with_tool(() => {
+  with_tool(morning_settings, () => {
     deliver(today, [0, 1])
     _ = once()
     write_file("out/rain/{today}/001/issue.json", "")
@@ -71,7 +70,7 @@ test "a damaged record stops only its own edition, until its folder is removed" 
 }
 
 test "a stray file with a number for a name doesn't lead the link astray" with scenarios {
-  with_tool(() => {
+  with_tool(morning_settings, () => {
     deliver(today, [0, 1])
     _ = once()
     write_file("out/rain/{today}/7", "")
@@ -81,7 +80,7 @@ test "a stray file with a number for a name doesn't lead the link astray" with s
 }
 
 test "a full disk and a damaged file are each reported once, and the issue follows" with scenarios {
-  with_tool(() => {
+  with_tool(morning_settings, () => {
     process = start_watcher()
     deliver(today, [0, 1, 2])
     write_file(file_path(today, 2, 6), file_text(today, 2, 6).replace("2 6", "2 nan"))

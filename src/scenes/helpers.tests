@@ -7,67 +7,33 @@ import sim
 import server/scenarios {
   HostProcess, main_host, read_file, run_command, start_command, wait, write_file,
 }
-import ../main { with_tool }
-import ../samples { file_path, file_text, today, yesterday }
+import ../main { with_config }
+import ../samples { Settings, file_path, file_text, morning_settings, today, yesterday }
 
 pub const folders = "--config products.json --inbox in --out out"
 
-// Three members on one grid point, and a total of hours 12 and 18 that's already due.
-pub const small_config = """
-  \{
-    "members": 3,
-    "grid": \{"columns": 1, "rows": 1\},
-    "products": [\{
-      "name": "rain", "field": "rain", "over_hours": "sum", "over_members": "mean",
-      "cycles": [0, 12], "hours": \{"first": 12, "last": 18, "step": 6\}, "deadline": "0s",
-      "min_members": 2, "reissue_gain": 1
-    \}]
-  \}
-  """
+pub fn with_tool(settings: Settings, scene: fn()) { with_config(settings.text(), scene) }
+
+pub fn configure(settings: Settings) { write_file("products.json", settings.text()) }
 
 // Starts at a point where yesterday's edition has been dealt with.
 pub fn on_a_quiet_morning(scene: fn()) {
-  with_tool(() => {
+  with_tool(morning_settings, () => {
     expect once() == "rain {yesterday}: issue 1: UNAVAILABLE, since no run has enough members\n"
     scene()
   })
 }
 
 pub fn with_small_run(scene: fn()) {
-  with_tool(() => {
-    write_file("products.json", small_config)
+  with_tool(Settings {}, () => {
     for member, amount in ["1", "2", "6"] { deliver_rain(member, [12, 18], amount) }
     scene()
   })
 }
 
-// Three members on three grid points, and a total of hours 6 and 12 that's already due.
-pub const marks_config = """
-  \{
-    "members": 3, "missing_value": -9999,
-    "file_hours": [\{"first": 6, "last": 12, "step": 6\}],
-    "grid": \{"columns": 3, "rows": 1\},
-    "products": [\{
-      "name": "rain", "field": "rain", "over_hours": "sum", "over_members": "mean",
-      "cycles": [0, 12], "hours": \{"first": 6, "last": 12, "step": 6\}, "deadline": "0s",
-      "min_members": 2, "reissue_gain": 1
-    \}]
-  \}
-  """
-
-pub fn marked_totals_config(from: Int = 6) -> Text {
-  marks_config
-    .replace(`"grid"`, `"running_totals": {"rain": 0}, "grid"`)
-    .replace(
-      `"hours": {"first": 6, "last": 12, "step": 6}`,
-      "\"period\": \{\"from\": {from}, \"to\": 12\}",
-    )
-}
-
 // `rows` has each member's row at hours 6 and 12.
-pub fn with_rows(config: Str, rows: [(Str, Str)], scene: fn()) {
-  with_tool(() => {
-    write_file("products.json", config)
+pub fn with_rows(settings: Settings, rows: [(Str, Str)], scene: fn()) {
+  with_tool(settings, () => {
     for member, (earlier, later) in rows {
       deliver_rain(member, [6], earlier)
       deliver_rain(member, [12], later)
@@ -97,6 +63,12 @@ pub fn once() -> Text {
   result = run_command("once {folders}")
   expect result.exit_code == 0
   result.stderr
+}
+
+// Runs the command, which has to refuse to start, with these words in its message.
+pub fn expect_refusal(command: Str, words: Str) {
+  result = run_command("{command} {folders}")
+  expect result.exit_code == 2 and result.stdout == "" and result.stderr.contains(words)
 }
 
 pub fn start_watcher() -> HostProcess {

@@ -1,9 +1,9 @@
 // When a product is issued, and issued again.
 import server/scenarios { becomes_true, move_clock, run_command, wait, write_file }
-import ../main { with_tool }
-import ../samples { config_text, file_path, file_text, today, yesterday }
+import ../samples { Settings, file_path, file_text, morning_settings, today, yesterday }
 import ./helpers {
-  deliver, files_now, latest, on_a_quiet_morning, once, record, sources, start_watcher, values,
+  configure, deliver, files_now, latest, on_a_quiet_morning, once, record, sources, start_watcher,
+  values, with_tool,
 }
 
 test "a product is issued, with its sources, once it has enough members" with scenarios {
@@ -48,7 +48,7 @@ test "a late day goes from unavailable to an older run, the new one and a fuller
 }
 
 test "a corrected file leaves an issue as it was, and is listed by the next" with scenarios {
-  with_tool(() => {
+  with_tool(morning_settings, () => {
     deliver(today, [0, 1])
     _ = start_watcher()
     first = files_now(today, [0, 1])
@@ -65,7 +65,7 @@ test "a corrected file leaves an issue as it was, and is listed by the next" wit
 }
 
 test "without an inbox, the deadline is still answered" with scenarios {
-  with_tool(() => {
+  with_tool(morning_settings, () => {
     move_clock(1h)
     result = run_command("once --config products.json --inbox gone --out out")
     expect result.exit_code == 1 and result.stderr.contains("can't read the inbox")
@@ -83,7 +83,7 @@ test "an issue stands when the clock is set back, or its product's settings chan
     expect once() == "" and latest() == "{today}/001"
 
     move_clock(1h)
-    write_file("products.json", config_text.replace(`"min_members": 2`, `"min_members": 3`))
+    configure(Settings { ..morning_settings, min_members: 3 })
     expect once() == "" and latest() == "{today}/001"
   })
 }

@@ -1,21 +1,14 @@
 // Files that are over max_file_bytes.
-import server/scenarios { becomes_true, read_file, run_command, wait, write_file }
-import ../main { with_tool }
-import ../samples { file_path, today }
+import server/scenarios { becomes_true, read_file, run_command, wait }
+import ../samples { Settings, file_path, today }
 import ./helpers {
-  deliver_rain, folders, members, once, small_config, start_watcher, values, with_small_run,
-}
-
-fn set_max_file_bytes(value: Str) {
-  write_file(
-    "products.json",
-    small_config.replace(`"grid"`, "\"max_file_bytes\": {value}, \"grid\""),
-  )
+  configure, deliver_rain, expect_refusal, folders, members, once, start_watcher, values,
+  with_small_run, with_tool,
 }
 
 test "a file of exactly max_file_bytes counts" with scenarios {
   with_small_run(() => {
-    set_max_file_bytes("49")
+    configure(Settings { max_file_bytes: "49" })
     expect read_file(file_path(today, 2, 18))?.size == 49
     expect not once().contains("warning")
     expect members(1) == [0, 1, 2] and values(1) == "6\n"
@@ -25,7 +18,7 @@ test "a file of exactly max_file_bytes counts" with scenarios {
 test "a file over max_file_bytes keeps its member out, and is logged once while it lasts"
     with scenarios {
   with_small_run(() => {
-    set_max_file_bytes("49")
+    configure(Settings { max_file_bytes: "49" })
     deliver_rain(2, [18], "6.0")
     process = start_watcher()
     wait(1m)
@@ -44,7 +37,7 @@ test "a file over max_file_bytes keeps its member out, and is logged once while 
 test "with a max_file_bytes of 1, each file is too large and the deadline is answered"
     with scenarios {
   with_small_run(() => {
-    set_max_file_bytes("1")
+    configure(Settings { max_file_bytes: "1" })
     log = once()
     expect log.count("too large") == 6 and log.contains("UNAVAILABLE")
   })
@@ -52,11 +45,5 @@ test "with a max_file_bytes of 1, each file is too large and the deadline is ans
 
 test "a bad max_file_bytes is refused at the start" with scenarios {
   (command, value) = (each("once", "status", "watch"), each("0", `"1GB"`))
-  with_tool(() => {
-    set_max_file_bytes(value)
-    result = run_command("{command} {folders}")
-    expect result.exit_code == 2
-      and result.stdout == ""
-      and result.stderr.contains("max_file_bytes")
-  })
+  with_tool(Settings { max_file_bytes: value }, () => { expect_refusal(command, "max_file_bytes") })
 }

@@ -3,9 +3,10 @@ import io
 import system
 import tasks
 import server/scenarios { becomes_true, main_host, remove_file, run_command, wait }
-import ../main { with_tool }
-import ../samples { today }
-import ./helpers { deliver, folders, on_a_quiet_morning, published, record, start_watcher, values }
+import ../samples { morning_settings, today }
+import ./helpers {
+  deliver, folders, on_a_quiet_morning, published, record, start_watcher, values, with_tool,
+}
 
 test "copies that run at the same time make one issue between them" with scenarios {
   on_a_quiet_morning(() => {
@@ -22,7 +23,7 @@ test "copies that run at the same time make one issue between them" with scenari
 
 // The lock's file never changes, so it's the first to go when old files are cleared away.
 test "a second copy is still kept out when the lock's file has been removed" with scenarios {
-  with_tool(() => {
+  with_tool(morning_settings, () => {
     _ = start_watcher()
     remove_file("out/.lock")
     result = run_command("once {folders}")
@@ -39,7 +40,7 @@ table Cleanup | removed: Str {
 test "whatever is cleared away, one copy publishes, and a watcher is left to carry on"
     with scenarios {
   (cleanup, idle_time) = (each(Cleanup.all), each(0s, 1m))
-  with_tool(() => {
+  with_tool(morning_settings, () => {
     first = start_watcher()
     main_host().run_function(() => io.remove_tree(system.any_path(cleanup.removed)))
     wait(idle_time)

@@ -1,10 +1,10 @@
 // Products of a model whose files aren't evenly spaced, over a period or over hours.
 import json
-import server/scenarios { move_clock, run_command, write_file }
-import ../main { with_tool }
-import ../samples { period_config, today, yesterday }
+import server/scenarios { move_clock }
+import ../samples { Settings, period_settings, real_file_hours, span, today, yesterday }
 import ./helpers {
-  deliver_rain, files_now, folders, members, once, record, sources, values, with_small_run,
+  configure, deliver_rain, expect_refusal, files_now, members, once, record, sources, values,
+  with_small_run, with_tool,
 }
 
 // It rains 1, 2 and 6 mm an hour in the three members, and each file holds what fell since the
@@ -18,8 +18,7 @@ fn deliver_steady_rain(run: Str) {
 
 test "a period is the same time in any run that fits, and the others are passed over"
     with scenarios {
-  with_tool(() => {
-    write_file("products.json", period_config)
+  with_tool(period_settings, () => {
     for run in ["2027022815", yesterday, "2027022800"] { deliver_steady_rain(run) }
     _ = once()
     expect values(1) == "36\n" and sources(1) == files_now(yesterday, [0, 1, 2], [24, 30])
@@ -46,8 +45,7 @@ test "a period is the same time in any run that fits, and the others are passed 
 test "a file between steps keeps its member out of a period's sum, and not its maximum"
     with scenarios {
   (over_hours, used, value) = each(("sum", "[1, 2]", "48"), ("max", "[0, 1, 2]", "18"))
-  with_tool(() => {
-    write_file("products.json", period_config.replace("sum", over_hours))
+  with_tool(Settings { ..period_settings, over_hours }, () => {
     deliver_steady_rain(today)
     deliver_rain(0, [15], "3")
     expect once().contains("m00/f015.txt is between steps") == (over_hours == "sum")
@@ -56,29 +54,16 @@ test "a file between steps keeps its member out of a period's sum, and not its m
 }
 
 test "a minimum or a maximum with hours ignores file_hours" with scenarios {
-  config = period_config.replace("sum", each("min", "max"))
+  over_hours = each("min", "max")
   with_small_run(() => {
-    hours = `"hours": {"first": 12, "last": 18, "step": 6}`
-    write_file("products.json", config.replace(`"period": {"from": 6, "to": 18}`, hours))
+    configure(Settings { ..period_settings, over_hours, period: none, hours: span(12, 18, 6) })
     _ = once()
     expect values(1) == "3\n" and sources(1) == files_now(today, [0, 1, 2], [12, 18])
   })
 }
 
-// One cycle a day, of a model that writes every 3 hours up to hour 144, and then every 6.
-fn real_model_config(first: Int, last: Int, step: Int) -> Text {
-  """
-    \{
-      "members": 2,
-      "file_hours": [\{"first": 3, "last": 144, "step": 3\}, \{"first": 150, "last": 360, "step": 6\}],
-      "grid": \{"columns": 1, "rows": 1\},
-      "products": [\{
-        "name": "rain", "field": "rain", "over_hours": "sum", "over_members": "mean",
-        "cycles": [0], "hours": \{"first": {first}, "last": {last}, "step": {step}\},
-        "deadline": "0s", "min_members": 2, "reissue_gain": 1, "max_run_age_hours": 12
-      \}]
-    \}
-    """
+fn real_model_sum(hours: Str) -> Settings {
+  Settings { members: 2, file_hours: real_file_hours, cycles: "[0]", hours, max_run_age_hours: 12 }
 }
 
 // It rains 1 mm an hour. Without `hours`, the run is complete.
@@ -92,8 +77,7 @@ fn deliver_real_model(run: Str, hours: List<Int>? = none) {
 }
 
 test "a sum of 3 hours isn't made from an older run's file of 6" with scenarios {
-  with_tool(() => {
-    write_file("products.json", real_model_config(144, 144, 3))
+  with_tool(real_model_sum(span(144, 144, 3)), () => {
     deliver_real_model(yesterday)
     expect once().contains("{today}: issue 1: UNAVAILABLE")
 
@@ -104,8 +88,7 @@ test "a sum of 3 hours isn't made from an older run's file of 6" with scenarios 
 }
 
 test "a sum in steps of 6 isn't made from every other file of a later run" with scenarios {
-  with_tool(() => {
-    write_file("products.json", real_model_config(150, 162, 6))
+  with_tool(real_model_sum(span(150, 162, 6)), () => {
     deliver_real_model(today)
     _ = once()
     expect values(1) == "18\n"
@@ -121,13 +104,11 @@ test "a sum in steps of 6 isn't made from every other file of a later run" with 
 test "a sum whose hours don't suit the cycle's own files is refused, but not a minimum or a maximum"
     with scenarios {
   (command, over_hours) = (each("once", "status"), each("min", "max"))
-  config = real_model_config(6, 12, 6)
-  with_tool(() => {
-    write_file("products.json", config)
-    result = run_command("{command} {folders}")
-    expect result.exit_code == 2 and result.stdout == "" and result.stderr.contains("whose hours")
+  settings = real_model_sum(span(6, 12, 6))
+  with_tool(settings, () => {
+    expect_refusal(command, "whose hours")
 
-    write_file("products.json", config.replace("sum", over_hours))
+    configure(Settings { ..settings, over_hours })
     expect once().contains("UNAVAILABLE")
   })
 }

@@ -5,10 +5,10 @@ import tasks
 import server/scenarios {
   becomes_true, main_host, move_clock, run_command, start_command, wait, write_file,
 }
-import ../samples { config_text, file_path, file_text, today }
+import ../samples { Settings, file_path, file_text, morning_settings, today }
 import ./helpers {
-  at_any_point, deliver, files_now, folders, latest, on_a_quiet_morning, once, published, record,
-  sources, start_watcher, values,
+  at_any_point, configure, deliver, files_now, folders, latest, on_a_quiet_morning, once, published,
+  record, sources, start_watcher, values,
 }
 
 test "a file that's sent again at any point of a pass is used whole or not at all" with scenarios {
@@ -125,7 +125,7 @@ test "a file between steps is seen if it came before the needed ones, at whateve
 test "a deadline that goes by at any point of a pass is answered at once" with scenarios {
   set_time_limit(120s)
   on_a_quiet_morning(() => {
-    write_file("products.json", config_text.replace("10h", "9h0m10s"))
+    configure(Settings { ..morning_settings, deadline: "9h0m10s" })
     (_, jump) = at_any_point(200, start_watcher, () => move_clock(10s))
     if jump is not none {
       expect becomes_true(2s, () => published() == ["unavailable"])

@@ -2,17 +2,17 @@
 import io
 import json
 import server/scenarios { becomes_true, main_host, read_file, run_command, wait, write_file }
-import ../main { with_tool }
-import ../samples { today, totals_config, yesterday }
+import ../samples { Settings, config_json, period, today, totals_settings, yesterday }
 import ./helpers {
-  at_any_point, deliver_rain, files_now, folders, members, once, record, sources, start_watcher,
-  values,
+  at_any_point, configure, deliver_rain, files_now, folders, members, once, record, sources,
+  start_watcher, values, with_tool,
 }
+
+const from_the_start = Settings { ..totals_settings, period: period(0, 18) }
 
 // The totals at hours 6 and 18. Member 1's dips by just its tolerance.
 fn with_running_totals(scene: fn()) {
-  with_tool(() => {
-    write_file("products.json", totals_config())
+  with_tool(totals_settings, () => {
     for member, (begin, end) in [("4", "10"), ("5", "4.95"), ("1", "13")] {
       deliver_rain(member, [6], begin)
       deliver_rain(member, [18], end)
@@ -34,7 +34,7 @@ test "a running total's sum is the difference of two files, whatever is between 
 
 test "a running total's sum from the run's start is its last file alone" with scenarios {
   with_running_totals(() => {
-    write_file("products.json", totals_config().replace(`"from": 6`, `"from": 0`))
+    configure(from_the_start)
     deliver_rain(0, [0], "3")
     expect not once().contains("warning")
     expect values(1) == "9.316667\n" and sources(1) == files_now(today, [0, 1, 2], [18])
@@ -43,8 +43,7 @@ test "a running total's sum from the run's start is its last file alone" with sc
 
 test "a running total's sum from the cycle needs an older run's file for the cycle's hour too"
     with scenarios {
-  with_tool(() => {
-    write_file("products.json", totals_config().replace(`"from": 6`, `"from": 0`))
+  with_tool(from_the_start, () => {
     for member in 0..3 { deliver_rain(member, [30], "30", yesterday) }
     for member in 0..2 { deliver_rain(member, [12], "12", yesterday) }
     _ = once()
@@ -75,13 +74,9 @@ test "a total that falls keeps its member out, and is logged once, until either 
 test "a member is only kept out of the products that its total falls in, and they share one warning"
     with scenarios {
   with_running_totals(() => {
-    (top, some(rest)) = totals_config().cut_text(`"products": [`) else panic("it has products")
-    product = rest.cut_last(']').0
-    from_start =
-      product.replace(`"name": "rain"`, `"name": "all"`).replace(`"from": 6`, `"from": 0`)
-    from_noon =
-      product.replace(`"name": "rain"`, `"name": "late"`).replace(`"from": 6`, `"from": 12`)
-    write_file("products.json", "{top}\"products\": [{from_start}, {product}, {from_noon}]\}")
+    all = Settings { ..from_the_start, name: "all" }
+    late = Settings { ..totals_settings, name: "late", period: period(12, 18) }
+    write_file("products.json", config_json([all, totals_settings, late]))
     deliver_rain(1, [12], "5")
     deliver_rain(1, [18], "4.94")
     expect once().count("total falls") == 1
@@ -92,7 +87,7 @@ test "a member is only kept out of the products that its total falls in, and the
 test "a total below 0 has fallen since the run's start, and can leave the run too thin"
     with scenarios {
   with_running_totals(() => {
-    write_file("products.json", totals_config().replace(`"from": 6`, `"from": 0`))
+    configure(from_the_start)
     deliver_rain(0, [18], "-0.05")
     for member in [1, 2] { deliver_rain(member, [18], "-0.06") }
     expect once().count("total falls") == 2 and values(1) is none

@@ -1,12 +1,10 @@
 // What `status` reports.
 import server/scenarios { CommandResult, run_command, write_file }
-import ../main { with_tool }
-import ../samples { config_text, file_path, today }
-import ./helpers { deliver, folders, once, start_watcher }
+import ../samples { Settings, file_path, morning_settings, today }
+import ./helpers { deliver, folders, once, start_watcher, with_tool }
 
 test "status says why members don't count, beside a running watcher" with scenarios {
-  with_tool(() => {
-    write_file("products.json", config_text.replace(`"members": 6`, `"members": 3`))
+  with_tool(Settings { ..morning_settings, members: 3 }, () => {
     deliver(today, [0, 1])
     deliver(today, [2], [6, 12])
     write_file(file_path(today, 1, 12), "run {today} mem")
@@ -25,7 +23,7 @@ test "status says why members don't count, beside a running watcher" with scenar
 }
 
 test "status goes on past a damaged record" with scenarios {
-  with_tool(() => {
+  with_tool(morning_settings, () => {
     deliver(today, [0, 1])
     _ = once()
     write_file("out/rain/{today}/001/issue.json", "")

@@ -1,13 +1,12 @@
 // What wakes the watcher.
 import json
-import server/scenarios { becomes_true, main_host, move_clock, read_file, wait, write_file }
-import ../main { with_tool }
-import ../model { model_config }
-import ../samples { config_text, today, yesterday }
-import ./helpers { deliver, record, start_watcher, values }
+import server/scenarios { becomes_true, main_host, move_clock, read_file, wait }
+import ../main { with_config }
+import ../samples { Settings, config_json, morning_settings, today, yesterday }
+import ./helpers { deliver, record, start_watcher, values, with_tool }
 
 test "the watcher notices new folders at once, and a restart repeats nothing" with scenarios {
-  with_tool(() => {
+  with_tool(morning_settings, () => {
     first = start_watcher()
     deliver(today, [3, 0], [18, 6, 12])
     expect becomes_true(1s, () => values(1) == "4.5 36\n")
@@ -23,8 +22,7 @@ test "the watcher notices new folders at once, and a restart repeats nothing" wi
 }
 
 test "the watcher wakes at the deadline, though nothing arrives" with scenarios {
-  with_tool(() => {
-    write_file("products.json", config_text.replace("10h", "9h0m45s"))
+  with_tool(Settings { ..morning_settings, deadline: "9h0m45s" }, () => {
     deliver(yesterday, [0, 1], [18, 24, 30])
     _ = start_watcher()
     wait(1m)
@@ -35,11 +33,9 @@ test "the watcher wakes at the deadline, though nothing arrives" with scenarios 
 
 test "the watcher wakes for a cycle that opens later, and for each product's deadline"
     with scenarios {
-  with_tool(() => {
-    write_file(
-      "products.json",
-      model_config.replace("10h", "17s").replace("[18, 6]", "[12]").replace("14h", "5s"),
-    )
+  later = Settings { name: "rain", cycles: "[0, 12]", deadline: "17s" }
+  sooner = Settings { name: "frost", cycles: "[12]", deadline: "5s" }
+  with_config(config_json([later, sooner]), () => {
     move_clock(2h + 59m + 20s)
     _ = start_watcher()
     wait(2m)
@@ -53,7 +49,7 @@ fn issued_at(folder: Str) -> Text {
 }
 
 test "the watcher notices when the clock jumps past a deadline" with scenarios {
-  with_tool(() => {
+  with_tool(morning_settings, () => {
     _ = start_watcher()
     expect record(1) is none
     move_clock(2h)
@@ -63,7 +59,7 @@ test "the watcher notices when the clock jumps past a deadline" with scenarios {
 
 test "the watcher carries on when the system runs out of watches" with scenarios {
   limit = each(0, 1)
-  with_tool(() => {
+  with_tool(morning_settings, () => {
     main_host().edit_disk(disk => { disk.max_watches = limit })
     process = start_watcher()
     deliver(today, [0])
