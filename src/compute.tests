@@ -1,18 +1,13 @@
 import io
 import system { FakeDisk }
 import ./editions { Edition }
-import ./inbox { Inbox }
-import ./samples { config_for, file_path, file_text, rain, run_named, today, utc }
+import ./inbox { Inbox, deliver }
+import ./samples { config_for, rain, rain_file, run_named, today, utc }
 
 with Fs, Disk, FileInfo, FileControl = FakeDisk.new()
 
 fn full_inbox() -> Inbox {
-  for member in 0..3 {
-    for hour in [0, 6, 12, 18, 24] {
-      Fs.write_file(file_path(today, member, hour), file_text(today, member, hour))
-    }
-  }
-
+  deliver(today, [0, 1, 2], [0, 6, 12, 18, 24])
   Inbox.new("in", config_for(3))
 }
 
@@ -31,7 +26,7 @@ test "a file that changes after the survey isn't used, and the second time its m
   var files = full_inbox(), progress: Progress = Map()
   lineup = newest(edit files)
   row = each("5 12", "5.0 12")  // The second makes the file longer.
-  io.save("in/2027030100/m02/f012.txt", file_text(today, 2, 12).replace("2 12", row))
+  io.save("in/2027030100/m02/f012.txt", rain_file(today, 2, 12, row))
   gap = Gap { file: lineup.members[2].sources[1].id, problem: :being_written }
   expect product_values(files.reader, rain(), lineup, edit progress) fails found and found == gap
 
@@ -39,7 +34,7 @@ test "a file that changes after the survey isn't used, and the second time its m
   again = newest(edit files)
   expect product_values(files.reader, rain(), again, edit progress) == [4, 36]
 
-  io.save("in/2027030100/m02/f012.txt", file_text(today, 2, 12).replace("2 12", "8 12"))
+  io.save("in/2027030100/m02/f012.txt", rain_file(today, 2, 12, "8 12"))
   expect product_values(files.reader, rain(), again, edit progress) fails second and second == gap
   files.prepare_to_retry(gap)
   others = newest(edit files)
@@ -53,7 +48,7 @@ test "a file that changes after the survey isn't used, and the second time its m
 test "after a change, only that file's member is read again" {
   var files = full_inbox(), progress: Progress = Map()
   lineup = newest(edit files)
-  io.save("in/2027030100/m00/f012.txt", file_text(today, 0, 12).replace("0 12", "3.0 12"))
+  io.save("in/2027030100/m00/f012.txt", rain_file(today, 0, 12, "3.0 12"))
   expect product_values(files.reader, rain(), lineup, edit progress) fails _
 
   corrected = newest(edit files)
@@ -64,10 +59,10 @@ test "after a change, only that file's member is read again" {
 test "a member that's been read is read again if it's corrected before the next try" {
   var files = full_inbox(), progress: Progress = Map()
   lineup = newest(edit files)
-  io.save("in/2027030100/m00/f012.txt", file_text(today, 0, 12).replace("0 12", "3.0 12"))
+  io.save("in/2027030100/m00/f012.txt", rain_file(today, 0, 12, "3.0 12"))
   expect product_values(files.reader, rain(), lineup, edit progress) fails _
 
-  io.save("in/2027030100/m01/f012.txt", file_text(today, 1, 12).replace("1 12", "4.0 12"))
+  io.save("in/2027030100/m01/f012.txt", rain_file(today, 1, 12, "4.0 12"))
   corrected = newest(edit files)
   expect product_values(files.reader, rain(), corrected, edit progress) == [5, 36]
 }

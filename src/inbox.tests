@@ -3,16 +3,15 @@ import sim
 import system { FakeDisk }
 import tasks
 import ./samples {
-  Settings, config_for, config_json, decode_config, file_path, file_text, morning_settings, rain,
-  run_named, today, totals_settings, utc,
+  Settings, config_for, config_json, decode_config, deliver_by, file_text, morning_settings, rain,
+  rain_file, run_named, today, totals_settings, utc,
 }
 
 with Fs, Disk, FileInfo, FileControl = FakeDisk.new()
 
-fn put_member(run: Str, member: Int, hours: [Int]) {
-  for hour in hours {
-    Fs.write_file(file_path(run, member, hour), file_text(run, member, hour))
-  }
+// For tests on a fake disk. The scenes have a `deliver` for their simulated machine.
+pub fn deliver(run: Str, members: [Int], hours: [Int] = [6, 12, 18]) {
+  deliver_by((path, text) => Fs.write_file(path, text), run, members, hours)
 }
 
 fn new_inbox() -> Inbox { Inbox.new("in", config_for(2)) }
@@ -29,24 +28,21 @@ fn Survey.gap_lines(self) -> Text { @gaps.map(gap => "{gap}").join("\n") }
 
 test "a member counts once the hole in its hours is filled" {
   var inbox = new_inbox()
-  put_member(today, 0, [6, 12, 18])
-  put_member(today, 1, [0, 6, 18, 24])
+  deliver(today, [0])
+  deliver(today, [1], [0, 6, 18, 24])
   expect inbox.look().counts() == "{today}:1"
   expect inbox.look().gap_lines() == "{today}/m01/f012.txt is missing"
 
-  put_member(today, 1, [12])
+  deliver(today, [1], [12])
   expect inbox.look().counts() == "{today}:2"
 }
 
 test "a survey goes back as far as the first run with enough, and never into the future" {
   var inbox = new_inbox()
-  put_member(today, 0, [6, 12, 18])
-  for member in 0..2 {
-    put_member("2027022818", member, [6, 12, 18])
-    put_member("2027022812", member, [18, 24, 30])
-    put_member("2027022800", member, [30, 36, 42])
-  }
-
+  deliver(today, [0])
+  deliver("2027022818", [0, 1])
+  deliver("2027022812", [0, 1], [18, 24, 30])
+  deliver("2027022800", [0, 1], [30, 36, 42])
   Fs.write_file("in/README", "not a run")
   expect inbox.look().counts() == "{today}:1 2027022818:0 2027022812:2"
   expect inbox.look("2027-02-28T17:59").counts() == "2027022812:2"
@@ -63,7 +59,7 @@ test "a bad file keeps its member out until it's replaced" {
     ("member 1", "member 0", "says that it's 2027030100/m00/f012.txt"),
   )
   var inbox = new_inbox()
-  for member in 0..2 { put_member(today, member, [6, 12, 18]) }
+  deliver(today, [0, 1])
   io.save("in/2027030100/m01/f012.txt", file_text(today, 1, 12).replace(from, to))
   _ = tasks.sleep(each(0s, 1m))
   expect inbox.look().gap_lines() == "{today}/m01/f012.txt {problem}"
@@ -74,7 +70,7 @@ test "a bad file keeps its member out until it's replaced" {
 
 test "a file that looks whole doesn't count until its writer closes it" {
   var inbox = new_inbox()
-  for member in 0..2 { put_member(today, member, [6, 12, 18]) }
+  deliver(today, [0, 1])
   writer = io.open_to_write("in/2027030100/m01/f012.txt")
   expect inbox.look().gap_lines() == "{today}/m01/f012.txt is still being written"
 
@@ -84,13 +80,13 @@ test "a file that looks whole doesn't count until its writer closes it" {
 
 test "a member stops counting when a file is spoiled in place, and counts again when it's mended" {
   var inbox = new_inbox()
-  for member in 0..2 { put_member(today, member, [6, 12, 18]) }
+  deliver(today, [0, 1])
   expect inbox.look().counts() == "{today}:2"
 
   // Neither write changes the file's size or its inode.
   _ = tasks.sleep(1m)
   whole = file_text(today, 1, 12)
-  io.open_to_write("in/2027030100/m01/f012.txt").write_at(0, whole.replace("1 12", "1 1x"))
+  io.open_to_write("in/2027030100/m01/f012.txt").write_at(0, rain_file(today, 1, 12, "1 1x"))
   expect inbox.look().counts() == "{today}:1"
 
   _ = tasks.sleep(each(0s, 1m))
@@ -100,7 +96,7 @@ test "a member stops counting when a file is spoiled in place, and counts again 
 
 test "a change is noticed though the sender puts the file's times back" {
   var inbox = new_inbox()
-  for member in 0..2 { put_member(today, member, [6, 12, 18]) }
+  deliver(today, [0, 1])
   path: Path = "in/2027030100/m01/f012.txt"
   sent_at = (file_details.metadata(path, false) else panic("it's there")).modified
   expect inbox.look().counts() == "{today}:2"
@@ -117,9 +113,9 @@ fn overwrite(text: Str) {
 
 test "a file that's mended in the same tick of the disk's clock counts" {
   var inbox = new_inbox()
-  for member in 0..2 { put_member(today, member, [6, 12, 18]) }
+  deliver(today, [0, 1])
   sim.set_max_delay(0ms)  // No time passes, so the file's stamp stays the same.
-  overwrite(file_text(today, 1, 12).replace("1 12", "1 1x"))
+  overwrite(rain_file(today, 1, 12, "1 1x"))
   expect inbox.look().counts() == "{today}:1"
 
   overwrite(file_text(today, 1, 12))
@@ -128,22 +124,22 @@ test "a file that's mended in the same tick of the disk's clock counts" {
 
 test "a file of only marks that's mended in the same tick of the disk's clock counts" {
   var inbox = Inbox.new("in", Settings { ..morning_settings, missing_value: "99" }.config())
-  for member in 0..2 { put_member(today, member, [6, 12, 18]) }
+  deliver(today, [0, 1])
   sim.set_max_delay(0ms)  // No time passes, so the file's stamp stays the same.
-  overwrite(file_text(today, 1, 12).replace("1 12", "99 99"))
+  overwrite(rain_file(today, 1, 12, "99 99"))
   expect inbox.look().counts() == "{today}:1"
 
-  overwrite(file_text(today, 1, 12).replace("1 12", "99 12"))
+  overwrite(rain_file(today, 1, 12, "99 12"))
   expect inbox.look().counts() == "{today}:2"
 }
 
 test "a whole file that's corrected in the same tick is caught by its digest, and then counts" {
   var inbox = new_inbox()
-  for member in 0..2 { put_member(today, member, [6, 12, 18]) }
+  deliver(today, [0, 1])
   sim.set_max_delay(0ms)  // No time passes, so the file's stamp stays the same.
   overwrite(file_text(today, 1, 12))
   _ = inbox.look()
-  overwrite(file_text(today, 1, 12).replace("1 12", "7 12"))
+  overwrite(rain_file(today, 1, 12, "7 12"))
   stale = inbox.look().lineups[0].members[1].sources[1]
   gap = Gap { file: stale.id, problem: :being_written }
   expect inbox.reader.read_field(stale, "rain") fails found and found == gap
@@ -155,7 +151,7 @@ test "a whole file that's corrected in the same tick is caught by its digest, an
 
 test "a file that can't be read is tried again, though it hasn't changed" {
   var inbox = new_inbox()
-  for member in 0..2 { put_member(today, member, [6, 12, 18]) }
+  deliver(today, [0, 1])
   file_details.chmod("in/2027030100/m01/f012.txt", 0)
   _ = tasks.sleep(1m)
   expect inbox.look().gap_lines().starts_with("{today}/m01/f012.txt can't be read")
@@ -166,12 +162,12 @@ test "a file that can't be read is tried again, though it hasn't changed" {
 
 test "each file between steps is named, even while its member lacks another" {
   var inbox = new_inbox()
-  put_member(today, 0, [0, 6, 12, 18, 19])
+  deliver(today, [0], [0, 6, 12, 18, 19])
   for name in ["f9.txt", "f0009.txt", "f009.txt.part"] {
     Fs.write_file("in/{today}/m00/{name}", "")
   }
 
-  put_member(today, 1, [1, 6, 17, 18])
+  deliver(today, [1], [1, 6, 17, 18])
   expect inbox.look().counts() == "{today}:1"
   expect inbox.look().gap_lines() == """
     {today}/m01/f012.txt is missing
@@ -182,13 +178,13 @@ test "each file between steps is named, even while its member lacks another" {
 
 test "a member from beyond the ensemble doesn't count" {
   var inbox = new_inbox()
-  for member in [0, 2] { put_member(today, member, [6, 12, 18]) }
+  deliver(today, [0, 2])
   expect inbox.look().counts() == "{today}:1"
 }
 
 test "files are forgotten once they're no longer needed" {
   var inbox = new_inbox()
-  put_member(today, 0, [6, 12, 18])
+  deliver(today, [0])
   _ = inbox.look()
   inbox.end_pass()
   expect inbox.inspected.latest.size == 3

@@ -130,7 +130,20 @@ pub fn file_path(run: Str, member: Int, hour: Int) -> Text {
   "in/{run}/m{member.zero_pad(2)}/f{hour.zero_pad(3)}.txt"
 }
 
+pub fn rain_file(run: Str, member: Int, hour: Int, row: Str) -> Text {
+  "run {run} member {member} hour {hour}\nfield rain\n{row}\nend\n"
+}
+
 // The rain at the first point is the member's number, and at the second it's the hour.
 pub fn file_text(run: Str, member: Int, hour: Int) -> Text {
-  "run {run} member {member} hour {hour}\nfield rain\n{member} {hour}\nend\n"
+  rain_file(run, member, hour, "{member} {hour}")
+}
+
+// Passes the path and text of each of these members' files to `write`, which knows the test's disk.
+pub fn deliver_by(write: fn(Str, Str), run: Str, members: [Int], hours: [Int]) {
+  for member in members {
+    for hour in hours {
+      write(file_path(run, member, hour), file_text(run, member, hour))
+    }
+  }
 }

@@ -1,10 +1,10 @@
 // Crashes, power cuts, failing disks and damage to the outbox.
 import io
 import server/scenarios { becomes_true, main_host, read_file, run_command, wait, write_file }
-import ../samples { file_path, file_text, morning_settings, today, yesterday }
+import ../samples { morning_settings, today, yesterday }
 import ./helpers {
-  cut_power, deliver, files_now, folders, latest, on_a_quiet_morning, once, published, record,
-  sources, start_watcher, values, with_tool,
+  cut_power, deliver, deliver_rain, files_now, folders, latest, on_a_quiet_morning, once, published,
+  record, sources, start_watcher, values, with_tool,
 }
 
 test "whatever fails, an issue appears whole and only once" with scenarios {
@@ -83,7 +83,7 @@ test "a full disk and a damaged file are each reported once, and the issue follo
   with_tool(morning_settings, () => {
     process = start_watcher()
     deliver(today, [0, 1, 2])
-    write_file(file_path(today, 2, 6), file_text(today, 2, 6).replace("2 6", "2 nan"))
+    deliver_rain(2, [6], "2 nan")
     main_host().edit_disk(disk => { disk.free_bytes = 0 })
     wait(2m)
     expect record(1) is none

@@ -8,7 +8,7 @@ import server/scenarios {
   HostProcess, main_host, read_file, run_command, start_command, wait, write_file,
 }
 import ../main { with_config }
-import ../samples { Settings, file_path, file_text, morning_settings, today, yesterday }
+import ../samples { Settings, deliver_by, file_path, morning_settings, rain_file, today, yesterday }
 
 pub const folders = "--config products.json --inbox in --out out"
 
@@ -44,17 +44,12 @@ pub fn with_rows(settings: Settings, rows: [(Str, Str)], scene: fn()) {
 }
 
 pub fn deliver(run: Str, members: [Int], hours: [Int] = [6, 12, 18]) {
-  for member in members {
-    for hour in hours {
-      write_file(file_path(run, member, hour), file_text(run, member, hour))
-    }
-  }
+  deliver_by((path, text) => write_file(path, text), run, members, hours)
 }
 
 pub fn deliver_rain(member: Int, hours: [Int], amount: Str, run: Str = today) {
   for hour in hours {
-    text = "run {run} member {member} hour {hour}\nfield rain\n{amount}\nend\n"
-    write_file(file_path(run, member, hour), text)
+    write_file(file_path(run, member, hour), rain_file(run, member, hour, amount))
   }
 }
 

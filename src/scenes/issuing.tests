@@ -1,9 +1,9 @@
 // When a product is issued, and issued again.
-import server/scenarios { becomes_true, move_clock, run_command, wait, write_file }
-import ../samples { Settings, file_path, file_text, morning_settings, today, yesterday }
+import server/scenarios { becomes_true, move_clock, run_command, wait }
+import ../samples { Settings, morning_settings, today, yesterday }
 import ./helpers {
-  configure, deliver, files_now, latest, on_a_quiet_morning, once, record, sources, start_watcher,
-  values, with_tool,
+  configure, deliver, deliver_rain, files_now, latest, on_a_quiet_morning, once, record, sources,
+  start_watcher, values, with_tool,
 }
 
 test "a product is issued, with its sources, once it has enough members" with scenarios {
@@ -53,7 +53,7 @@ test "a corrected file leaves an issue as it was, and is listed by the next" wit
     _ = start_watcher()
     first = files_now(today, [0, 1])
 
-    write_file(file_path(today, 1, 6), file_text(today, 1, 6).replace("1 6", "1 16.5"))
+    deliver_rain(1, [6], "1 16.5")
     wait(1m)
     expect record(2) is none
 

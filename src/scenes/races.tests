@@ -5,7 +5,7 @@ import tasks
 import server/scenarios {
   becomes_true, main_host, move_clock, run_command, start_command, wait, write_file,
 }
-import ../samples { Settings, file_path, file_text, morning_settings, today }
+import ../samples { Settings, file_path, morning_settings, rain_file, today }
 import ./helpers {
   at_any_point, configure, deliver, files_now, folders, latest, on_a_quiet_morning, once, published,
   record, sources, start_watcher, values,
@@ -56,7 +56,7 @@ test "a correction that's renamed in at any point of a pass doesn't make a produ
   on_a_quiet_morning(() => {
     deliver(today, [0, 1])
     move_clock(1h)
-    corrected = file_text(today, 1, 12).replace("1 12", "4 12")
+    corrected = rain_file(today, 1, 12, "4 12")
     (_, correction) = at_any_point(400, once, () => {
       main_host().run_function(() => io.save("in/{today}/m01/f012.txt", corrected))
     })
@@ -84,7 +84,7 @@ test "however a corrected run is renamed in, each member is used, as its sources
     _ = tasks.all(once, () => main_host().run_function(() => {
       for at, (member, hour) in files {
         wait(pauses[at])
-        text = file_text(today, member, hour).replace("\n{member} ", "\n{member + 30} ")
+        text = rain_file(today, member, hour, "{member + 30} {hour}")
         io.save("in/{today}/m0{member}/f{hour.zero_pad(3)}.txt", text)
       }
     }))

@@ -2,7 +2,7 @@
 import io
 import json
 import server/scenarios { becomes_true, main_host, read_file, run_command, wait, write_file }
-import ../samples { Settings, config_json, period, today, totals_settings, yesterday }
+import ../samples { Settings, config_json, period, rain_file, today, totals_settings, yesterday }
 import ./helpers {
   at_any_point, configure, deliver_rain, files_now, folders, members, once, record, sources,
   start_watcher, values, with_tool,
@@ -106,7 +106,7 @@ test "a total that's replaced at any point of a pass is judged by the files that
   (was, becomes) = each(("8", "4"), ("4", "8"), ("8", "8.0"))
   with_running_totals(() => {
     deliver_rain(1, [18], was)
-    text = "run {today} member 1 hour 18\nfield rain\n{becomes}\nend\n"
+    text = rain_file(today, 1, 18, becomes)
     (log, _) = at_any_point(400, once, () => {
       main_host().run_function(() => io.save("in/{today}/m01/f018.txt", text))
     })
