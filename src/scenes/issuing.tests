@@ -1,9 +1,9 @@
 // When a product is issued, and issued again.
-import server/scenarios { becomes_true, move_clock, run_command, wait }
-import ../samples { Settings, morning_settings, today, yesterday }
+import server/scenarios { CommandResult, becomes_true, move_clock, run_command, wait }
+import ../samples { Settings, morning_settings, span, today, yesterday }
 import ./helpers {
-  configure, deliver, deliver_rain, files_now, latest, on_a_quiet_morning, once, record, sources,
-  start_watcher, values, with_tool,
+  configure, deliver, deliver_rain, files_now, folders, latest, on_a_quiet_morning, once, record,
+  sources, start_watcher, values, with_tool,
 }
 
 test "a product is issued, with its sources, once it has enough members" with scenarios {
@@ -61,6 +61,18 @@ test "a corrected file leaves an issue as it was, and is listed by the next" wit
     expect becomes_true(1s, () => values(2) == "6 38.1\n")
     expect sources(2) == files_now(today, [0, 1, 2, 3, 4])
     expect sources(1) == first and values(1) == "1.5 36\n"
+  })
+}
+
+test "full runs from long ago and far in the future leave a product unavailable" with scenarios {
+  with_tool(Settings { hours: span(6, 12, 6), max_run_age_hours: 24 }, () => {
+    for run in ["2020010100", "2999010100"] {
+      for member in 0..2 { deliver_rain(member, [6, 12], "1", run) }
+    }
+
+    expect run_command("once {folders}") == CommandResult {
+      stderr: "rain {today}: issue 1: UNAVAILABLE, since no run has enough members\n",
+    }
   })
 }
 

@@ -1,12 +1,46 @@
-// Configurations that the program won't start with.
-import server/scenarios { move_clock, run_command, write_file }
+// Configurations and inboxes that the program won't start with.
+import server/scenarios { CommandResult, move_clock, run_command, write_file }
 import ../main { with_config }
 import ../samples {
-  Settings, marked_totals_settings, marks_settings, morning_settings, period, real_file_hours, span,
-  totals_settings, yesterday,
+  Settings, config_json, marked_totals_settings, marks_settings, morning_settings, period,
+  real_file_hours, span, totals_settings, yesterday,
 }
 import ./helpers {
   configure, deliver, expect_refusal, folders, once, record, values, with_rows, with_tool,
+}
+
+test "watch and status refuse a mistyped inbox by name" with scenarios {
+  command = each("watch", "status")
+  with_tool(Settings {}, () => {
+    expect run_command("{command} --config products.json --inbox mistyped --out out")
+      == CommandResult { exit_code: 2, stderr: "enough: \"mistyped\": no such file or folder\n" }
+  })
+}
+
+test "two products with one name are refused" with scenarios {
+  with_config(config_json([Settings {}, Settings { over_hours: "max" }]), () => {
+    expect_refusal("once", "must have different names, at products")
+  })
+}
+
+test "a refusal says which rule the configuration breaks, or where" with scenarios {
+  good = Settings { hours: span(6, 12, 6), max_run_age_hours: 24 }
+  early = span(6, 72, 6)
+  (command, bad, words) = each(
+    (
+      "once",
+      Settings { ..good, file_hours: "[{early}]", period: period(0, 12) },
+      "must have either hours or a period, and not both, at products[0]",
+    ),
+    (
+      "once",
+      Settings { ..good, file_hours: "[{early}, {span(84, 120, 0)}]" },
+      "step must be 1 to 8784, at file_hours[1].step",
+    ),
+    ("once", Settings { ..good, hours: span(0, 12, 6) }, "older runs would add earlier hours"),
+    ("status", Settings { ..good, min_members: 4 }, "min_members is more than the members"),
+  )
+  with_tool(bad, () => expect_refusal(command, words))
 }
 
 test "a misspelled setting is refused" with scenarios {
