@@ -1,43 +1,29 @@
 #!/usr/bin/env python3
 # Holds write leases on files, as a file server does. The simulated disk has no leases.
-import fcntl, json, os, random, resource, shutil, signal, subprocess, tempfile, time
+import fcntl, os, random, resource, shutil, signal, subprocess, tempfile, time
 from pathlib import Path
+import common
+from common import (
+    configure, global_field, global_grid, global_points, latest, latest_text, run_name, span,
+)
 
-start = time.time() - 3600
 hours = (12, 18)
 never = float("inf")
-folders = "--config products.json --inbox in --out out".split()
 signal.signal(signal.SIGIO, signal.SIG_IGN)  # This is the request to give a lease up.
 
 
-def run_name(age):
-    return time.strftime("%Y%m%d%H", time.gmtime(start - 3600 * age))
-
-
+# In this script, hours are counted from the cycle, whatever the run's age.
 def path_of(member, hour, age=0):
-    return Path(f"in/{run_name(age)}/m{member:02}/f{hour + age:03}.txt")
+    return common.file_path(member, hour + age, age)
 
 
 def deliver(member, value, age=0, hours=hours):
     for hour in hours:
-        path = path_of(member, hour, age)
-        path.parent.mkdir(parents=True, exist_ok=True)
-        header = f"run {run_name(age)} member {member} hour {hour + age}"
-        path.write_text(f"{header}\nfield rain\n{value}\nend\n")
+        common.deliver(member, hour + age, age, rain=value)
 
 
 def product(name, minimum, hours=hours):
-    return {
-        "name": name, "field": "rain", "over_hours": "sum", "over_members": "mean",
-        "cycles": [time.gmtime(start).tm_hour], "deadline": "0s",
-        "hours": {"first": hours[0], "last": hours[-1], "step": 6},
-        "min_members": minimum, "reissue_gain": 1,
-    }
-
-
-def latest(name="rain"):
-    path = Path(f"out/{name}/latest/issue.json")
-    return json.loads(path.read_text())["outcome"] if path.exists() else {}
+    return common.product(name, min_members=minimum, hours=span(hours[0], hours[-1]))
 
 
 class Scene:
@@ -46,8 +32,7 @@ class Scene:
     def __init__(self, members, products, **settings):
         os.chdir(tempfile.mkdtemp(dir=top))
         os.mkdir("in")
-        config = {"members": members, "grid": {"columns": 1, "rows": 1}, "products": products}
-        Path("products.json").write_text(json.dumps(config | settings))
+        configure(members, products, **settings)
         self.leases, self.retakes, self.processes = {}, {}, []
 
     def __enter__(self):
@@ -106,7 +91,7 @@ class Scene:
                 resource.setrlimit(resource.RLIMIT_NOFILE, (max_open_files, max_open_files))
 
         with open("log", "w") as log:
-            arguments = [os.environ["PROGRAM"], command, *folders]
+            arguments = common.command(command)
             self.processes.append(subprocess.Popen(arguments, stdout=log, stderr=log, preexec_fn=set_limit))
         return self.processes[-1]
 
@@ -136,7 +121,7 @@ def a_held_file_is_logged_once_and_tried_again():
         scene.start("watch")
         scene.wait_until(latest)
         assert latest()["members"] == [0, 1]
-        assert Path("out/rain/latest/values.txt").read_text() == "3\n"
+        assert latest_text() == "3\n"
 
         # Any change in the inbox brings a pass, and this one shows in the log.
         deliver(0, "x", hours=[12])
@@ -155,16 +140,17 @@ def a_lease_that_is_soon_retaken_does_not_bring_an_older_run():
             deliver(member, 5, age=12)
         scene.hold(path_of(1, 18), delay=0.005, gap=0.05)
         assert "warning" not in scene.run()
-        assert Path("out/rain/latest/values.txt").read_text() == "2\n"
+        assert latest_text() == "2\n"
 
 
 # Each product takes long enough for the lease to be retaken before the next.
-def nor_does_one_that_is_retaken_between_products():
-    names, span = ["first", "second", "third"], range(6, 73, 6)
-    products = [product(name, 51, span) for name in names]
-    with Scene(51, products, grid={"columns": 360, "rows": 181}) as scene:
+def a_lease_that_is_retaken_between_products_keeps_no_member_out():
+    names, needed = ["first", "second", "third"], range(6, 73, 6)
+    products = [product(name, 51, needed) for name in names]
+    rows = global_field([15] * global_points)
+    with Scene(51, products, grid=global_grid) as scene:
         for member in range(51):
-            deliver(member, "\n".join(["1.5 " * 360] * 181), hours=span)
+            deliver(member, rows, hours=needed)
         scene.hold(path_of(50, 72), delay=0, gap=0.12)
         assert "warning" not in scene.run()
         assert all(latest(name)["members"] == list(range(51)) for name in names)
@@ -192,10 +178,8 @@ def a_watcher_lets_a_lease_be_retaken_after_its_pass():
 # The earlier files are found whole, and then held. So the leases are only met when a corrected total
 # is compared with them.
 def the_start_of_a_running_total_is_held():
-    totals = product("rain", 1) | {"period": {"from": 12, "to": 18}}
-    del totals["hours"]
-    file_hours = [{"first": 6, "last": 18, "step": 6}]
-    with Scene(3, [totals], file_hours=file_hours, running_totals={"rain": 0}) as scene:
+    totals = common.product(min_members=1, period=(12, 18))
+    with Scene(3, [totals], file_hours=[span(6, 18)], running_totals={"rain": 0}) as scene:
         for member in range(3):
             deliver(member, 5, hours=[12])
             deliver(member, 4, hours=[18])
@@ -209,7 +193,7 @@ def the_start_of_a_running_total_is_held():
         for member in range(3):
             deliver(member, 7, hours=[18])
         scene.wait_until(lambda: latest().get("members") == [1, 2])
-        assert Path("out/rain/latest/values.txt").read_text() == "2\n"
+        assert latest_text() == "2\n"
         log = Path("log").read_text()
         assert log.count("can't be read") == 1 and "m00/f012.txt can't be read" in log
 
@@ -256,7 +240,7 @@ def any_files_are_held(seed, is_watching, is_retaken):
     draw = random.Random(seed)
     spans = {f"rain{n}": (6 + 12 * (n % 12), 12 + 12 * (n % 12)) for n in range(24)}
     ages, members = (0, 6, 12, 18), range(6)
-    with Scene(len(members), [product(name, 3, span) for name, span in spans.items()]) as scene:
+    with Scene(len(members), [product(name, 3, needed) for name, needed in spans.items()]) as scene:
         files = [(m, hour, age) for age in ages for m in members for hour in range(6, 145, 6)]
         early = [file for file in files if file[0] < 2 or not is_watching]
         for member, hour, age in early:
@@ -280,9 +264,9 @@ def any_files_are_held(seed, is_watching, is_retaken):
                 scene.hold(path_of(*file), draw.uniform(0, 0.7), gap)
 
         expected = {}
-        for name, span in spans.items():
+        for name, needed in spans.items():
             for age in reversed(ages):
-                free = [m for m in members if not any((m, hour, age) in stuck for hour in span)]
+                free = [m for m in members if not any((m, hour, age) in stuck for hour in needed)]
                 if len(free) >= 3:
                     expected[name] = (run_name(age), free)
 
@@ -301,7 +285,7 @@ top = os.getcwd()
 five_of_ten_are_held()
 a_held_file_is_logged_once_and_tried_again()
 a_lease_that_is_soon_retaken_does_not_bring_an_older_run()
-nor_does_one_that_is_retaken_between_products()
+a_lease_that_is_retaken_between_products_keeps_no_member_out()
 more_files_are_held_than_may_be_open()
 a_watcher_lets_a_lease_be_retaken_after_its_pass()
 the_start_of_a_running_total_is_held()
