@@ -40,8 +40,9 @@ These are the ones that neither SPEC.md nor README.md gives.
   f9.txt isn't.
 - A fall is only looked for in the product's own field, and once both of its files are whole. It keeps
   the member out of just the products that use that pair.
-- A file that can't be read keeps its member out until the next pass. It's logged, but doesn't change the
-  exit code. One that was found whole goes on counting if it's opened for writing, until it changes.
+- A file that can't be read keeps its member out, and is tried again in the next pass. It's logged, but
+  doesn't change the exit code.
+- A file that was found whole goes on counting if it's opened for writing, until it changes.
 - A file that's replaced while it's in use is read again, so an issue can wait for a fast burst of
   corrections to end. If that happens to it twice in a pass, its member is left out of that pass.
 - A pass waits 1.2 s for a held file, at most twice for the same one, and 3 s in all. So if new leases
