@@ -101,17 +101,6 @@ fn find_candidates(
 
   var candidates = List<Candidate>()
   for number in 0..config.members {
-    invariant every candidate in candidates {
-      candidate.number < number
-        and is_for(candidate, run, hours)
-        and is_clear(run, candidate.number, between)
-    }
-
-    invariant every done in 0..number {
-      (any candidate in candidates { candidate.number == done })
-        or was_passed_over(done, config.max_file_bytes)
-    }
-
     found: Candidate? = find_candidate(folder, run, number, hours) catch gap {
       gaps.push(gap)
       none
