@@ -116,7 +116,7 @@ fn inspect(
   }
 
   var inspection = Inspection { stamp, verdict, lifetime }
-  if not inspection.verdict.is_flawless() { inspection.note_unused() }
+  if not inspection.verdict.is_fully_usable() { inspection.note_unused() }
   inspection
 }
 

@@ -15,7 +15,7 @@ pub type Verdict = whole(Source, fields: Map<Text, Content>) | refused(Problem)
 pub type Content = some_values | only_marks
 
 // Whether the file is whole, and none of its fields has only marks.
-pub fn Verdict.is_flawless(self) -> Bool {
+pub fn Verdict.is_fully_usable(self) -> Bool {
   self is :whole(_, fields) and fields.all((_, content) => content is :some_values)
 }
 
